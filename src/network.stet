@@ -1,0 +1,61 @@
+// A pipe network, and the laws that turn a link's flow into head lost. The units are the user's.
+
+pub data Node { name: Text, kind: NodeKind }
+pub type NodeKind = junction(elevation: F64) | reservoir(level: F64)
+
+// `from` and `to` are positions in the network's nodes. A positive flow runs from `from` to `to`.
+pub data Link { name: Text, from: Size, to: Size, kind: LinkKind }
+pub type LinkKind = pipe(Pipe) | pump(Pump) | open_valve | closed_valve
+
+pub data Pipe { coefficient: F64, exponent: F64 }
+
+// The points are in order of rising flow.
+pub data Pump { points: List<PumpPoint> } where points.size >= 2
+pub data PumpPoint { flow: F64, head: F64 }
+
+pub data Network { nodes: List<Node>, links: List<Link> }
+
+// There's a demand for each node, and a reservoir's is 0.
+pub data Scenario { name: Text, demands: List<F64> }
+
+pub fn Node.is_reservoir(self) -> Bool { @kind is :reservoir(_) }
+
+pub fn Link.is_open(self) -> Bool { @kind is not :closed_valve }
+
+pub fn Link.other_end(self, node: Size) -> Size {
+  if node == @from { @to } else { @from }
+}
+
+// Returns the head at `from` less the head at `to`. A closed valve holds back any head, so callers
+// have to leave it out.
+pub fn Link.head_loss(self, flow: F64) -> F64 {
+  match @kind {
+    :pipe(pipe) => pipe.head_loss(flow)
+    :pump(pump) => -pump.head_gain(flow)
+    :open_valve | :closed_valve => 0.0
+  }
+}
+
+// Friction opposes the flow, whichever way it runs.
+pub fn Pipe.head_loss(self, flow: F64) -> F64 {
+  loss = @coefficient * flow.abs().pow(@exponent)
+  if flow < 0.0 { -loss } else { loss }
+}
+
+// Interpolates in the table. Beyond either end, it continues the segment at that end.
+pub fn Pump.head_gain(self, flow: F64) -> F64 {
+  @points[@segment_at(flow)].head + @gain_slope(flow) * (flow - @points[@segment_at(flow)].flow)
+}
+
+// Returns the head gained for each extra unit of flow, which is negative for most pumps.
+pub fn Pump.gain_slope(self, flow: F64) -> F64 {
+  segment = @segment_at(flow)
+  left = @points[segment]
+  right = @points[segment + 1]
+  (right.head - left.head) / (right.flow - left.flow)
+}
+
+// Returns the position of the point that begins the segment for this flow.
+fn Pump.segment_at(self, flow: F64) -> Size {
+  @points[1..@points.size - 1].partition_point(point => point.flow <= flow)
+}
