@@ -1,0 +1,140 @@
+// Reads a network file. README.md describes the format.
+import ./network { Link, LinkKind, Network, Node, NodeKind, Pipe, Pump, PumpPoint, Scenario }
+
+// The first scenario is "base", which has the demands on the junctions' own lines.
+pub data Input { network: Network, scenarios: List<Scenario> }
+
+pub data InputError { line_number: Int?, message: Text }
+
+// What's wrong with the line that's being read.
+type BadLine { message: Text }
+
+type Reader {
+  nodes: List<Node> = [],
+  links: List<Link> = [],
+  base_demands: List<F64> = [],
+  node_positions: Map<Text, Size> = Map(),
+  link_names: Set<Text> = Set(),
+}
+
+// Lines may come in any order, so names are defined in one pass and used in a later one.
+type Pass = definitions | uses
+
+pub fn parse(text: Str) -> Input {
+  var reader = Reader {}
+  for pass in Pass.all {
+    for index, line in text.lines() {
+      (content, _) = line.cut('#')
+      reader.read_line(pass, content.words().list()) catch e {
+        fail InputError { line_number: index + 1, message: e.message }
+      }
+    }
+  }
+
+  if reader.nodes.is_empty() {
+    fail InputError { line_number: none, message: "there are no junctions or reservoirs" }
+  }
+
+  Input {
+    network: Network { nodes: reader.nodes, links: reader.links },
+    scenarios: [Scenario { name: "base", demands: reader.base_demands }],
+  }
+}
+
+table Keyword | pass: Pass   | operands: Str {
+  junction    | :definitions | "NAME ELEVATION DEMAND"
+  reservoir   | :definitions | "NAME LEVEL"
+  pipe        | :uses        | "NAME FROM TO COEFFICIENT EXPONENT"
+  pump        | :uses        | "NAME FROM TO FLOW:HEAD FLOW:HEAD ..."
+  valve       | :uses        | "NAME FROM TO open|closed"
+}
+
+fn Reader.read_line(edit self, pass: Pass, words: [Str]) {
+  first = words.first() else return
+  keyword = Keyword.from_name(first) else {
+    known = Keyword.all.map(known => known.name).join(", ")
+    fail BadLine { message: "a line can't begin with \"{first}\", only with one of: {known}" }
+  }
+
+  if keyword.pass != pass { return }
+  match (keyword, words[1..]) {
+    (:junction, [name, elevation, demand]) =>
+      @add_node(name, :junction(number("elevation", elevation)), number("demand", demand))
+    (:reservoir, [name, level]) => @add_node(name, :reservoir(number("level", level)), 0.0)
+    (:pipe, [name, from, to, coefficient, exponent]) =>
+      @add_link(name, from, to, :pipe(parse_pipe(coefficient, exponent)))
+    (:pump, [name, from, to, _, _, ..]) => @add_link(name, from, to, :pump(parse_pump(words[4..])))
+    (:valve, [name, from, to, "open"]) => @add_link(name, from, to, :open_valve)
+    (:valve, [name, from, to, "closed"]) => @add_link(name, from, to, :closed_valve)
+    else => fail BadLine { message: "expected: {keyword.name} {keyword.operands}" }
+  }
+}
+
+fn Reader.add_node(edit self, name: Str, kind: NodeKind, demand: F64) {
+  check_name(name)
+  if @node_positions.has(name) {
+    fail BadLine { message: "there's already a junction or reservoir named {name}" }
+  }
+
+  @node_positions[name] = @nodes.size
+  @nodes.push(Node { name, kind })
+  @base_demands.push(demand)
+}
+
+fn Reader.add_link(edit self, name: Str, from: Str, to: Str, take kind: LinkKind) {
+  check_name(name)
+  if not @link_names.add(name) {
+    fail BadLine { message: "there's already a pipe, pump or valve named {name}" }
+  }
+
+  if from == to { fail BadLine { message: "{name} joins {from} to itself" } }
+  @links.push(Link { name, from: @find_node(from), to: @find_node(to), kind })
+}
+
+fn Reader.find_node(self, name: Str) -> Size {
+  @node_positions.get(name)
+    else fail BadLine { message: "there's no junction or reservoir named {name}" }
+}
+
+// Reports print names as they are.
+fn check_name(name: Str) {
+  if name.char_list().any(char => char.is_unsafe_to_print()) {
+    fail BadLine { message: "a name can't hold a control character" }
+  }
+}
+
+fn parse_pipe(coefficient: Str, exponent: Str) -> Pipe {
+  pipe = Pipe {
+    coefficient: number("coefficient", coefficient),
+    exponent: number("exponent", exponent),
+  }
+
+  if pipe.coefficient < 0.0 {
+    fail BadLine { message: "the coefficient can't be negative" }
+  }
+
+  if pipe.exponent <= 0.0 { fail BadLine { message: "the exponent has to be above 0" } }
+  pipe
+}
+
+fn parse_pump(words: [Str]) -> Pump {
+  require words.size >= 2
+
+  var points = List<PumpPoint>()
+  for word in words {
+    (flow, some(head)) = word.cut(':')
+      else fail BadLine { message: "expected FLOW:HEAD, but found \"{word}\"" }
+    point = PumpPoint { flow: number("flow", flow), head: number("head", head) }
+    if points.last() is some(previous) and point.flow <= previous.flow {
+      fail BadLine { message: "the flows in a pump's table have to rise, but {word} doesn't" }
+    }
+
+    points.push(point)
+  }
+
+  Pump { points }
+}
+
+fn number(meaning: Str, word: Str) -> F64 {
+  word.to_float() else fail BadLine { message: "the {meaning} \"{word}\" isn't a finite number" }
+}

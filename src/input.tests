@@ -1,0 +1,58 @@
+test "reads each kind of line, in any order" {
+  input = parse("""
+    pipe P R A 0.5 1.852  # R and A are defined below.
+
+    junction A -3 2e-1
+    reservoir R 60
+    pump U A R 0:50 10:45
+    valve V1 R A open
+    valve V2 A R closed
+    """)
+  points: List<PumpPoint> = [
+    PumpPoint { flow: 0.0, head: 50.0 },
+    PumpPoint { flow: 10.0, head: 45.0 },
+  ]
+
+  expect input.network.nodes
+    == [Node { name: "A", kind: :junction(-3.0) }, Node { name: "R", kind: :reservoir(60.0) }]
+  expect input.network.links == [
+    Link { name: "P", from: 1, to: 0, kind: :pipe(Pipe { coefficient: 0.5, exponent: 1.852 }) },
+    Link { name: "U", from: 0, to: 1, kind: :pump(Pump { points }) },
+    Link { name: "V1", from: 1, to: 0, kind: :open_valve },
+    Link { name: "V2", from: 0, to: 1, kind: :closed_valve },
+  ]
+  expect input.scenarios == [Scenario { name: "base", demands: [0.2, 0.0] }]
+}
+
+// Returns the message for `line`, when it's the fourth in an otherwise good file.
+fn refusal(line: Str) -> Text {
+  _ = parse("reservoir R 60\njunction A 0 1\npipe P R A 1 2\n{line}") catch e {
+    return if e.line_number == 4 { e.message } else { "wrong line" }
+  }
+
+  "accepted"
+}
+
+test refusal {
+  "tank T 5"            => "a line can't begin with \"tank\", only with one of: junction, reservoir, pipe, pump, valve"
+  "junction B 1"        => "expected: junction NAME ELEVATION DEMAND"
+  "reservoir S 1 2"     => "expected: reservoir NAME LEVEL"
+  "junction B 1 nan"    => "the demand \"nan\" isn't a finite number"
+  "reservoir S 1e999"   => "the level \"1e999\" isn't a finite number"
+  "junction R 0 0"      => "there's already a junction or reservoir named R"
+  "junction \u{1b} 0 0" => "a name can't hold a control character"
+  "valve P R A open"    => "there's already a pipe, pump or valve named P"
+  "valve V R A shut"    => "expected: valve NAME FROM TO open|closed"
+  "pipe Q R B 1 2"      => "there's no junction or reservoir named B"
+  "pipe Q A A 1 2"      => "Q joins A to itself"
+  "pipe Q R A -1 2"     => "the coefficient can't be negative"
+  "pipe Q R A 1 0"      => "the exponent has to be above 0"
+  "pipe A R A 0 0.5"    => "accepted"
+  "pump U R A 0:5"      => "expected: pump NAME FROM TO FLOW:HEAD FLOW:HEAD ..."
+  "pump U R A 0:5 7"    => "expected FLOW:HEAD, but found \"7\""
+  "pump U R A 1:5 1:4"  => "the flows in a pump's table have to rise, but 1:4 doesn't"
+}
+
+test "an empty file is refused" {
+  expect parse("# nothing\n") fails InputError { line_number: none, .. }
+}
