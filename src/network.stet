@@ -59,3 +59,19 @@ pub fn Pump.gain_slope(self, flow: F64) -> F64 {
 fn Pump.segment_at(self, flow: F64) -> Size {
   @points[1..@points.size - 1].partition_point(point => point.flow <= flow)
 }
+
+// Returns a rough slope of head loss against flow, for use before any flow is known. It's 0 only
+// for a link whose loss doesn't depend on its flow.
+pub fn Link.resistance(self) -> F64 {
+  match @kind {
+    // This is the slope from the origin to where the pipe loses one unit of head.
+    :pipe(pipe) => pipe.coefficient.pow(1.0 / pipe.exponent)
+    :pump(pump) => {
+      first = pump.points[0]
+      var spread = 0.0
+      for point in pump.points { spread = max(spread, (point.head - first.head).abs()) }
+      spread / (pump.points[pump.points.size - 1].flow - first.flow)
+    }
+    :open_valve | :closed_valve => 0.0
+  }
+}
