@@ -36,6 +36,19 @@ pub fn Link.head_loss(self, flow: F64) -> F64 {
   }
 }
 
+pub fn Network.head_losses(self, flows: [F64]) -> List<F64> {
+  List.filled_by(@links.size, at => @links[at].head_loss(flows[at]))
+}
+
+// Returns the derivative of `head_loss`.
+pub fn Link.loss_slope(self, flow: F64) -> F64 {
+  match @kind {
+    :pipe(pipe) => pipe.coefficient * pipe.exponent * flow.abs().pow(pipe.exponent - 1.0)
+    :pump(pump) => -pump.gain_slope(flow)
+    :open_valve | :closed_valve => 0.0
+  }
+}
+
 // Friction opposes the flow, whichever way it runs.
 pub fn Pipe.head_loss(self, flow: F64) -> F64 {
   loss = @coefficient * flow.abs().pow(@exponent)
@@ -48,7 +61,7 @@ pub fn Pump.head_gain(self, flow: F64) -> F64 {
 }
 
 // Returns the head gained for each extra unit of flow, which is negative for most pumps.
-pub fn Pump.gain_slope(self, flow: F64) -> F64 {
+fn Pump.gain_slope(self, flow: F64) -> F64 {
   segment = @segment_at(flow)
   left = @points[segment]
   right = @points[segment + 1]

@@ -83,6 +83,8 @@ fn add_candidates(
   }
 }
 
+pub fn Tree.links(self) -> List<Size> { @branches.map(branch => branch.link) }
+
 // Keeps the chords' flows, and sets the tree's so that every junction balances.
 pub fn Tree.balance(self, network: Network, demands: [F64], edit flows: [F64]) {
   var needs = copy demands

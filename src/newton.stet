@@ -1,0 +1,191 @@
+// Damped Newton iteration on the flows in the chords.
+//
+// The tree balances every junction at every stage, so all that's left to remove is the head by
+// which each chord's loop misses. The sum of those misses is the "error".
+import math
+import ./linear { Plan }
+import ./network { Link, Network }
+import ./tree { Tree }
+
+// `length` is the share of the full Newton step that was taken, and `error` is what it left.
+pub data Step { length: F64, error: F64 }
+pub data Run { flows: List<F64>, first_error: F64, steps: List<Step>, ending: Ending }
+pub type Ending = settled | stalled | out_of_iterations
+
+// A step is halved at most this often. By then it's lost in the rounding of the full step.
+const max_halvings = 53
+
+// Iterates until the error is at most `target`, or is no more than rounding would leave. Whether
+// the result is good enough is for the caller to judge.
+pub fn iterate(
+  network: Network,
+  tree: Tree,
+  demands: [F64],
+  target: F64,
+  max_iterations: Size,
+) -> Run {
+  // No step makes the error worse.
+  claim is_falling(result.first_error, result.steps)
+  claim result.steps.size <= max_iterations
+
+  plan = Plan.new(
+    network.nodes.map(node => node.is_reservoir()),
+    network.links.map(link => (link.from, link.to)),
+  )
+
+  problem = Problem { network, tree, demands, plan }
+  var current = problem.first_guess(), steps = List<Step>()
+  first_error = current.error
+  var ending = Ending.settled
+  while not current.error <= max(target, current.noise) {
+    invariant is_falling(first_error, steps) and steps.size <= max_iterations
+    invariant identical(current.error, error_before(first_error, steps, steps.size))
+
+    if steps.size >= max_iterations {
+      ending = :out_of_iterations
+      break
+    }
+
+    some((length, next)) = problem.damped_step(current) else {
+      ending = :stalled
+      break
+    }
+
+    steps.push(Step { length, error: next.error })
+    current = next
+  }
+
+  Run { flows: current.flows, first_error, steps, ending }
+}
+
+pub spec fn is_falling(first_error: F64, steps: [Step]) -> Bool {
+  every at in 0..steps.size { steps[at].error < error_before(first_error, steps, at) }
+}
+
+pub spec fn error_before(first_error: F64, steps: [Step], at: Int) -> F64 {
+  if 0 < at <= steps.size { steps[at - 1].error } else { first_error }
+}
+
+type Problem { network: read Network, tree: read Tree, demands: [F64], plan: Plan }
+
+// `flows` has an entry for each link, and `misses` has one for each chord. `noise` is the error
+// that rounding the heads could cause by itself.
+type Estimate { flows: List<F64>, misses: List<F64>, error: F64, noise: F64 }
+
+// Solves the network as if each link's loss were a straight line. Newton's method can't start from
+// no flow, since a pipe has no slope there.
+fn Problem.first_guess(self) -> Estimate {
+  var flows = List.filled(@network.links.size, 0.0)
+  @tree.balance(@network, @demands, edit flows)
+  slopes = @network.links.map(link => link.resistance())
+  losses =
+    List.filled_by(flows.size, at => straight_loss(@network.links[at], slopes[at], flows[at]))
+  misses = @misses(@tree.heads(@network, losses), losses)
+  @moved(flows, @corrections(misses, slopes), 1.0)
+}
+
+// The line goes through the origin for a pipe, and through the end of its table for a pump.
+fn straight_loss(link: Link, slope: F64, flow: F64) -> F64 {
+  :pump(pump) = link.kind else return slope * flow
+  last = pump.points[pump.points.size - 1]
+  slope * (flow - last.flow) - last.head
+}
+
+// Returns a step that lowers the error, with its length, or none if it can't find one.
+fn Problem.damped_step(self, current: Estimate) -> (F64, Estimate)? {
+  claim if result is some((_, next)) { next.error < current.error }
+
+  links = @network.links
+  var slopes = List.filled_by(links.size, at => usable_slope(links[at], current.flows[at]))
+  if @search_line(current, @corrections(current.misses, slopes)) is some(step) { return step }
+
+  // At a corner or on a level stretch of a pump's table, the slope at one flow can point nowhere
+  // useful. The whole table's slope may do better.
+  for at, link in links {
+    if link.kind is :pump(_) { slopes[at] = link.resistance() }
+  }
+
+  @search_line(current, @corrections(current.misses, slopes))
+}
+
+// Halves the step until it lowers the error, and then for as long as that lowers it further. The
+// second part stops the flows from swinging to and fro with hardly any gain.
+fn Problem.search_line(self, current: Estimate, corrections: [F64]) -> (F64, Estimate)? {
+  claim if result is some((_, next)) { next.error < current.error }
+
+  var best: (F64, Estimate)? = none, lowest = current.error, length = 1.0
+  for _ in 0..=max_halvings {
+    invariant if best is some((_, kept)) { kept.error < current.error }
+    invariant identical(lowest, current.error) or lowest < current.error
+
+    next = @moved(current.flows, corrections, length)
+    if next.error < lowest {
+      lowest = next.error
+      best = (length, next)
+    } else if best is not none {
+      break
+    }
+
+    length /= 2.0
+  }
+
+  best
+}
+
+// Returns the slope of the link's loss, kept away from 0 and infinity, which it reaches at zero
+// flow or on a level stretch of a pump's table. That only affects the steps, and never the answer.
+fn usable_slope(link: Link, flow: F64) -> F64 {
+  resistance = link.resistance()
+  if resistance == 0.0 { return 0.0 }
+  slope = link.loss_slope(flow)
+  if slope.abs() < resistance * 1e-6 { resistance * 1e-6 } else { min(slope, resistance * 1e12) }
+}
+
+// Returns the change in each chord's flow that would close every loop, if each link's loss followed
+// the given slope. It's solved in terms of the nodes' heads, because that matrix is sparse.
+fn Problem.corrections(self, misses: [F64], slopes: [F64]) -> List<F64> {
+  var conductances = slopes.map(slope => if slope == 0.0 { 0.0 } else { 1.0 / slope })
+
+  // A link with no resistance holds its ends at the same head, if it's in the tree. If it's a
+  // chord, no flow can change its loop's miss, so it's left at zero, as a closed valve is.
+  var largest = 1.0
+  for conductance in conductances { largest = max(largest, conductance.abs()) }
+  for link in @tree.links() {
+    if slopes[link] == 0.0 { conductances[link] = largest * 1e20 }
+  }
+
+  var supplies = List.filled(@network.nodes.size, 0.0)
+  for at, chord in @tree.chords {
+    supplies[@network.links[chord].from] -= conductances[chord] * misses[at]
+    supplies[@network.links[chord].to] += conductances[chord] * misses[at]
+  }
+
+  rises = @plan.solve(conductances, supplies)
+  List.filled_by(@tree.chords.size, at => {
+    chord = @tree.chords[at]
+    link = @network.links[chord]
+    conductances[chord] * (rises[link.from] - rises[link.to] + misses[at])
+  })
+}
+
+fn Problem.moved(self, take flows: List<F64>, corrections: [F64], length: F64) -> Estimate {
+  for at, chord in @tree.chords { flows[chord] += length * corrections[at] }
+  @tree.balance(@network, @demands, edit flows)
+  losses = @network.head_losses(flows)
+  heads = @tree.heads(@network, losses)
+  misses = @misses(heads, losses)
+  error = math.sum_of(misses, miss => miss.abs())
+  noise = 4.0 * F64.epsilon() * math.sum_of(@tree.chords, chord => {
+    heads[@network.links[chord].from].abs() + heads[@network.links[chord].to].abs()
+  })
+
+  Estimate { flows, misses, error, noise }
+}
+
+// Returns the head that's left over in each chord's loop.
+fn Problem.misses(self, heads: [F64], losses: [F64]) -> List<F64> {
+  @tree.chords.map(chord => {
+    link = @network.links[chord]
+    heads[link.from] - heads[link.to] - losses[chord]
+  })
+}

@@ -1,0 +1,77 @@
+import ./input
+import ./samples
+
+fn run(text: Str, max_iterations: Size = 100) -> Run {
+  parsed = input.parse(text)
+  tree = Tree.span(parsed.network)
+  iterate(parsed.network, tree, parsed.scenarios[0].demands, 1e-9, max_iterations)
+}
+
+fn has_flows(text: Str, expected: [F64]) -> Bool {
+  flows = run(text).flows
+  flows.size == expected.size
+    and List.filled_by(flows.size, at => flows[at] - expected[at]).all(miss => miss.abs() < 1e-6)
+}
+
+test "parallel pipes share a demand, even if one is drawn backward" {
+  // Both lose the same head: 1 * 6^2 = 4 * 3^2.
+  expect has_flows("reservoir R 50\njunction A 0 9\npipe P R A 1 2\npipe Q A R 4 2", [6.0, -3.0])
+}
+
+test "water runs from the higher reservoir to the lower" {
+  expect has_flows("reservoir R 10\nreservoir S 60\npipe P R S 2 2", [-5.0])
+}
+
+test "a balanced bridge carries nothing" {
+  bridge = """
+    reservoir R 50
+    junction A 0 0
+    junction B 0 0
+    junction C 0 9
+    pipe RA R A 1 2
+    pipe RB R B 4 2
+    pipe AC A C 2 2
+    pipe BC B C 8 2
+    pipe AB A B 100 1.852
+    """
+  expect has_flows(bridge, [6.0, 3.0, 6.0, 3.0, 0.0])
+}
+
+test "still water stays still" {
+  expect has_flows(
+    "reservoir R 5\nreservoir S 5\njunction A 0 0\npipe P R A 1 2\npipe Q A S 3 1.852",
+    [0.0, 0.0],
+  )
+}
+
+fn lift_to(level: Int) -> Text {
+  "reservoir R 0\nreservoir S {level}\njunction A 0 0\n"
+    + "pump U R A 0:50 10:45 20:25\npipe P A S 0.2 1"
+}
+
+test "a pump settles where its table meets the lift, and runs backward if that's too high" {
+  expect has_flows(lift_to(32), [15.0, 15.0])    // 35 = 32 + 0.2 * 15
+  expect has_flows(lift_to(57), [-10.0, -10.0])  // 55 = 57 - 0.2 * 10
+}
+
+test "a step that would overshoot is shortened" {
+  // The first guess is a flow of 0.001, and a full step from there would go to over 300.
+  result = run("reservoir R 0.001\nreservoir S 0\npipe P R S 1 3")
+  expect result.steps[0].length < 0.001
+  expect result.ending == :settled and result.flows[0].is_near(0.1, 1e-6)
+}
+
+test "it stops when there's no solution, or no iterations are left" {
+  expect run("reservoir R 5\nreservoir S 0\nvalve V R S open").ending == :stalled
+  expect run("reservoir R 50\nreservoir S 0\npipe P R S 1 2", 2).ending == :out_of_iterations
+}
+
+test "a flow doesn't swing around zero when an exponent is below 1" {
+  result = run("reservoir R 5\nreservoir S 5\njunction A 0 1\npipe P R A 1e-4 2\npipe Q A S 1 0.5")
+  expect result.ending == :settled and result.steps.size < 20
+}
+
+test "random networks settle" (seed: u32) {
+  result = run(samples.random_network(seed, each(2, 5, 40)))
+  expect result.ending == :settled
+}
