@@ -1,0 +1,168 @@
+// Decides whether flows have converged. It knows nothing of how they were found.
+//
+// A network has far too many loops to try one by one, and if each of a few is within a tolerance,
+// a larger one that's made from them may not be. So this takes a head for each node, and adds up
+// how far each open link's loss is from the drop between its ends. Around a loop the drops cancel,
+// and between two reservoirs they add up to the difference in level. So no loop or path can miss
+// by more than that sum, whatever the heads are.
+import ./network { Link, Network }
+
+pub data Tolerances { flow: F64, head: F64 }
+
+pub type Audit {
+  // For each node, how far its flows may be from balancing. That's 0 for a reservoir.
+  pub readonly imbalances: List<F64>,
+  // For each link, how far its loss may be from the drop in head. That's 0 for a closed valve.
+  pub readonly mismatches: List<F64>,
+  // No loop, and no path between reservoirs, misses by more than this.
+  pub readonly loop_error: F64,
+  pub readonly has_passed: Bool,
+}
+
+pub fn Audit.of(
+  network: Network,
+  demands: [F64],
+  flows: [F64],
+  heads: [F64],
+  tolerances: Tolerances,
+) -> Audit {
+  require flows.size == network.links.size
+  require demands.size == network.nodes.size, heads.size == network.nodes.size
+
+  claim if result.has_passed { junctions_balance(network, demands, flows, tolerances.flow) }
+  claim if result.has_passed { loops_close(network, flows, heads, tolerances.head) }
+
+  imbalances = junction_imbalances(network, demands, flows)
+  (mismatches, loop_error) = link_mismatches(network, flows, heads)
+
+  // Each test is written so that a NaN fails it.
+  has_passed = imbalances.all(imbalance => imbalance <= tolerances.flow)
+    and loop_error <= tolerances.head
+    and are_closed_valves_dry(network, flows)
+    and are_levels_kept(network, heads)
+  Audit { imbalances, mismatches, loop_error, has_passed }
+}
+
+// Returns the size of a computed sum, plus an allowance for the rounding in terms whose sizes add
+// up to `bulk`. Without that, a huge flow or head could hide a small error.
+fn with_rounding(sum: F64, bulk: F64) -> F64 {
+  claim if result == result { sum.abs() <= result }
+
+  max(sum.abs(), sum.abs() + 2.0 * F64.epsilon() * bulk)
+}
+
+fn junction_imbalances(network: Network, demands: [F64], flows: [F64]) -> List<F64> {
+  require flows.size == network.links.size, demands.size == network.nodes.size
+
+  claim result.size == network.nodes.size
+  claim every node in 0..result.size {
+    if not network.nodes[node].is_reservoir() and result[node] == result[node] {
+      (net_inflow(network.links, flows, node, flows.size) - demands[node]).abs() <= result[node]
+    }
+  }
+
+  var inflows = List.filled(demands.size, 0.0), bulks = demands.map(demand => demand.abs())
+  for at, link in network.links {
+    invariant inflows.size == demands.size
+    invariant every node in 0..demands.size {
+      identical(inflows[node], net_inflow(network.links, flows, node, at))
+    }
+
+    inflows[link.from] -= flows[at]
+    inflows[link.to] += flows[at]
+    for end in [link.from, link.to] { bulks[end] += flows[at].abs() + inflows[end].abs() }
+  }
+
+  List.filled_by(demands.size, node => {
+    if network.nodes[node].is_reservoir() { return 0.0 }
+    with_rounding(inflows[node] - demands[node], bulks[node])
+  })
+}
+
+// Returns each link's mismatch, and their sum.
+fn link_mismatches(network: Network, flows: [F64], heads: [F64]) -> (List<F64>, F64) {
+  require flows.size == network.links.size
+
+  claim if result.1 == result.1 {
+    total_mismatch(network.links, flows, heads, flows.size) <= result.1
+  }
+
+  var mismatches = List.filled(flows.size, 0.0), total = 0.0, total_bulk = 0.0
+  for at, link in network.links {
+    invariant identical(total, total_mismatch(network.links, flows, heads, at))
+
+    if not link.is_open() { continue }
+    loss = link.head_loss(flows[at])
+    mismatch = heads[link.from] - heads[link.to] - loss
+    bulk = heads[link.from].abs() + heads[link.to].abs() + loss.abs()
+    mismatches[at] = with_rounding(mismatch, bulk)
+    total += mismatch.abs()
+    total_bulk += bulk
+  }
+
+  (mismatches, with_rounding(total, total_bulk))
+}
+
+fn are_closed_valves_dry(network: Network, flows: [F64]) -> Bool {
+  for at, link in network.links {
+    if not link.is_open() and flows[at] != 0.0 { return false }
+  }
+
+  true
+}
+
+fn are_levels_kept(network: Network, heads: [F64]) -> Bool {
+  for at, node in network.nodes {
+    if node.kind is :reservoir(level) and heads[at] != level { return false }
+  }
+
+  true
+}
+
+// The rules, as the claims state them.
+
+pub spec fn junctions_balance(
+  network: Network,
+  demands: [F64],
+  flows: [F64],
+  tolerance: F64,
+) -> Bool {
+  flows.size == network.links.size
+    and demands.size == network.nodes.size
+    and (every at in 0..flows.size {
+      if network.links[at].kind is :closed_valve { flows[at] == 0.0 }
+    })
+    and every node in 0..demands.size {
+      if network.nodes[node].kind is :junction(_) {
+        (net_inflow(network.links, flows, node, flows.size) - demands[node]).abs() <= tolerance
+      }
+    }
+}
+
+pub spec fn loops_close(network: Network, flows: [F64], heads: [F64], tolerance: F64) -> Bool {
+  flows.size == network.links.size
+    and heads.size == network.nodes.size
+    and total_mismatch(network.links, flows, heads, flows.size) <= tolerance
+    and every node in 0..heads.size {
+      if network.nodes[node].kind is :reservoir(level) { heads[node] == level }
+    }
+}
+
+// What the first `count` links bring to a node, less what they take from it.
+pub spec fn net_inflow(links: [Link], flows: [F64], node: Int, count: Int) -> F64 {
+  if count <= 0 or count > links.size or count > flows.size { return 0.0 }
+  link = links[count - 1]
+  before = net_inflow(links, flows, node, count - 1)
+  after_leaving = if link.from == node { before - flows[count - 1] } else { before }
+  if link.to == node { after_leaving + flows[count - 1] } else { after_leaving }
+}
+
+// The sum, over the first `count` links, of how far an open one's loss is from its drop in head.
+pub spec fn total_mismatch(links: [Link], flows: [F64], heads: [F64], count: Int) -> F64 {
+  if count <= 0 or count > links.size or count > flows.size { return 0.0 }
+  link = links[count - 1]
+  before = total_mismatch(links, flows, heads, count - 1)
+  if link.kind is :closed_valve { return before }
+  if link.from >= heads.size or link.to >= heads.size { return F64.nan() }
+  before + (heads[link.from] - heads[link.to] - link.head_loss(flows[count - 1])).abs()
+}
