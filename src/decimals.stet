@@ -1,0 +1,27 @@
+// Writes numbers for people to read.
+import printf
+
+pub const max_places = 20
+pub type Places = Int where 0 <= it <= max_places
+
+// Returns the fewest decimal places that show a difference as small as `tolerance`.
+pub fn places_for(tolerance: F64) -> Places {
+  for places in 0..max_places {
+    if F64.from_decimal(1, -places) <= tolerance { return places }
+  }
+
+  max_places
+}
+
+// A number that rounds to zero gets no minus sign, which would suggest a reversed flow.
+pub fn fixed(number: F64, places: Places) -> Text {
+  text = number.to_fixed(places)
+  if text.to_float() == 0.0 { text.trim_prefix("-") } else { text }
+}
+
+// Three significant digits, which is enough for an error.
+pub fn brief(number: F64) -> Text { printf.format_double(number, 'g', 3) }
+
+expect [5.0, 0.5, 0.001, 0.002, 1e-6, 1e-30].map(places_for) == [0, 1, 3, 3, 6, 20]
+expect fixed(-0.004, 2) == "0.00" and fixed(-0.006, 2) == "-0.01"
+expect brief(12.345) == "12.3" and brief(1e-7) == "1e-07"

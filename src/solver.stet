@@ -1,0 +1,93 @@
+// Solves one scenario, and judges the flows as they'll be printed.
+import ./audit { Audit, Tolerances, junctions_balance, loops_close }
+import ./decimals
+import ./network { Network }
+import ./newton
+import ./offenders { Offenders }
+import ./tree { Tree }
+
+pub data Settings { tolerances: Tolerances, max_iterations: Size }
+pub data Outcome { run: newton.Run, verdict: Verdict }
+pub type Verdict = converged(Solution) | failed(Offenders)
+
+// Only `solve` can make one of these.
+pub type Solution {
+  pub readonly printed_flows: List<Text>,
+  pub readonly flows: List<F64>,
+  pub readonly heads: List<F64>,
+  pub readonly audit: Audit,
+}
+
+pub spec fn is_solved(
+  network: Network,
+  demands: [F64],
+  solution: Solution,
+  tolerances: Tolerances,
+) -> Bool {
+  reads_as(solution.printed_flows, solution.flows)
+    and junctions_balance(network, demands, solution.flows, tolerances.flow)
+    and loops_close(network, solution.flows, solution.heads, tolerances.head)
+}
+
+pub spec fn reads_as(printed: [Text], flows: [F64]) -> Bool {
+  printed.size == flows.size and every at in 0..flows.size { printed[at].to_float() == flows[at] }
+}
+
+// The iteration aims this far below the head tolerance. That costs about one more step, leaves room
+// to round the flows, and settles those in loops that lose very little head.
+const target_share = 1e-6
+
+pub fn solve(network: Network, tree: Tree, demands: [F64], settings: Settings) -> Outcome {
+  claim if result.verdict is :converged(solution) {
+    is_solved(network, demands, solution, settings.tolerances)
+  }
+
+  tolerances = settings.tolerances
+  target = tolerances.head * target_share
+  run = newton.iterate(network, tree, demands, target, settings.max_iterations)
+  unrounded = Audit.of(
+    network,
+    demands,
+    run.flows,
+    tree.heads(network, network.head_losses(run.flows)),
+    tolerances,
+  )
+  if not unrounded.has_passed {
+    return Outcome { verdict: :failed(Offenders.of(network, tree, unrounded, tolerances)), run }
+  }
+
+  // Rounding can undo convergence, so flows get as many decimal places as it takes.
+  for places in decimals.places_for(tolerances.flow) + 1..=decimals.max_places {
+    printed = run.flows.map(flow => decimals.fixed(flow, places))
+    if judge(network, tree, demands, printed, tolerances) is some(solution) {
+      return Outcome { run, verdict: :converged(solution) }
+    }
+  }
+
+  solution = judge(network, tree, demands, run.flows.map(flow => "{flow}"), tolerances)
+    else panic("a flow that's printed in full reads back the same")
+  Outcome { run, verdict: :converged(solution) }
+}
+
+// Works everything out again from the printed flows alone. Returns none if they fail the audit.
+fn judge(
+  network: Network,
+  tree: Tree,
+  demands: [F64],
+  take printed_flows: List<Text>,
+  tolerances: Tolerances,
+) -> Solution? {
+  claim if result is some(solution) { is_solved(network, demands, solution, tolerances) }
+
+  var flows = List<F64>()
+  for at, printed in printed_flows {
+    invariant reads_as(printed_flows[..at], flows)
+
+    flows.push(try printed.to_float())
+  }
+
+  heads = tree.heads(network, network.head_losses(flows))
+  audit = Audit.of(network, demands, flows, heads, tolerances)
+  if not audit.has_passed { return none }
+  Solution { printed_flows, flows, heads, audit }
+}
