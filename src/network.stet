@@ -88,3 +88,11 @@ pub fn Link.resistance(self) -> F64 {
     :open_valve | :closed_valve => 0.0
   }
 }
+
+pub fn LinkKind.noun(self) -> Str {
+  match self {
+    :pipe(_) => "pipe"
+    :pump(_) => "pump"
+    :open_valve | :closed_valve => "valve"
+  }
+}

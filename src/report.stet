@@ -1,0 +1,145 @@
+// Words the results for one scenario.
+import unicode
+import ./audit { Tolerances }
+import ./decimals { as_given, brief, fixed }
+import ./network { Network, Scenario }
+import ./offenders { Offender, Offenders }
+import ./sections { Section }
+import ./solver { Outcome, Solution }
+
+pub fn describe(
+  network: Network,
+  scenario: Scenario,
+  outcome: Outcome,
+  tolerances: Tolerances,
+) -> Text {
+  var text = verdict(network, scenario, outcome, tolerances)
+  if outcome.verdict is :converged(solution) {
+    places = decimals.places_for(tolerances.head)
+    text.add("\n" + link_table(network, solution, places))
+    text.add("\n" + node_table(network, scenario, solution, places))
+  }
+
+  text
+}
+
+fn verdict(network: Network, scenario: Scenario, outcome: Outcome, tolerances: Tolerances) -> Text {
+  iterations = outcome.run.steps.size.with_noun("iteration")
+  match outcome.verdict {
+    :converged(solution) => {
+      imbalance = solution.audit.imbalances.max() else panic("a network has a node")
+      """
+        Scenario {scenario.name} converged after {iterations}. Recomputed from the flows as printed:
+          every junction balances to within {brief(imbalance)} (tolerance {as_given(tolerances.flow)})
+          every loop and path between reservoirs closes to within {brief(solution.audit.loop_error)} (tolerance {as_given(tolerances.head)})
+
+        """
+    }
+    :failed(offenders) => {
+      reason = match outcome.run.ending {
+        :settled => "the numbers are too large, or the tolerances too tight, for the arithmetic"
+        :stalled => "no step made the error smaller"
+        :out_of_iterations => "it reached --max-iterations"
+      }
+
+      "Scenario {scenario.name} FAILED after {iterations}: {reason}.\n"
+        + blame(network, offenders, tolerances)
+    }
+  }
+}
+
+fn blame(network: Network, offenders: Offenders, tolerances: Tolerances) -> Text {
+  var text = ""
+  if not offenders.junctions.is_empty() {
+    text.add("Junctions are out of balance (tolerance {as_given(tolerances.flow)}). The worst:\n")
+    for offender in offenders.junctions { text.add(offender_line(network, offender)) }
+  }
+
+  if not offenders.loops.is_empty() {
+    text.add("Heads miss by {brief(offenders.loop_error)} in all ")
+    text.add("(tolerance {as_given(tolerances.head)}). The worst:\n")
+    for offender in offenders.loops { text.add(offender_line(network, offender)) }
+  }
+
+  text
+}
+
+fn offender_line(network: Network, offender: Offender) -> Text {
+  place = match offender.place {
+    :junction(node) => "at junction {network.nodes[node].name}"
+    :link(link) => "along {network.links[link].kind.noun()} {network.links[link].name}"
+    :route(route) => {
+      start = network.nodes[route.start].name
+      links = link_names(network, route.links)
+      if route.start == route.end {
+        "around the loop from {start} through {links}"
+      } else {
+        "from reservoir {start} to reservoir {network.nodes[route.end].name} through {links}"
+      }
+    }
+  }
+
+  "  {brief(offender.miss)} {place}\n"
+}
+
+fn link_table(network: Network, solution: Solution, places: decimals.Places) -> Text {
+  var rows: List<List<Text>> = [["kind", "link", "from", "to", "flow", "head loss"]]
+  for at, link in network.links {
+    rows.push([
+      link.kind.noun(),
+      link.name,
+      network.nodes[link.from].name,
+      network.nodes[link.to].name,
+      solution.printed_flows[at],
+      if link.is_open() { fixed(link.head_loss(solution.flows[at]), places) } else { "closed" },
+    ])
+  }
+
+  unicode.format_table(rows, [:left, :left, :left, :left, :right, :right])
+}
+
+fn node_table(
+  network: Network,
+  scenario: Scenario,
+  solution: Solution,
+  places: decimals.Places,
+) -> Text {
+  var rows: List<List<Text>> = [["kind", "node", "elevation", "demand", "head", "pressure"]]
+  for at, node in network.nodes {
+    head = solution.heads[at]
+    rows.push(match node.kind {
+      :junction(elevation) => [
+        "junction",
+        node.name,
+        as_given(elevation),
+        as_given(scenario.demands[at]),
+        fixed(head, places),
+        fixed(head - elevation, places),
+      ]
+      :reservoir(_) => ["reservoir", node.name, "-", "-", fixed(head, places), "-"]
+    })
+  }
+
+  unicode.format_table(rows, [:left, :left, :right, :right, :right, :right])
+}
+
+pub fn describe_cut_off(network: Network, sections: [Section]) -> Text {
+  count = sections.size.with_noun("section is", "sections are")
+  var text = "NOT SOLVED: {count} cut off from every reservoir.\n"
+  for section in sections {
+    names = section.junctions.map(node => network.nodes[node].name).join(", ")
+    cause = if section.closed_valves.is_empty() {
+      "no link leads out"
+    } else {
+      "shut in by {link_names(network, section.closed_valves)}"
+    }
+
+    text.add("  {section.junctions.size.with_noun("junction")}: {names} ({cause})\n")
+  }
+
+  text
+}
+
+fn link_names(network: Network, links: [Size]) -> Text {
+  links.map(link => network.links[link].name).join(", ")
+}
