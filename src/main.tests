@@ -1,5 +1,7 @@
 // These tests run the real main on a simulated machine.
 import server/scenarios { CommandResult, run_command, start_command }
+import ./model
+import ./samples
 
 const town: [u8] = embed "../examples/town.net"
 
@@ -108,5 +110,42 @@ test "a reader that goes away ends the tool with 141" with scenarios {
     process = start_command("solve pair")
     process.close_output()
     expect process.wait_for_exit(1m) == 141
+  })
+}
+
+type JunctionCount = Int where 1 <= it <= 7
+
+test "random networks converge, and the model agrees" (seed: u32, size: JunctionCount)
+    with scenarios {
+  file = samples.random_network(seed, size)
+  with_tool(() => {
+    result = run_command("solve -", input: file)
+    expect result.exit_code == 0
+    misses = model.misses(file, result.stdout)
+    expect misses.junction <= 1e-6 and misses.closed_valve == 0.0 and misses.route <= 0.001
+
+    // Each of a link's two pressures is also rounded, by up to half of the last place.
+    expect misses.pressure <= 0.002
+  })
+}
+
+// Loose tolerances and few iterations put many runs near the line between the two verdicts.
+test "a run that's cut short either meets its tolerances or names an offender" (
+  seed: u32,
+  size: JunctionCount,
+) with scenarios {
+  file = samples.random_network(seed, size)
+  with_tool(() => {
+    for limit in 0..4 {
+      options = "--flow-tolerance 0.5 --head-tolerance 0.5 --max-iterations {limit}"
+      result = run_command("solve - {options}", input: file)
+      if result.exit_code == 0 {
+        misses = model.misses(file, result.stdout)
+        expect misses.junction <= 0.5 and misses.closed_valve == 0.0 and misses.route <= 0.5
+      } else {
+        expect result.exit_code == 1 and result.stdout.contains("FAILED")
+        expect result.stdout.contains(" through ") and not result.stdout.contains("pressure")
+      }
+    }
   })
 }

@@ -1,0 +1,110 @@
+// Checks a report as an engineer would, from the spec's words and with none of the program's code.
+// It reads the file and the printed flows, and walks every loop and every path between reservoirs.
+
+// `loss` is worked out from the printed flow.
+data Edge { from: Text, to: Text, loss: F64 }
+type Survey { levels: Map<Text, F64> = Map(), edges: List<Edge> = [] }
+
+// The largest miss of each kind.
+pub data Misses { junction: F64, closed_valve: F64, route: F64, pressure: F64 }
+
+fn number(word: Str) -> F64 { word.to_float() else panic("not a number") }
+
+fn rows(text: Str) -> List<List<Str>> { text.lines().map(line => line.words().list()) }
+
+fn printed(report: Str, kind: Str, name: Str, column: Int) -> F64 {
+  for row in rows(report) {
+    if row.size == 6 and row[0] == kind and row[1] == name { return number(row[column]) }
+  }
+
+  panic("not in the report")
+}
+
+fn pump_gain(words: [Str], flow: F64) -> F64 {
+  points = words.map(word => word.split(':').map(number))
+  var at = 1
+  while at < points.size - 1 and flow > points[at][0] { at += 1 }
+  share = (flow - points[at - 1][0]) / (points[at][0] - points[at - 1][0])
+  (1.0 - share) * points[at - 1][1] + share * points[at][1]
+}
+
+pub fn misses(file: Str, report: Str) -> Misses {
+  var survey = Survey {}, inflows = Map<Text, F64>()
+  var worst = Misses { junction: 0.0, closed_valve: 0.0, route: 0.0, pressure: 0.0 }
+  var heads = Map<Text, F64>()
+  for row in rows(file) {
+    if row[0] == "reservoir" {
+      survey.levels[row[1]] = number(row[2])
+      heads[row[1]] = number(row[2])
+    } else if row[0] == "junction" {
+      heads[row[1]] = number(row[2]) + printed(report, "junction", row[1], 5)
+    } else {
+      flow = printed(report, row[0], row[1], 4)
+      inflows.get_or_insert(row[2], 0.0) -= flow
+      inflows.get_or_insert(row[3], 0.0) += flow
+      if row[4] == "closed" {
+        worst.closed_valve = max(worst.closed_valve, flow.abs())
+        continue
+      }
+
+      loss = match row[0] {
+        "pipe" => (number(row[4]) * flow.abs().pow(number(row[5]))).copysign(flow)
+        "pump" => -pump_gain(row[4..], flow)
+        else => 0.0
+      }
+
+      survey.edges.push(Edge { from: row[2], to: row[3], loss })
+    }
+  }
+
+  for row in rows(file) {
+    if row[0] != "junction" { continue }
+    worst.junction = max(worst.junction, (inflows[row[1]] - number(row[3])).abs())
+  }
+
+  for edge in survey.edges {
+    worst.pressure = max(worst.pressure, (heads[edge.from] - heads[edge.to] - edge.loss).abs())
+  }
+
+  for start, _ in heads {
+    worst.route = max(worst.route, survey.worst_route([start], 0.0))
+  }
+
+  worst
+}
+
+// Returns the largest miss among the loops and the paths that begin with `path`.
+fn Survey.worst_route(self, path: List<Text>, lost: F64) -> F64 {
+  start = path[0]
+  here = path[path.size - 1]
+  var worst = 0.0
+  if @levels.get(start) is some(first) and @levels.get(here) is some(last) {
+    worst = (first - last - lost).abs()
+  }
+
+  for edge in @edges {
+    if edge.from != here and edge.to != here { continue }
+    (next, total) = if edge.from == here {
+      (edge.to, lost + edge.loss)
+    } else {
+      (edge.from, lost - edge.loss)
+    }
+
+    if next == start {
+      worst = max(worst, total.abs())
+    } else if not path.has(next) {
+      worst = max(worst, @worst_route(path + [next], total))
+    }
+  }
+
+  worst
+}
+
+test "the model notices wrong flows" {
+  file =
+    "reservoir R 50\nreservoir S 0\njunction A 0 9\npipe P R A 1 2\npipe Q A R 4 2\npipe T R S 1 1"
+  report = "pipe P R A 6 0\npipe Q A R -2 0\npipe T R S 49 0\njunction A 0 9 14 14"
+  expect misses(file, report)
+    == Misses { junction: 1.0, closed_valve: 0.0, route: 20.0, pressure: 20.0 }
+  expect misses(file, report.replace("-2", "-3")).route == 1.0
+}
