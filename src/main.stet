@@ -4,9 +4,10 @@ import io
 import system
 import ./audit { Tolerances }
 import ./input { Input }
-import ./report
+import ./report { Finding }
 import ./solver { Settings }
 import ./tree { Tree }
+import ./warnings
 
 // Solves the flows and pressures in a looped pipe network.
 data Options {
@@ -59,9 +60,11 @@ fn run(options: Options) -> Answer {
   }
 
   outcome = solver.solve(network, tree, scenarios[0].demands, settings)
+  notes = warnings.list(network, tree, outcome, settings.tolerances)
+  finding = Finding { scenario: scenarios[0], outcome, warnings: notes }
   Answer {
     status: if outcome.verdict is :converged(_) { :converged } else { :not_converged },
-    text: report.describe(network, scenarios[0], outcome, settings.tolerances),
+    text: report.describe(network, finding, settings.tolerances),
   }
 }
 

@@ -89,6 +89,15 @@ test "sections that are cut off are diagnosed, and nothing is solved" with scena
   })
 }
 
+test "a warning is printed with the answer" with scenarios {
+  with_tool(() => {
+    result = run_command("solve -", input: pair.replace("A 4 9", "A 15 9"))
+    expect result.exit_code == 0
+    expect result.stdout.lines()[3]
+      == "Warning: the pressure is negative at 1 junction, and lowest at A (-1.000)."
+  })
+}
+
 fn refused(message: Str) -> CommandResult {
   CommandResult { exit_code: 2, stderr: "loopflow: {message}\n" }
 }

@@ -7,19 +7,23 @@ import ./offenders { Offender, Offenders }
 import ./sections { Section }
 import ./solver { Outcome, Solution }
 
-pub fn describe(
-  network: Network,
-  scenario: Scenario,
-  outcome: Outcome,
-  tolerances: Tolerances,
-) -> Text {
-  var text = verdict(network, scenario, outcome, tolerances)
-  if outcome.verdict is :converged(solution) {
+// All that's known about one scenario.
+pub data Finding { scenario: Scenario, outcome: Outcome, warnings: List<Text> }
+
+pub fn describe(network: Network, finding: Finding, tolerances: Tolerances) -> Text {
+  var text = summary(network, finding, tolerances)
+  if finding.outcome.verdict is :converged(solution) {
     places = decimals.places_for(tolerances.head)
     text.add("\n" + link_table(network, solution, places))
-    text.add("\n" + node_table(network, scenario, solution, places))
+    text.add("\n" + node_table(network, finding.scenario, solution, places))
   }
 
+  text
+}
+
+fn summary(network: Network, finding: Finding, tolerances: Tolerances) -> Text {
+  var text = verdict(network, finding.scenario, finding.outcome, tolerances)
+  for warning in finding.warnings { text.add("Warning: {warning}.\n") }
   text
 }
 

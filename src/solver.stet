@@ -18,6 +18,18 @@ pub type Solution {
   pub readonly audit: Audit,
 }
 
+pub data JunctionPressure { node: Size, pressure: F64 }
+
+pub fn Solution.pressures(self, network: Network) -> List<JunctionPressure> {
+  var pressures = List<JunctionPressure>()
+  for at, node in network.nodes {
+    :junction(elevation) = node.kind else continue
+    pressures.push(JunctionPressure { node: at, pressure: @heads[at] - elevation })
+  }
+
+  pressures
+}
+
 pub spec fn is_solved(
   network: Network,
   demands: [F64],

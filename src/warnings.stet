@@ -1,0 +1,61 @@
+// Spots what an engineer should know about an answer, even though it meets the tolerances.
+import ./audit { Tolerances }
+import ./decimals { as_given, fixed }
+import ./network { Link, Network, Pump }
+import ./solver { Outcome, Solution }
+import ./tree { Tree }
+
+pub fn list(network: Network, tree: Tree, outcome: Outcome, tolerances: Tolerances) -> List<Text> {
+  var warnings = List<Text>()
+  for link in network.links {
+    if link.kind is :pump(pump) and has_rising_head(pump) {
+      warnings.push(
+        "pump {link.name}'s head rises with its flow in places, "
+          + "so there may be several solutions, or none that can be found"
+      )
+    }
+  }
+
+  :converged(solution) = outcome.verdict else return warnings
+  for at, link in network.links {
+    if pump_warning(link, solution.flows[at], tolerances) is some(text) { warnings.push(text) }
+  }
+
+  for chord in tree.chords {
+    link = network.links[chord]
+    if link.resistance() > 0.0 { continue }
+    warnings.push(
+      "{link.kind.noun()} {link.name} closes a route with no resistance, "
+        + "so any flow through it would do, and it's shown as 0"
+    )
+  }
+
+  if pressure_warning(network, solution, tolerances) is some(text) { warnings.push(text) }
+  warnings
+}
+
+fn has_rising_head(pump: Pump) -> Bool {
+  for at in 1..pump.points.size {
+    if pump.points[at].head > pump.points[at - 1].head { return true }
+  }
+
+  false
+}
+
+fn pump_warning(link: Link, flow: F64, tolerances: Tolerances) -> Text? {
+  :pump(pump) = link.kind else return none
+  low = pump.points[0].flow
+  high = pump.points[pump.points.size - 1].flow
+  if low - tolerances.flow <= flow <= high + tolerances.flow { return none }
+  direction = if flow < 0.0 { "backward, " } else { "" }
+  "pump {link.name} runs {direction}outside its table ({as_given(low)} to {as_given(high)}), "
+    + "so its head is extrapolated"
+}
+
+fn pressure_warning(network: Network, solution: Solution, tolerances: Tolerances) -> Text? {
+  negative = solution.pressures(network).filter(entry => entry.pressure < -tolerances.head)
+  lowest = try negative.min_by(entry => entry.pressure)
+  pressure = fixed(lowest.pressure, decimals.places_for(tolerances.head))
+  "the pressure is negative at {negative.size.with_noun("junction")}, "
+    + "and lowest at {network.nodes[lowest.node].name} ({pressure})"
+}

@@ -1,0 +1,37 @@
+import ./input
+import ./solver { Settings }
+
+fn warnings_for(lines: Str) -> List<Text> {
+  parsed = input.parse("reservoir R 0\n{lines}")
+  tree = Tree.span(parsed.network)
+  settings = Settings { tolerances: Tolerances { flow: 1e-6, head: 1e-3 }, max_iterations: 100 }
+  outcome = solver.solve(parsed.network, tree, parsed.scenarios[0].demands, settings)
+  list(parsed.network, tree, outcome, settings.tolerances)
+}
+
+fn pumped(demand: Int) -> List<Text> {
+  warnings_for("junction A 0 {demand}\npump U R A 0:50 10:45")
+}
+
+test "a pump is only warned of outside its table" {
+  expect pumped(each(0, 5, 10)).is_empty()
+  expect pumped(11) == ["pump U runs outside its table (0 to 10), so its head is extrapolated"]
+  expect pumped(-1)
+    == ["pump U runs backward, outside its table (0 to 10), so its head is extrapolated"]
+}
+
+test "a table with a hump is warned of, whether or not the pump can make the lift" {
+  warnings = warnings_for("reservoir S {each(45, 60)}\npump U R S 0:50 10:52 20:40")
+  expect warnings.size == 1 and warnings[0].starts_with("pump U's head rises with its flow")
+}
+
+test "open valves side by side leave the split between them undecided" {
+  expect warnings_for("junction A 0 1\nvalve V R A open\nvalve W R A open") == [
+    "valve W closes a route with no resistance, so any flow through it would do, and it's shown as 0",
+  ]
+}
+
+test "negative pressures are counted" {
+  expect warnings_for("junction A 1 0\njunction B 2 0\npipe P R A 1 2\npipe Q A B 1 2")
+    == ["the pressure is negative at 2 junctions, and lowest at B (-2.000)"]
+}
