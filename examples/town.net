@@ -22,3 +22,10 @@ pipe  Riser  Tower   School  0.003        1.852
 
 #      NAME    FROM   TO      STATE
 valve  Bypass  Works  Square  closed
+
+#         NAME   FACTOR
+scenario  night  0.25
+scenario  fire   1.5
+
+#       SCENARIO  JUNCTION  DEMAND
+demand  fire      School    70

@@ -1,7 +1,9 @@
 // Reads a network file. README.md describes the format.
 import ./network { Link, LinkKind, Network, Node, NodeKind, Pipe, Pump, PumpPoint, Scenario }
 
-// The first scenario is "base", which has the demands on the junctions' own lines.
+pub const base_name = "base"
+
+// The first scenario is the base one, which has the demands on the junctions' own lines.
 pub data Input { network: Network, scenarios: List<Scenario> }
 
 pub data InputError { line_number: Int?, message: Text }
@@ -15,10 +17,12 @@ type Reader {
   base_demands: List<F64> = [],
   node_positions: Map<Text, Size> = Map(),
   link_names: Set<Text> = Set(),
+  scenarios: Map<Text, Scenario> = Map(),  // All but the base one.
+  overridden: Set<(Text, Size)> = Set(),
 }
 
 // Lines may come in any order, so names are defined in one pass and used in a later one.
-type Pass = definitions | uses
+type Pass = definitions | uses | overrides
 
 pub fn parse(text: Str) -> Input {
   var reader = Reader {}
@@ -35,10 +39,9 @@ pub fn parse(text: Str) -> Input {
     fail InputError { line_number: none, message: "there are no junctions or reservoirs" }
   }
 
-  Input {
-    network: Network { nodes: reader.nodes, links: reader.links },
-    scenarios: [Scenario { name: "base", demands: reader.base_demands }],
-  }
+  var scenarios: List<Scenario> = [Scenario { name: base_name, demands: reader.base_demands }]
+  scenarios.append(reader.scenarios.values())
+  Input { network: Network { nodes: reader.nodes, links: reader.links }, scenarios }
 }
 
 table Keyword | pass: Pass   | operands: Str {
@@ -47,6 +50,8 @@ table Keyword | pass: Pass   | operands: Str {
   pipe        | :uses        | "NAME FROM TO COEFFICIENT EXPONENT"
   pump        | :uses        | "NAME FROM TO FLOW:HEAD FLOW:HEAD ..."
   valve       | :uses        | "NAME FROM TO open|closed"
+  scenario    | :uses        | "NAME FACTOR"
+  demand      | :overrides   | "SCENARIO JUNCTION DEMAND"
 }
 
 fn Reader.read_line(edit self, pass: Pass, words: [Str]) {
@@ -66,6 +71,9 @@ fn Reader.read_line(edit self, pass: Pass, words: [Str]) {
     (:pump, [name, from, to, _, _, ..]) => @add_link(name, from, to, :pump(parse_pump(words[4..])))
     (:valve, [name, from, to, "open"]) => @add_link(name, from, to, :open_valve)
     (:valve, [name, from, to, "closed"]) => @add_link(name, from, to, :closed_valve)
+    (:scenario, [name, factor]) => @add_scenario(name, number("factor", factor))
+    (:demand, [scenario, junction, demand]) =>
+      @override_demand(scenario, junction, number("demand", demand))
     else => fail BadLine { message: "expected: {keyword.name} {keyword.operands}" }
   }
 }
@@ -89,6 +97,36 @@ fn Reader.add_link(edit self, name: Str, from: Str, to: Str, take kind: LinkKind
 
   if from == to { fail BadLine { message: "{name} joins {from} to itself" } }
   @links.push(Link { name, from: @find_node(from), to: @find_node(to), kind })
+}
+
+fn Reader.add_scenario(edit self, name: Str, factor: F64) {
+  check_name(name)
+  if name == base_name or @scenarios.has(name) {
+    fail BadLine { message: "there's already a scenario named {name}" }
+  }
+
+  if factor < 0.0 { fail BadLine { message: "the factor can't be negative" } }
+  demands = @base_demands.map(demand => demand * factor)
+  if not demands.all(demand => demand.is_finite()) {
+    fail BadLine { message: "the factor makes a demand too large" }
+  }
+
+  @scenarios[name] = Scenario { name, demands }
+}
+
+fn Reader.override_demand(edit self, name: Str, junction: Str, demand: F64) {
+  node = @find_node(junction)
+  if @nodes[node].is_reservoir() {
+    fail BadLine { message: "{junction} is a reservoir, so it has no demand" }
+  }
+
+  if not @overridden.put((name, node)) {
+    fail BadLine { message: "{junction} already has a demand in {name}" }
+  }
+
+  edit scenario = @scenarios.get(name)
+    else fail BadLine { message: "no scenario line defines {name}" }
+  scenario.demands[node] = demand
 }
 
 fn Reader.find_node(self, name: Str) -> Size {

@@ -34,7 +34,7 @@ fn refusal(line: Str) -> Text {
 }
 
 test refusal {
-  "tank T 5"            => "a line can't begin with \"tank\", only with one of: junction, reservoir, pipe, pump, valve"
+  "tank T 5"            => "a line can't begin with \"tank\", only with one of: junction, reservoir, pipe, pump, valve, scenario, demand"
   "junction B 1"        => "expected: junction NAME ELEVATION DEMAND"
   "reservoir S 1 2"     => "expected: reservoir NAME LEVEL"
   "junction B 1 nan"    => "the demand \"nan\" isn't a finite number"
@@ -51,8 +51,36 @@ test refusal {
   "pump U R A 0:5"      => "expected: pump NAME FROM TO FLOW:HEAD FLOW:HEAD ..."
   "pump U R A 0:5 7"    => "expected FLOW:HEAD, but found \"7\""
   "pump U R A 1:5 1:4"  => "the flows in a pump's table have to rise, but 1:4 doesn't"
+  "scenario base 2"     => "there's already a scenario named base"
+  "scenario peak -1"    => "the factor can't be negative"
+  "scenario peak"       => "expected: scenario NAME FACTOR"
+  "demand fire A 5"     => "no scenario line defines fire"
+  "demand fire R 5"     => "R is a reservoir, so it has no demand"
 }
 
 test "an empty file is refused" {
   expect parse("# nothing\n") fails InputError { line_number: none, .. }
+}
+
+test "a scenario scales every demand, apart from those that it sets" {
+  scenarios = parse("""
+    demand fire B 30
+    scenario fire 2
+    scenario night 0.5
+    junction A 0 4
+    junction B 0 -2
+    """).scenarios
+  expect scenarios == [
+    Scenario { name: "base", demands: [4.0, -2.0] },
+    Scenario { name: "fire", demands: [8.0, 30.0] },
+    Scenario { name: "night", demands: [2.0, -1.0] },
+  ]
+}
+
+test "a scenario can't be ambiguous, or overflow" {
+  last = each("scenario s 2", "demand s A 2", "scenario t 1e308")
+  expect parse("junction A 0 4\nscenario s 1\ndemand s A 1\n{last}") fails InputError {
+    line_number: some(4),
+    ..,
+  }
 }

@@ -4,6 +4,7 @@ import io
 import system
 import ./audit { Tolerances }
 import ./input { Input }
+import ./network { Scenario }
 import ./report { Finding }
 import ./solver { Settings }
 import ./tree { Tree }
@@ -17,7 +18,14 @@ data Options {
   command: Command,
 }
 
-type Command = solve(file: cli.FileOrDash)  // print every flow and pressure
+type Command = solve(file: cli.FileOrDash, SolveOptions)  // print every flow and pressure
+
+data SolveOptions {
+  scenario: Text = input.base_name,  // whose demands to use
+}
+
+SolveOptions is cli.Cli { scenario as "--scenario NAME" }
+
 type Tolerance = F64 where 0.0 < it <= F64.max_value(), "has to be above 0"
 
 Options is cli.Cli {
@@ -47,21 +55,28 @@ fn read_input(file: cli.FileOrDash) -> Input {
   }
 }
 
+fn find_scenario(scenarios: [Scenario], name: Str) -> Scenario {
+  if scenarios.first_where(scenario => scenario.name == name) is some(found) { return found }
+  known = scenarios.map(scenario => scenario.name).join(", ")
+  fail BadInput { message: "there's no scenario named {name}. The file has: {known}" }
+}
+
 fn run(options: Options) -> Answer {
   settings = Settings {
     tolerances: Tolerances { flow: options.flow_tolerance, head: options.head_tolerance },
     max_iterations: options.max_iterations,
   }
 
-  :solve(file) = options.command
+  :solve(file, solve_options) = options.command
   Input { network, scenarios } = read_input(file)
+  scenario = find_scenario(scenarios, solve_options.scenario)
   tree = Tree.span(network) catch e {
     return Answer { status: :cut_off, text: report.describe_cut_off(network, e.sections) }
   }
 
-  outcome = solver.solve(network, tree, scenarios[0].demands, settings)
+  outcome = solver.solve(network, tree, scenario.demands, settings)
   notes = warnings.list(network, tree, outcome, settings.tolerances)
-  finding = Finding { scenario: scenarios[0], outcome, warnings: notes }
+  finding = Finding { scenario, outcome, warnings: notes }
   Answer {
     status: if outcome.verdict is :converged(_) { :converged } else { :not_converged },
     text: report.describe(network, finding, settings.tolerances),

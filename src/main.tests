@@ -98,6 +98,16 @@ test "a warning is printed with the answer" with scenarios {
   })
 }
 
+test "a scenario is solved as if its demands were the file's own" with scenarios {
+  with_tool(() => {
+    doubled = run_command("solve - --scenario peak", input: "{pair}\nscenario peak 2")
+    written = run_command("solve -", input: pair.replace("A 4 9", "A 4 18"))
+    expect doubled == CommandResult { stdout: written.stdout.replace("base", "peak") }
+    expect run_command("solve pair --scenario peak")
+      == refused("there's no scenario named peak. The file has: base")
+  })
+}
+
 fn refused(message: Str) -> CommandResult {
   CommandResult { exit_code: 2, stderr: "loopflow: {message}\n" }
 }
