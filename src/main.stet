@@ -3,8 +3,9 @@ import cli
 import io
 import system
 import ./audit { Tolerances }
+import ./comparison
 import ./input { Input }
-import ./network { Scenario }
+import ./network { Network, Scenario }
 import ./report { Finding }
 import ./solver { Settings }
 import ./tree { Tree }
@@ -18,7 +19,10 @@ data Options {
   command: Command,
 }
 
-type Command = solve(file: cli.FileOrDash, SolveOptions)  // print every flow and pressure
+type Command =
+  | solve(file: cli.FileOrDash, SolveOptions)  // print every flow and pressure
+  // set these scenarios, or all, side by side
+  | compare(file: cli.FileOrDash, scenarios: List<Text>)
 
 data SolveOptions {
   scenario: Text = input.base_name,  // whose demands to use
@@ -67,19 +71,39 @@ fn run(options: Options) -> Answer {
     max_iterations: options.max_iterations,
   }
 
-  :solve(file, solve_options) = options.command
+  file = match options.command {
+    :solve(named, _) | :compare(named, _) => named
+  }
+
   Input { network, scenarios } = read_input(file)
-  scenario = find_scenario(scenarios, solve_options.scenario)
+  chosen = match options.command {
+    :solve(_, solve) => [solve.scenario].map(name => find_scenario(scenarios, name))
+    :compare(_, []) => scenarios
+    :compare(_, names) => names.map(name => find_scenario(scenarios, name))
+  }
+
   tree = Tree.span(network) catch e {
     return Answer { status: :cut_off, text: report.describe_cut_off(network, e.sections) }
   }
 
-  outcome = solver.solve(network, tree, scenario.demands, settings)
-  notes = warnings.list(network, tree, outcome, settings.tolerances)
-  finding = Finding { scenario, outcome, warnings: notes }
+  findings = chosen.map(scenario => study(network, tree, scenario, settings))
+  has_converged = findings.all(finding => finding.outcome.verdict is :converged(_))
   Answer {
-    status: if outcome.verdict is :converged(_) { :converged } else { :not_converged },
-    text: report.describe(network, finding, settings.tolerances),
+    status: if has_converged { :converged } else { :not_converged },
+    text: match options.command {
+      :solve(_, _) => report.describe(network, findings[0], settings.tolerances)
+      :compare(_, _) => comparison.describe(network, findings, settings.tolerances)
+    },
+  }
+}
+
+// Each scenario starts afresh, so that its answer doesn't depend on which others are solved.
+fn study(network: Network, tree: Tree, scenario: Scenario, settings: Settings) -> Finding {
+  outcome = solver.solve(network, tree, scenario.demands, settings)
+  Finding {
+    scenario,
+    warnings: warnings.list(network, tree, outcome, settings.tolerances),
+    outcome,
   }
 }
 

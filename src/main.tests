@@ -108,6 +108,63 @@ test "a scenario is solved as if its demands were the file's own" with scenarios
   })
 }
 
+test "scenarios are set side by side, and one that fails shows no numbers" with scenarios {
+  file = "{pair}\nscenario night 0.5\nscenario flood 1e200"
+  with_tool(() => {
+    result = run_command("compare -", input: file)
+    expect result.exit_code == 1 and result.stdout.contains("Scenario flood FAILED")
+    expect result.stdout.ends_with("""
+      scenario  total demand  lowest pressure  largest change from base
+      base                 9  10.000 at A      -
+      night              4.5  37.000 at A      27.000 at A
+      flood           9e+200  failed           failed
+
+      flow        base       night   flood
+      P      6.0000000   3.0000000  failed
+      Q     -3.0000000  -1.5000000  failed
+      V      0.0000000   0.0000000  failed
+
+      pressure    base   night   flood
+      A         10.000  37.000  failed
+
+      """)
+
+    chosen = run_command("compare - night base", input: file)
+    expect chosen.exit_code == 0 and chosen.stdout.contains("10.000 at A      -27.000 at A\n")
+    expect run_command("compare - flood base", input: file).stdout.contains("10.000 at A      -\n")
+    expect run_command("compare - base fire", input: file)
+      == refused("there's no scenario named fire. The file has: base, night, flood")
+  })
+}
+
+test "a network of only reservoirs can be compared" with scenarios {
+  with_tool(() => {
+    expect run_command("compare -", input: "reservoir R 1").exit_code == 0
+  })
+}
+
+test "a scenario's answer is the same alone as in a comparison" with scenarios {
+  (column, name) = each((1, "base"), (2, "night"), (3, "fire"))
+  with_tool(() => {
+    alone = run_command("solve - --scenario {name}", input: town).stdout
+    together = run_command("compare -", input: town).stdout
+    rows = together.lines().map(line => line.words().list())
+    var compared = 0
+    for line in alone.lines() {
+      (label, value) = match line.words().list() {
+        ["pipe" | "pump" | "valve", link, _, _, flow, _] => (link, flow)
+        ["junction", junction, _, _, _, pressure] => (junction, pressure)
+        else => continue
+      }
+
+      expect rows.any(row => row.size == 4 and row[0] == label and row[column] == value)
+      compared += 1
+    }
+
+    expect compared == 11
+  })
+}
+
 fn refused(message: Str) -> CommandResult {
   CommandResult { exit_code: 2, stderr: "loopflow: {message}\n" }
 }

@@ -21,7 +21,8 @@ pub fn describe(network: Network, finding: Finding, tolerances: Tolerances) -> T
   text
 }
 
-fn summary(network: Network, finding: Finding, tolerances: Tolerances) -> Text {
+// The verdict, and any warnings.
+pub fn summary(network: Network, finding: Finding, tolerances: Tolerances) -> Text {
   var text = verdict(network, finding.scenario, finding.outcome, tolerances)
   for warning in finding.warnings { text.add("Warning: {warning}.\n") }
   text
