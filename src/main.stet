@@ -16,6 +16,7 @@ data Options {
   flow_tolerance: Tolerance = 1e-6,   // how far a junction may be out of balance
   head_tolerance: Tolerance = 0.001,  // how far a loop or a path between reservoirs may miss
   max_iterations: Size = 200,         // give up after this many Newton steps
+  trace: Bool,                        // list each Newton step's length and the error that it left
   command: Command,
 }
 
@@ -88,13 +89,13 @@ fn run(options: Options) -> Answer {
 
   findings = chosen.map(scenario => study(network, tree, scenario, settings))
   has_converged = findings.all(finding => finding.outcome.verdict is :converged(_))
-  Answer {
-    status: if has_converged { :converged } else { :not_converged },
-    text: match options.command {
-      :solve(_, _) => report.describe(network, findings[0], settings.tolerances)
-      :compare(_, _) => comparison.describe(network, findings, settings.tolerances)
-    },
-  }
+  var text = if options.trace { findings.map(report.describe_steps).join("") } else { "" }
+  text.add(match options.command {
+    :solve(_, _) => report.describe(network, findings[0], settings.tolerances)
+    :compare(_, _) => comparison.describe(network, findings, settings.tolerances)
+  })
+
+  Answer { status: if has_converged { :converged } else { :not_converged }, text }
 }
 
 // Each scenario starts afresh, so that its answer doesn't depend on which others are solved.

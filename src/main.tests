@@ -165,6 +165,22 @@ test "a scenario's answer is the same alone as in a comparison" with scenarios {
   })
 }
 
+test "the trace shows a step being shortened" with scenarios {
+  // The flow starts at 0.25, and a full step to 0.625 would leave an error of 0.141. The error at
+  // half of that step is 0.0586.
+  file = "reservoir R 0.25\nreservoir S 0\npipe P R S 1 2"
+  with_tool(() => {
+    expect run_command("solve - --trace --max-iterations 1", input: file).stdout.starts_with("""
+      Steps for scenario base:
+      step  length   error
+         0       -   0.188
+         1     0.5  0.0586
+
+      Scenario base FAILED
+      """)
+  })
+}
+
 fn refused(message: Str) -> CommandResult {
   CommandResult { exit_code: 2, stderr: "loopflow: {message}\n" }
 }

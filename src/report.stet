@@ -128,6 +128,18 @@ fn node_table(
   unicode.format_table(rows, [:left, :left, :right, :right, :right, :right])
 }
 
+pub fn describe_steps(finding: Finding) -> Text {
+  run = finding.outcome.run
+  var rows: List<List<Text>> = [["step", "length", "error"], ["0", "-", brief(run.first_error)]]
+  for at, step in run.steps {
+    rows.push(["{at + 1}", brief(step.length), brief(step.error)])
+  }
+
+  "Steps for scenario {finding.scenario.name}:\n"
+    + unicode.format_table(rows, [:right, :right, :right])
+    + "\n"
+}
+
 pub fn describe_cut_off(network: Network, sections: [Section]) -> Text {
   count = sections.size.with_noun("section is", "sections are")
   var text = "NOT SOLVED: {count} cut off from every reservoir.\n"
