@@ -1,0 +1,77 @@
+#!/usr/bin/env python3
+# Solves large networks with the built program, $PROGRAM, and checks what it prints.
+# An argument sets the number of junctions.
+import math
+import os
+import random
+import subprocess
+import sys
+import time
+from collections import defaultdict
+from decimal import Decimal
+
+COUNT = int(sys.argv[1]) if len(sys.argv) > 1 else 40_000
+SIDE = math.isqrt(COUNT)
+LEVELS = {"R": 120, "S": 110}
+
+
+def grid():
+    for at in range(SIDE * SIDE):
+        if at % SIDE:
+            yield at - 1, at
+        if at >= SIDE:
+            yield at - SIDE, at
+
+
+def ring():
+    return ((at, (at + 1) % COUNT) for at in range(COUNT))
+
+
+def wheel():
+    for at in range(1, COUNT):
+        yield 0, at
+        if at > 1:
+            yield at - 1, at
+
+
+def check(shape):
+    rng = random.Random(1)
+    ends = [(f"J{a}", f"J{b}") for a, b in shape()]
+    junctions = sorted({node for pair in ends for node in pair})
+    demands = {node: Decimal(rng.choice([0, rng.randrange(50)])) / 10_000 for node in junctions}
+    ends += [("R", "J0"), ("S", f"J{len(junctions) // 2}")]
+    pipes = [(*rng.sample(pair, 2), 10 ** rng.uniform(-6, -2)) for pair in ends]
+    lines = [f"reservoir {name} {level}" for name, level in LEVELS.items()]
+    lines += [f"junction {node} 0 {demand}" for node, demand in demands.items()]
+    lines += [f"pipe P{at} {a} {b} {k} 1.852" for at, (a, b, k) in enumerate(pipes)]
+
+    started = time.monotonic()
+    report = subprocess.run(
+        [os.environ["PROGRAM"], "solve", "-"],
+        input="\n".join(lines), text=True, stdout=subprocess.PIPE, check=True,
+    ).stdout
+    print(f"{shape.__name__}: {time.monotonic() - started:.1f} s. {report.splitlines()[0]}")
+
+    flows = [Decimal(line.split()[4]) for line in report.splitlines() if line.startswith("pipe ")]
+    assert len(flows) == len(pipes)
+    inflows, drops = defaultdict(Decimal), defaultdict(list)
+    for (a, b, k), flow in zip(pipes, flows):
+        inflows[a] -= flow
+        inflows[b] += flow
+        loss = math.copysign(k * abs(float(flow)) ** 1.852, flow)
+        drops[a].append((b, loss))
+        drops[b].append((a, -loss))
+    assert all(abs(inflows[node] - demands[node]) <= Decimal("1e-6") for node in junctions)
+
+    # This tree isn't the program's, so these are other loops than the ones that it closed.
+    heads, queue = dict(LEVELS), list(LEVELS)
+    for node in queue:
+        for other, loss in drops[node]:
+            if other not in heads:
+                heads[other] = heads[node] - loss
+                queue.append(other)
+            assert abs(heads[node] - heads[other] - loss) <= 0.001
+
+
+for shape in grid, ring, wheel:
+    check(shape)
