@@ -166,3 +166,35 @@ pub spec fn total_mismatch(links: [Link], flows: [F64], heads: [F64], count: Int
   if link.from >= heads.size or link.to >= heads.size { return F64.nan() }
   before + (heads[link.from] - heads[link.to] - link.head_loss(flows[count - 1])).abs()
 }
+
+// Someone who checks a single link against the heads at its ends never finds it out of tolerance.
+pub proof fn no_link_is_far_off(
+  network: Network,
+  flows: [F64],
+  heads: [F64],
+  tolerance: F64,
+  at: Size,
+) {
+  require loops_close(network, flows, heads, tolerance)
+  require at < network.links.size, network.links[at].is_open()
+  require network.links[at].from < heads.size, network.links[at].to < heads.size
+
+  spec link = network.links[at]
+  claim (heads[link.from] - heads[link.to] - link.head_loss(flows[at])).abs() <= tolerance
+
+  total_only_grows(network.links, flows, heads, at + 1, flows.size)
+  total_only_grows(network.links, flows, heads, 0, at)
+}
+
+proof fn total_only_grows(links: [Link], flows: [F64], heads: [F64], some_count: Int, count: Int) {
+  require 0 <= some_count <= count <= links.size, links.size == flows.size
+
+  spec total = total_mismatch(links, flows, heads, count)
+  claim if total == total {
+    0.0 <= total_mismatch(links, flows, heads, some_count) <= total
+  }
+
+  if count > 0 {
+    total_only_grows(links, flows, heads, min(some_count, count - 1), count - 1)
+  }
+}

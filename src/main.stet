@@ -67,6 +67,9 @@ fn find_scenario(scenarios: [Scenario], name: Str) -> Scenario {
 }
 
 fn run(options: Options) -> Answer {
+  // Nothing is solved until the search for cut-off sections has found none.
+  claim before solver.solve(_, _, _, _) { Tree.span returned _ }
+
   settings = Settings {
     tolerances: Tolerances { flow: options.flow_tolerance, head: options.head_tolerance },
     max_iterations: options.max_iterations,
