@@ -21,3 +21,22 @@
 5. No step of the iteration makes the error worse.
 6. A pipe with no flow, or with flow against the way I drew it, doesn't stop it from converging.
 7. A scenario's answer is the same whether I solve it alone or compare it with others.
+
+## Other rules
+- The head tolerance applies to the sum of all the links' gaps, so a run can fail although no one
+  loop misses by that much. The largest gaps are then named.
+- A failure names at most five junctions, and five loops or paths.
+- Verdicts, warnings and cut-off sections go to standard output. Only a bad file or option, or lost
+  output, goes to standard error.
+- A warning doesn't change the exit code. There's one for a pump outside its table, a pump whose
+  head rises with its flow, a negative pressure, and a route with no resistance.
+- If open valves, pipes with a coefficient of 0 or pumps with a level table form a loop, or a path
+  between reservoirs, one of them is given no flow. If the heads along it don't match, the run fails.
+- A coefficient can't be negative, an exponent has to be above 0, a pump needs two points or more,
+  a factor can't be negative, and a link can't join a node to itself.
+- A scenario's factor also scales negative demands.
+- Names are single words, and their case matters. Junctions and reservoirs share one set of names,
+  and pipes, pumps and valves share another.
+- Heads and pressures are printed to the head tolerance's decimal place.
+- A comparison measures changes from its first scenario. One that fails shows "failed" in place of
+  its numbers, and the others are still shown.
