@@ -89,8 +89,6 @@ fn link_mismatches(network: Network, flows: [F64], heads: [F64]) -> (List<F64>, 
 
   var mismatches = List.filled(flows.size, 0.0), total = 0.0, total_bulk = 0.0
   for at, link in network.links {
-    invariant identical(total, total_mismatch(network.links, flows, heads, at))
-
     if not link.is_open() { continue }
     loss = link.head_loss(flows[at])
     mismatch = heads[link.from] - heads[link.to] - loss

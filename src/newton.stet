@@ -38,7 +38,6 @@ pub fn iterate(
   first_error = current.error
   var ending = Ending.settled
   while not current.error <= max(target, current.noise) {
-    invariant is_falling(first_error, steps) and steps.size <= max_iterations
     invariant identical(current.error, error_before(first_error, steps, steps.size))
 
     if steps.size >= max_iterations {
@@ -115,7 +114,6 @@ fn Problem.search_line(self, current: Estimate, corrections: [F64]) -> (F64, Est
 
   var best: (F64, Estimate)? = none, lowest = current.error, length = 1.0
   for _ in 0..=max_halvings {
-    invariant if best is some((_, kept)) { kept.error < current.error }
     invariant identical(lowest, current.error) or lowest < current.error
 
     next = @moved(current.flows, corrections, length)

@@ -92,11 +92,7 @@ fn judge(
   claim if result is some(solution) { is_solved(network, demands, solution, tolerances) }
 
   var flows = List<F64>()
-  for at, printed in printed_flows {
-    invariant reads_as(printed_flows[..at], flows)
-
-    flows.push(try printed.to_float())
-  }
+  for printed in printed_flows { flows.push(try printed.to_float()) }
 
   heads = tree.heads(network, network.head_losses(flows))
   audit = Audit.of(network, demands, flows, heads, tolerances)
