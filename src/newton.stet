@@ -94,17 +94,17 @@ fn straight_loss(link: Link, slope: F64, flow: F64) -> F64 {
 fn Problem.damped_step(self, current: Estimate) -> (F64, Estimate)? {
   claim if result is some((_, next)) { next.error < current.error }
 
-  links = @network.links
-  var slopes = List.filled_by(links.size, at => usable_slope(links[at], current.flows[at]))
-  if @search_line(current, @corrections(current.misses, slopes)) is some(step) { return step }
+  corrections = @corrections(current.misses, @slopes_at(current.flows))
+  if @search_line(current, corrections) is some(step) { return step }
 
-  // At a corner or on a level stretch of a pump's table, the slope at one flow can point nowhere
-  // useful. The whole table's slope may do better.
-  for at, link in links {
-    if link.kind is :pump(_) { slopes[at] = link.resistance() }
-  }
+  // Shortened steps can creep up to a corner in a pump's table and never get around it. The slopes
+  // from just beyond the corner lead on from there.
+  beyond = @moved(current.flows, corrections, 1e-9)
+  @search_line(current, @corrections(current.misses, @slopes_at(beyond.flows)))
+}
 
-  @search_line(current, @corrections(current.misses, slopes))
+fn Problem.slopes_at(self, flows: [F64]) -> List<F64> {
+  List.filled_by(flows.size, at => usable_slope(@network.links[at], flows[at]))
 }
 
 // Halves the step until it lowers the error, and then for as long as that lowers it further. The

@@ -75,3 +75,8 @@ test "random networks settle" (seed: u32) {
   result = run(samples.random_network(seed, each(2, 5, 40)))
   expect result.ending == :settled
 }
+
+test "it gets around a sharp corner in a pump's table" {
+  // This network's steps creep up to the corner at 13 in "0:43 13:42 14:31 27:19".
+  expect run(samples.random_network(2621484, 40)).ending == :settled
+}
