@@ -67,6 +67,7 @@ A failure names the worst junctions, loops and paths, and prints no flows.
   networks, and walks them all.
 - The pipe and pump formulas, which the check shares with the solver, and the allowance for rounding.
 - That it converges, with zero and reversed flows, pumps, valves and several reservoirs. It can fail
-  on a solvable network if a pump's head rises with its flow, and it warns of such a pump.
+  on a solvable network if a pump's head rises with its flow, which it warns of, or very rarely if
+  tables are shaped like staircases.
 - Reading the file, the tables and exit codes, the offenders, the warnings and the comparisons.
 - Size. A square grid of 40,000 junctions takes about 2 seconds, and one of 500,000 about 2 minutes.

@@ -101,6 +101,7 @@ fn Problem.damped_step(self, current: Estimate) -> (F64, Estimate)? {
   // from just beyond the corner lead on from there.
   beyond = @moved(current.flows, corrections, 1e-9)
   @search_line(current, @corrections(current.misses, @slopes_at(beyond.flows)))
+    else @bisect_line(current, corrections)
 }
 
 fn Problem.slopes_at(self, flows: [F64]) -> List<F64> {
@@ -128,6 +129,23 @@ fn Problem.search_line(self, current: Estimate, corrections: [F64]) -> (F64, Est
   }
 
   best
+}
+
+// On a level stretch of a pump's table, a short step changes nothing and a long one overshoots, and
+// halving can jump over all that lies between. This closes in on the length at which the heads stop
+// pushing the flows onward.
+fn Problem.bisect_line(self, current: Estimate, corrections: [F64]) -> (F64, Estimate)? {
+  claim if result is some((_, next)) { next.error < current.error }
+
+  var short = 0.0, long = 1.0
+  for _ in 0..=max_halvings {
+    middle = (short + long) / 2.0
+    misses = @moved(copy current.flows, corrections, middle).misses
+    if math.dot(corrections, misses) > 0.0 { short = middle } else { long = middle }
+  }
+
+  next = @moved(current.flows, corrections, long)
+  if next.error < current.error { (long, next) } else { none }
 }
 
 // Returns the slope of the link's loss, kept away from 0 and infinity, which it reaches at zero

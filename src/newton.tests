@@ -80,3 +80,21 @@ test "it gets around a sharp corner in a pump's table" {
   // This network's steps creep up to the corner at 13 in "0:43 13:42 14:31 27:19".
   expect run(samples.random_network(2621484, 40)).ending == :settled
 }
+
+test "unequal pumps side by side get off the level stretches of their tables" {
+  // The stronger pump has to fall to the weaker one's 48, which it does at a flow of 12.
+  demand = each(1..12)
+  text = """
+    reservoir R 0
+    junction A 0 {demand}
+    pump U R A 0:50 10:50 20:40
+    pump V R A 0:48 10:48 20:38
+    """
+  expect has_flows(text, [12.0, F64(demand) - 12.0])
+}
+
+test "a step stops in the narrow stretch between two level ones" {
+  level = each(41..50)
+  text = "reservoir R 0\nreservoir S {level}\npump U R S 0:51 1:50 70:50 71:40 200:40 201:39"
+  expect has_flows(text, [70.0 + F64(50 - level) / 10.0])
+}
