@@ -1,7 +1,7 @@
 // These tests run the real main on a simulated machine.
 import server/scenarios { CommandResult, run_command, start_command }
 import ./model
-import ./samples
+import ./samples { Mix }
 
 const town: [u8] = embed "../examples/town.net"
 
@@ -207,12 +207,13 @@ test "a reader that goes away ends the tool with 141" with scenarios {
 
 type JunctionCount = Int where 1 <= it <= 7
 
-test "random networks converge, and the model agrees" (seed: u32, size: JunctionCount)
+test "random networks converge if they can, and the model agrees" (seed: u32, size: JunctionCount)
     with scenarios {
-  file = samples.random_network(seed, size)
+  file = samples.random_network(seed, size, each(Mix.all))
   with_tool(() => {
     result = run_command("solve -", input: file)
-    expect result.exit_code == 0
+    expect result.exit_code == if model.has_solution(file) { 0 } else { 1 }
+    if result.exit_code != 0 { return }
     misses = model.misses(file, result.stdout)
     expect misses.junction <= 1e-6 and misses.closed_valve == 0.0 and misses.route <= 0.001
 
@@ -226,7 +227,7 @@ test "a run that's cut short either meets its tolerances or names an offender" (
   seed: u32,
   size: JunctionCount,
 ) with scenarios {
-  file = samples.random_network(seed, size)
+  file = samples.random_network(seed, size, each(Mix.all))
   with_tool(() => {
     for limit in 0..4 {
       options = "--flow-tolerance 0.5 --head-tolerance 0.5 --max-iterations {limit}"

@@ -100,6 +100,31 @@ fn Survey.worst_route(self, path: List<Text>, lost: F64) -> F64 {
   worst
 }
 
+// No flows can meet the tolerances if links that lose nothing join reservoirs at different levels.
+pub fn has_solution(file: Str) -> Bool {
+  reservoirs = rows(file).filter(row => row[0] == "reservoir")
+  lossless = rows(file).filter(row => row is ["pipe", _, _, _, "0", _] | ["valve", _, _, _, "open"])
+  reservoirs.all(first => {
+    joined = spread(first[1], lossless)
+    reservoirs.all(other => other[2] == first[2] or not joined.has(other[1]))
+  })
+}
+
+// Returns the nodes that these links join to `start`.
+fn spread(start: Str, links: [List<Str>]) -> Set<Text> {
+  var reached = Set<Text>(), count = 0
+  reached.add(start)
+  while reached.size > count {
+    count = reached.size
+    for link in links {
+      if reached.has(link[2]) { reached.add(link[3]) }
+      if reached.has(link[3]) { reached.add(link[2]) }
+    }
+  }
+
+  reached
+}
+
 test "the model notices wrong flows" {
   file =
     "reservoir R 50\nreservoir S 0\njunction A 0 9\npipe P R A 1 2\npipe Q A R 4 2\npipe T R S 1 1"

@@ -154,6 +154,13 @@ fn usable_slope(link: Link, flow: F64) -> F64 {
   resistance = link.resistance()
   if resistance == 0.0 { return 0.0 }
   slope = link.loss_slope(flow)
+
+  // With an exponent below 1, the true slope can be far beyond either limit, and then the steps
+  // crawl or swing about. It's only out of reach at exactly zero flow.
+  if link.kind is :pipe(pipe) and pipe.exponent < 1.0 {
+    return if flow == 0.0 { resistance } else { slope }
+  }
+
   if slope.abs() < resistance * 1e-6 { resistance * 1e-6 } else { min(slope, resistance * 1e12) }
 }
 

@@ -1,42 +1,52 @@
 // Makes random network files for the other tests.
 import random
 
+// An ordinary network always has a solution, because every route from a reservoir starts with a
+// pipe or a pump. An awkward one may have none. It also has exponents below 1, coefficients of 0,
+// valves at reservoirs, links between reservoirs, and sometimes no demand at all.
+pub type Mix = ordinary | awkward
+
 // Returns a connected network. It has pipes that are drawn either way and differ a millionfold,
-// junctions that draw nothing or feed water in, pumps, valves and up to three reservoirs. It always
-// has a solution, because every route from a reservoir starts with a pipe or a pump.
-pub fn random_network(seed: Int, junction_count: Int) -> Text {
-  var rng = random.new(seed), text = ""
+// junctions that draw nothing or feed water in, pumps, valves and up to three reservoirs.
+pub fn random_network(seed: Int, junction_count: Int, mix: Mix = :ordinary) -> Text {
+  var rng = random.new(seed), text = "", ends = List<Text>()
+  idle_share = if mix == :awkward { [0.4, 0.4, 0.9, 1.0][rng.below(4)] } else { 0.4 }
   for at in 0..junction_count {
-    demand = if rng.chance(0.4) { 0.0 } else { rng.float() * 12.0 - 2.0 }
+    demand = if rng.chance(idle_share) { 0.0 } else { rng.float() * 12.0 - 2.0 }
     text.add("junction J{at} {rng.below(30)} {demand}\n")
+    ends.push("J{at}")
     if at > 0 {
-      kind = if rng.chance(0.1) { Kind.open_valve } else { random_kind(edit rng) }
+      kind = if rng.chance(0.1) { Kind.open_valve } else { random_kind(edit rng, mix) }
       text.add(link_line(edit rng, kind, "T{at}", "J{at}", "J{rng.below(at)}"))
     }
   }
 
   for at in 0..rng.between(1, 3) {
     text.add("reservoir R{at} {40 + 20 * rng.below(4)}\n")
-    kind = random_kind(edit rng)
+    if mix == :awkward { ends.push("R{at}") }
+    has_valve = mix == :awkward and rng.chance(0.2)
+    kind = if has_valve { Kind.open_valve } else { random_kind(edit rng, mix) }
     text.add(link_line(edit rng, kind, "S{at}", "R{at}", "J{rng.below(junction_count)}"))
   }
 
   for at in 0..rng.between(0, junction_count) {
-    from = rng.below(junction_count)
-    to = rng.below(junction_count)
+    from = ends[rng.below(ends.size)]
+    to = ends[rng.below(ends.size)]
     valve = if rng.chance(0.5) { Kind.open_valve } else { Kind.closed_valve }
-    kind = if rng.chance(0.2) { valve } else { random_kind(edit rng) }
-    if from != to {
-      text.add(link_line(edit rng, kind, "C{at}", "J{from}", "J{to}"))
-    }
+    kind = if rng.chance(0.2) { valve } else { random_kind(edit rng, mix) }
+    if from != to { text.add(link_line(edit rng, kind, "C{at}", from, to)) }
   }
 
   text
 }
 
-type Kind = pipe | pump | open_valve | closed_valve
+type Kind = pipe | low_exponent_pipe | frictionless_pipe | pump | open_valve | closed_valve
 
-fn random_kind(edit rng: random.Rng) -> Kind {
+fn random_kind(edit rng: random.Rng, mix: Mix) -> Kind {
+  if mix == :awkward and rng.chance(0.35) {
+    return if rng.chance(0.8) { :low_exponent_pipe } else { :frictionless_pipe }
+  }
+
   if rng.chance(0.12) { :pump } else { :pipe }
 }
 
@@ -47,6 +57,12 @@ fn link_line(edit rng: random.Rng, kind: Kind, name: Str, a: Str, b: Str) -> Tex
       exponent = [1.0, 1.5, 1.852, 2.0, 2.0, 3.0][rng.below(6)]
       "pipe {start} {10.0.pow(rng.float() * 6.0 - 6.0)} {exponent}\n"
     }
+    :low_exponent_pipe => {
+      // A smaller coefficient would let through flows that are too large to balance to 1e-6.
+      exponent = [0.3, 0.5, 0.5, 0.75][rng.below(4)]
+      "pipe {start} {10.0.pow(2.0 - rng.float() * 7.0 * exponent)} {exponent}\n"
+    }
+    :frictionless_pipe => "pipe {start} 0 {[0.5, 1.0, 2.0][rng.below(3)]}\n"
     :pump => "pump {start} {random_table(edit rng)}\n"
     :open_valve => "valve {start} open\n"
     :closed_valve => "valve {start} closed\n"

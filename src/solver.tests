@@ -1,5 +1,7 @@
 import ./input
+import ./model
 import ./offenders { Place }
+import ./samples
 import ./tree { Route }
 
 fn verdict(text: Str, flow: F64 = 1e-6, head: F64 = 1e-3, max_iterations: Size = 100) -> Verdict {
@@ -51,6 +53,44 @@ test "a tolerance that the arithmetic can't meet fails" {
   branch = "reservoir R 50\njunction A 0 0.1\npipe P R A 1 2"
   expect blamed(verdict(branch, flow: 1e-30)) == [:junction(1)]
   expect blamed(verdict(branch, head: 1e-30)) == [:link(0)]
+}
+
+test "flows that are too large to balance within the tolerance fail" {
+  // The pipe carries 1.25e11.
+  text = "reservoir R 40\nreservoir S 80\njunction A 0 0\npipe P A R 0.000113 0.5\nvalve V A S open"
+  expect blamed(verdict(text)) == [:junction(2)]
+}
+
+test "larger awkward networks converge if they can" (seed: u32) {
+  file = samples.random_network(seed, 40, :awkward)
+  expect (verdict(file, max_iterations: 200) is :converged(_)) == model.has_solution(file)
+}
+
+test "a pipe with no flow and an exponent below 1 doesn't hold up the other loops" {
+  // The valve holds both ends of Idle at the same head.
+  exponent = each(0.1, 0.25, 0.3, 0.5)
+  result = verdict("""
+    reservoir R 80
+    junction A 0 0
+    junction B 0 0
+    junction C 0 0
+    junction D 0 0
+    junction E 0 0
+    pipe RA R A 13.4 {exponent}
+    pipe AB A B 0.000636 2
+    pump U C B 0:45 2:39 13:35
+    pipe CB C B 1.1e-6 1
+    pipe CD C D 57.8 {exponent}
+    pipe DR D R 0.127 3
+    valve V C E open
+    pipe Idle E C 1.28 {exponent}
+    """)
+  expect printed(result).last() is some(idle) and idle.to_float() == 0.0
+}
+
+test "a pump drives water back through a pipe with a very low exponent" {
+  text = "reservoir R 60\njunction A 0 0\npipe P R A 22.9 0.1\npump U R A 0:48 9:36"
+  expect printed(verdict(text)) == ["-13.6883426", "13.6883426"]
 }
 
 // Extremes that a file can hold, where losses overflow or vanish.
