@@ -87,18 +87,32 @@ fn link_mismatches(network: Network, flows: [F64], heads: [F64]) -> (List<F64>, 
     total_mismatch(network.links, flows, heads, flows.size) <= result.1
   }
 
-  var mismatches = List.filled(flows.size, 0.0), total = 0.0, total_bulk = 0.0
+  var mismatches = List.filled(flows.size, 0.0), total = 0.0
   for at, link in network.links {
+    invariant if total == total {
+      0.0 <= total_mismatch(network.links, flows, heads, at) <= total
+    }
+
     if not link.is_open() { continue }
-    loss = link.head_loss(flows[at])
-    mismatch = heads[link.from] - heads[link.to] - loss
-    bulk = heads[link.from].abs() + heads[link.to].abs() + loss.abs()
-    mismatches[at] = with_rounding(mismatch, bulk)
-    total += mismatch.abs()
-    total_bulk += bulk
+    mismatches[at] = link_mismatch(link, flows[at], heads[link.from], heads[link.to])
+    proof sum_of_larger(
+      total_mismatch(network.links, flows, heads, at),
+      total,
+      (heads[link.from] - heads[link.to] - link.head_loss(flows[at])).abs(),
+      mismatches[at],
+    )
+    total += mismatches[at]
   }
 
-  (mismatches, with_rounding(total, total_bulk))
+  (mismatches, total)
+}
+
+fn link_mismatch(link: Link, flow: F64, from_head: F64, to_head: F64) -> F64 {
+  claim if result == result { (from_head - to_head - link.head_loss(flow)).abs() <= result }
+
+  loss = link.head_loss(flow)
+  bulk = from_head.abs() + to_head.abs() + loss.abs()
+  with_rounding(from_head - to_head - loss, bulk) + link.loss_rounding(flow).abs()
 }
 
 fn are_closed_valves_dry(network: Network, flows: [F64]) -> Bool {
@@ -194,5 +208,13 @@ proof fn total_only_grows(links: [Link], flows: [F64], heads: [F64], some_count:
 
   if count > 0 {
     total_only_grows(links, flows, heads, min(some_count, count - 1), count - 1)
+  }
+}
+
+proof fn sum_of_larger(a: F64, larger_a: F64, b: F64, larger_b: F64) {
+  claim if 0.0 <= a <= larger_a and 0.0 <= b <= larger_b { 0.0 <= a + b <= larger_a + larger_b }
+
+  prove if 0.0 <= a <= larger_a and 0.0 <= b <= larger_b {
+    a + b <= larger_a + b and larger_a + b <= larger_a + larger_b
   }
 }

@@ -24,7 +24,7 @@ test "a solved network's whole report" with scenarios {
       stdout: """
         Scenario base converged after 0 iterations. Recomputed from the flows as printed:
           every junction balances to within 1.87e-14 (tolerance 1e-06)
-          every loop and path between reservoirs closes to within 8.88e-14 (tolerance 0.001)
+          every loop and path between reservoirs closes to within 1.28e-13 (tolerance 0.001)
 
         kind   link  from  to        flow  head loss
         pipe   P     R     A    6.0000000     36.000

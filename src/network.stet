@@ -40,6 +40,21 @@ pub fn Network.head_losses(self, flows: [F64]) -> List<F64> {
   List.filled_by(@links.size, at => @links[at].head_loss(flows[at]))
 }
 
+// Returns how far `head_loss` may be from the exact loss, beyond its own last digit or so. The flow
+// and the link's numbers were rounded as they were read, and a steep curve magnifies that.
+pub fn Link.loss_rounding(self, flow: F64) -> F64 {
+  match @kind {
+    :pipe(pipe) if flow != 0.0 => {
+      magnification = pipe.exponent * (1.0 + flow.abs().ln().abs())
+      F64.epsilon() / 2.0 * magnification * pipe.head_loss(flow).abs()
+    }
+    // A flow that reads as one of the table's may really be on the segment before it.
+    :pump(pump) =>
+      max(pump.gain_rounding(flow), pump.gain_rounding(flow.nextafter(F64.min_value())))
+    :pipe(_) | :open_valve | :closed_valve => 0.0
+  }
+}
+
 // Returns the derivative of `head_loss`.
 pub fn Link.loss_slope(self, flow: F64) -> F64 {
   match @kind {
@@ -66,6 +81,17 @@ fn Pump.gain_slope(self, flow: F64) -> F64 {
   left = @points[segment]
   right = @points[segment + 1]
   (right.head - left.head) / (right.flow - left.flow)
+}
+
+// An error in either end of a segment grows with the distance that the segment is continued.
+fn Pump.gain_rounding(self, flow: F64) -> F64 {
+  segment = @segment_at(flow)
+  left = @points[segment]
+  right = @points[segment + 1]
+  reach = 1.0 + ((flow - left.flow) / (right.flow - left.flow)).abs()
+  from_heads = 3.0 * (left.head.abs() + right.head.abs())
+  from_flows = @gain_slope(flow).abs() * (left.flow.abs() + right.flow.abs())
+  F64.epsilon() * reach * (from_heads + from_flows)
 }
 
 // Returns the position of the point that begins the segment for this flow.

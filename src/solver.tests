@@ -93,6 +93,13 @@ test "a pump drives water back through a pipe with a very low exponent" {
   expect printed(verdict(text)) == ["-13.6883426", "13.6883426"]
 }
 
+test "a steep pump isn't said to meet a tolerance that rounding its flow would break" {
+  // The nearest flow that can be worked with, 28.700000067413338, leaves a head of 4.4e-6.
+  steep = "reservoir R 0\nreservoir S 0\npump U R S 28.7:63.2 28.700000016:48.2"
+  expect blamed(verdict(steep, head: 1e-6)) == [:route(Route { start: 0, end: 1, links: [0] })]
+  expect printed(verdict(steep, head: 1e-3)).size == 1
+}
+
 // Extremes that a file can hold, where losses overflow or vanish.
 const extremes = ["0", "1e-300", "0.5", "2", "1e300"]
 

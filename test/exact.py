@@ -1,0 +1,104 @@
+#!/usr/bin/env python3
+# Checks the allowance for rounding, which no proof covers. It solves networks with the built
+# program, $PROGRAM, at tolerances near the limit of its arithmetic. For each that converges, it
+# takes the file and the printed flows as exact decimals, and walks every loop and path in 60 digits.
+# An argument sets the number of networks.
+import os
+import random
+import re
+import subprocess
+import sys
+from decimal import Decimal, getcontext
+
+getcontext().prec = 60
+COUNT = int(sys.argv[1]) if len(sys.argv) > 1 else 600
+
+
+def random_law(rng):
+    if rng.random() < 0.6:
+        exponent = rng.choice(["0.54", "1", "1.852", "2", "3.1"])
+        return "pipe", f"{10 ** rng.uniform(-6, 2):.3g} {exponent}"
+
+    # A narrow table is steep, and is often left far behind.
+    flow, head, points = Decimal(rng.randrange(500)) / 10, Decimal(rng.randrange(900)) / 10, []
+    width = Decimal(10) ** rng.choice([0, 0, -3, -9])
+    for _ in range(rng.randint(2, 4)):
+        points.append(f"{flow}:{head}")
+        flow += rng.randint(1, 20) * width
+        head -= Decimal(rng.randint(1, 200)) / 10
+    return "pump", " ".join(points)
+
+
+def random_network(rng):
+    levels = {f"R{at}": Decimal(rng.choice([0, rng.randrange(900)])) / 10 for at in range(2)}
+    demands = {f"J{at}": Decimal(rng.randint(-20, 99)) / 10 for at in range(rng.randint(0, 10))}
+    nodes = [*levels, *demands]
+    ends = [(nodes[at], rng.choice(nodes[:at])) for at in range(1, len(nodes))]
+    ends += [rng.sample(nodes, 2) for _ in range(rng.randint(0, len(demands)))]
+    return levels, demands, [(*rng.sample(pair, 2), *random_law(rng)) for pair in ends]
+
+
+def head_loss(kind, law, flow):
+    if kind == "pipe":
+        coefficient, exponent = map(Decimal, law.split())
+        return (coefficient * abs(flow) ** exponent).copy_sign(flow)
+    points = [tuple(map(Decimal, point.split(":"))) for point in law.split()]
+    while len(points) > 2 and flow > points[1][0]:
+        del points[0]
+    (flow0, head0), (flow1, head1) = points[:2]
+    return -(head0 + (head1 - head0) * (flow - flow0) / (flow1 - flow0))
+
+
+def route_misses(levels, drops, path, lost):
+    if path[0] in levels and path[-1] in levels:
+        yield abs(levels[path[0]] - levels[path[-1]] - lost)
+    for other, loss in drops[path[-1]]:
+        if other == path[0]:
+            yield abs(lost + loss)
+        elif other not in path:
+            yield from route_misses(levels, drops, [*path, other], lost + loss)
+
+
+# Returns whether the program said that it converged.
+def check(seed):
+    rng = random.Random(seed)
+    levels, demands, links = random_network(rng)
+    lines = [f"reservoir {name} {level}" for name, level in levels.items()]
+    lines += [f"junction {name} 0 {demand}" for name, demand in demands.items()]
+    lines += [f"{kind} L{at} {a} {b} {law}" for at, (a, b, kind, law) in enumerate(links)]
+    flow_tolerance, head_tolerance = f"1e-{rng.randint(6, 13)}", f"1e-{rng.randint(3, 13)}"
+    options = ["--flow-tolerance", flow_tolerance, "--head-tolerance", head_tolerance]
+    run = subprocess.run(
+        [os.environ["PROGRAM"], "solve", "-", *options],
+        input="\n".join(lines), text=True, stdout=subprocess.PIPE,
+    )
+    story = "\n".join([f"seed {seed}", *lines, run.stdout])
+    assert run.returncode == (1 if "FAILED" in run.stdout else 0), story
+    if run.returncode == 1:
+        return False
+
+    flows = re.findall(r"^(?:pipe|pump) +\S+ +\S+ +\S+ +(\S+)", run.stdout, re.MULTILINE)
+    assert len(flows) == len(links), story
+    inflows = dict.fromkeys([*levels, *demands], 0)
+    drops = {node: [] for node in inflows}
+    for (a, b, kind, law), flow in zip(links, map(Decimal, flows)):
+        inflows[a] -= flow
+        inflows[b] += flow
+        loss = head_loss(kind, law, flow)
+        drops[a].append((b, loss))
+        drops[b].append((a, -loss))
+
+    imbalance = max((abs(inflows[node] - demands[node]) for node in demands), default=0)
+    miss = max(miss for start in drops for miss in route_misses(levels, drops, [start], 0))
+    assert imbalance <= Decimal(flow_tolerance), f"a junction is out by {imbalance}\n{story}"
+    assert miss <= Decimal(head_tolerance), f"a route misses by {miss}\n{story}"
+
+    # The report's own bounds have to hold too. They're rounded to three digits.
+    for found, bound in zip([imbalance, miss], re.findall(r"to within (\S+)", run.stdout), strict=True):
+        assert found <= Decimal(bound) * Decimal("1.005"), f"{found} is over {bound}\n{story}"
+    return True
+
+
+converged = sum(check(seed) for seed in range(COUNT))
+print(f"{converged} of {COUNT} converged")
+assert converged >= COUNT // 3
