@@ -5,6 +5,7 @@
 // how far each open link's loss is from the drop between its ends. Around a loop the drops cancel,
 // and between two reservoirs they add up to the difference in level. So no loop or path can miss
 // by more than that sum, whatever the heads are.
+import ./laws { head_lost }
 import ./network { Link, Network }
 
 pub data Tolerances { flow: F64, head: F64 }
@@ -98,7 +99,7 @@ fn link_mismatches(network: Network, flows: [F64], heads: [F64]) -> (List<F64>, 
     proof sum_of_larger(
       total_mismatch(network.links, flows, heads, at),
       total,
-      (heads[link.from] - heads[link.to] - link.head_loss(flows[at])).abs(),
+      (heads[link.from] - heads[link.to] - head_lost(link, flows[at])).abs(),
       mismatches[at],
     )
     total += mismatches[at]
@@ -108,7 +109,9 @@ fn link_mismatches(network: Network, flows: [F64], heads: [F64]) -> (List<F64>, 
 }
 
 fn link_mismatch(link: Link, flow: F64, from_head: F64, to_head: F64) -> F64 {
-  claim if result == result { (from_head - to_head - link.head_loss(flow)).abs() <= result }
+  claim if result == result {
+    (from_head - to_head - head_lost(link, flow)).abs() <= result
+  }
 
   loss = link.head_loss(flow)
   bulk = from_head.abs() + to_head.abs() + loss.abs()
@@ -176,7 +179,7 @@ pub spec fn total_mismatch(links: [Link], flows: [F64], heads: [F64], count: Int
   before = total_mismatch(links, flows, heads, count - 1)
   if link.kind is :closed_valve { return before }
   if link.from >= heads.size or link.to >= heads.size { return F64.nan() }
-  before + (heads[link.from] - heads[link.to] - link.head_loss(flows[count - 1])).abs()
+  before + (heads[link.from] - heads[link.to] - head_lost(link, flows[count - 1])).abs()
 }
 
 // Someone who checks a single link against the heads at its ends never finds it out of tolerance.
@@ -192,7 +195,7 @@ pub proof fn no_link_is_far_off(
   require network.links[at].from < heads.size, network.links[at].to < heads.size
 
   spec link = network.links[at]
-  claim (heads[link.from] - heads[link.to] - link.head_loss(flows[at])).abs() <= tolerance
+  claim (heads[link.from] - heads[link.to] - head_lost(link, flows[at])).abs() <= tolerance
 
   total_only_grows(network.links, flows, heads, at + 1, flows.size)
   total_only_grows(network.links, flows, heads, 0, at)

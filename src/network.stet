@@ -1,4 +1,5 @@
 // A pipe network, and the laws that turn a link's flow into head lost. The units are the user's.
+import ./laws
 
 pub data Node { name: Text, kind: NodeKind }
 pub type NodeKind = junction(elevation: F64) | reservoir(level: F64)
@@ -9,8 +10,9 @@ pub type LinkKind = pipe(Pipe) | pump(Pump) | open_valve | closed_valve
 
 pub data Pipe { coefficient: F64, exponent: F64 }
 
-// The points are in order of rising flow.
-pub data Pump { points: List<PumpPoint> } where points.size >= 2
+pub data Pump { points: List<PumpPoint> }
+  where points.size >= 2 and every at in 1..points.size { points[at - 1].flow < points[at].flow }
+
 pub data PumpPoint { flow: F64, head: F64 }
 
 pub data Network { nodes: List<Node>, links: List<Link> }
@@ -29,6 +31,8 @@ pub fn Link.other_end(self, node: Size) -> Size {
 // Returns the head at `from` less the head at `to`. A closed valve holds back any head, so callers
 // have to leave it out.
 pub fn Link.head_loss(self, flow: F64) -> F64 {
+  claim identical(result, laws.head_lost(self, flow))
+
   match @kind {
     :pipe(pipe) => pipe.head_loss(flow)
     :pump(pump) => -pump.head_gain(flow)
@@ -96,6 +100,8 @@ fn Pump.gain_rounding(self, flow: F64) -> F64 {
 
 // Returns the position of the point that begins the segment for this flow.
 fn Pump.segment_at(self, flow: F64) -> Size {
+  claim result == laws.segment_for(@points, flow)
+
   @points[1..@points.size - 1].partition_point(point => point.flow <= flow)
 }
 

@@ -33,3 +33,10 @@ test "a pump's gain is a negative loss, and an open valve loses nothing" {
   expect Link { name: "U", from: 0, to: 1, kind: :pump(sample_pump()) }.head_loss(4.0) == -48.0
   expect Link { name: "V", from: 0, to: 1, kind: :open_valve }.head_loss(4.0) == 0.0
 }
+
+// The prover can't see inside `pow`, so this is left to a test.
+test "a pipe loses more head as its flow grows, and never gains any" (flow: u16, extra: u16) {
+  pipe = Pipe { coefficient: each(1e-6, 250.0), exponent: each(0.1, 0.5, 1.0, 1.852, 3.0) }
+  less = pipe.head_loss(F64(flow) / 100.0)
+  expect 0.0 <= less < pipe.head_loss((F64(flow) + F64(extra) + 1.0) / 100.0)
+}

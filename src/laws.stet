@@ -1,0 +1,94 @@
+// The head that each kind of link loses, as README.md states it. The claims are written in these
+// terms, so this mustn't call the solver's own formulas, or a slip in one would change both.
+import ./network { Link, Pipe, Pump, PumpPoint }
+
+// The head at the link's `from` end, less the head at its `to` end.
+pub spec fn head_lost(link: Link, flow: F64) -> F64 {
+  match link.kind {
+    :pipe(pipe) => pipe_loss(pipe, flow)
+    :pump(pump) => -pump_gain(pump.points, flow)
+    :open_valve | :closed_valve => 0.0
+  }
+}
+
+// COEFFICIENT × |flow|^EXPONENT, in the direction of the flow.
+spec fn pipe_loss(pipe: Pipe, flow: F64) -> F64 {
+  if flow < 0.0 {
+    -(pipe.coefficient * (-flow).pow(pipe.exponent))
+  } else {
+    pipe.coefficient * flow.abs().pow(pipe.exponent)
+  }
+}
+
+// The straight line through the two ends of the flow's segment.
+spec fn pump_gain(points: [PumpPoint], flow: F64) -> F64 {
+  if points.size < 2 { return F64.nan() }
+  left = points[segment_for(points, flow)]
+  right = points[segment_for(points, flow) + 1]
+  left.head + (right.head - left.head) / (right.flow - left.flow) * (flow - left.flow)
+}
+
+// The last segment that begins at or below the flow, or else the first.
+pub spec fn segment_for(points: [PumpPoint], flow: F64) -> Int {
+  claim 0 <= result <= max(points.size - 2, 0)
+  claim result == 0 or points[result].flow <= flow
+  claim every at in result + 1..points.size - 1 { not points[at].flow <= flow }
+
+  if points.size <= 2 { return 0 }
+  last = points.size - 2
+  if points[last].flow <= flow { last } else { segment_for(points[..points.size - 1], flow) }
+}
+
+// What follows checks those formulas against what an engineer would expect of them.
+
+// It doesn't matter which way a pipe was drawn.
+pub proof fn reversed_flow_reverses_loss(link: Link, flow: F64) {
+  require link.kind is :pipe(_), flow > 0.0
+
+  claim identical(head_lost(link, -flow), -head_lost(link, flow))
+}
+
+// Between two neighboring points of its table, a pump gains no more than the higher of their heads
+// and no less than the lower, and at the first it gains just what the table says.
+pub proof fn pump_follows_its_table(pump: Pump, at: Size, flow: F64) {
+  require at + 1 < pump.points.size, pump.points[at].flow <= flow < pump.points[at + 1].flow
+  require are_moderate(pump.points[at], pump.points[at + 1])
+
+  spec left = pump.points[at]
+  spec right = pump.points[at + 1]
+  spec gain = pump_gain(pump.points, flow)
+  claim min(left.head, right.head) - 1e-9 <= gain <= max(left.head, right.head) + 1e-9
+  claim if flow == left.flow { gain == left.head }
+
+  prove every later in at + 1..pump.points.size { right.flow <= pump.points[later].flow }
+  prove segment_for(pump.points, flow) == at
+  line_is_between(left, right, flow)
+}
+
+spec fn are_moderate(left: PumpPoint, right: PumpPoint) -> Bool {
+  left.head.abs() <= 1e4
+    and right.head.abs() <= 1e4
+    and left.flow.abs() <= 1e9
+    and right.flow.abs() <= 1e9
+    and right.flow - left.flow >= 1e-9
+}
+
+proof fn line_is_between(left: PumpPoint, right: PumpPoint, flow: F64) {
+  require are_moderate(left, right), left.flow <= flow < right.flow
+
+  spec rise = right.head - left.head
+  spec share = rise / (right.flow - left.flow) * (flow - left.flow)
+  claim min(left.head, right.head) - 1e-9 <= left.head + share <= max(left.head, right.head) + 1e-9
+  claim if flow == left.flow { left.head + share == left.head }
+
+  prove 0.0 <= flow - left.flow <= right.flow - left.flow
+  share_of_rise(rise, right.flow - left.flow, flow - left.flow)
+  prove share.abs() <= 1e5
+}
+
+proof fn share_of_rise(rise: F64, width: F64, part: F64) {
+  require rise.abs() <= 3e4, 1e-9 <= width <= 3e9, 0.0 <= part <= width
+
+  claim min(rise, 0.0) - 1e-10 <= rise / width * part <= max(rise, 0.0) + 1e-10
+  claim if part == 0.0 { rise / width * part == 0.0 }
+}
