@@ -5,8 +5,11 @@
 // how far each open link's loss is from the drop between its ends. Around a loop the drops cancel,
 // and between two reservoirs they add up to the difference in level. So no loop or path can miss
 // by more than that sum, whatever the heads are.
+part proofs/audit
+
 import ./laws { head_lost }
 import ./network { Link, Network }
+import ./routes { far_end, has_no_repeats, head_left, is_route }
 
 pub data Tolerances { flow: F64, head: F64 }
 
@@ -32,9 +35,15 @@ pub fn Audit.of(
 
   claim if result.has_passed { junctions_balance(network, demands, flows, tolerances.flow) }
   claim if result.has_passed { loops_close(network, flows, heads, tolerances.head) }
+  claim if result.has_passed and is_practical(tolerances.head) {
+    routes_close(network.links, flows, heads, tolerances.head)
+  }
 
   imbalances = junction_imbalances(network, demands, flows)
-  (mismatches, loop_error) = link_mismatches(network, flows, heads)
+  (mismatches, loop_error) = link_mismatches(network, flows, heads, tolerances.head)
+  proof if loop_error <= tolerances.head and is_practical(tolerances.head) {
+    routes_are_bounded(network.links, flows, heads, mismatches, tolerances.head)
+  }
 
   // Each test is written so that a NaN fails it.
   has_passed = imbalances.all(imbalance => imbalance <= tolerances.flow)
@@ -81,41 +90,70 @@ fn junction_imbalances(network: Network, demands: [F64], flows: [F64]) -> List<F
 }
 
 // Returns each link's mismatch, and their sum.
-fn link_mismatches(network: Network, flows: [F64], heads: [F64]) -> (List<F64>, F64) {
+fn link_mismatches(
+  network: Network,
+  flows: [F64],
+  heads: [F64],
+  tolerance: F64,
+) -> (List<F64>, F64) {
   require flows.size == network.links.size
 
+  claim if is_practical(tolerance) {
+    are_mismatches(network.links, flows, heads, result.0, tolerance)
+  }
+
+  claim every mismatch in result.0 { not mismatch < 0.0 }
+  claim identical(result.1, total_of(result.0, flows.size))
   claim if result.1 == result.1 {
     total_mismatch(network.links, flows, heads, flows.size) <= result.1
   }
 
-  var mismatches = List.filled(flows.size, 0.0), total = 0.0
-  for at, link in network.links {
+  mismatches = List.filled_by(flows.size, at => {
+    link = network.links[at]
+    if not link.is_open() { return 0.0 }
+    link_mismatch(link, flows[at], heads[link.from], heads[link.to], tolerance)
+  })
+
+  var total = 0.0
+  for at, mismatch in mismatches {
+    invariant identical(total, total_of(mismatches, at))
     invariant if total == total {
       0.0 <= total_mismatch(network.links, flows, heads, at) <= total
     }
 
-    if not link.is_open() { continue }
-    mismatches[at] = link_mismatch(link, flows[at], heads[link.from], heads[link.to])
-    proof sum_of_larger(
-      total_mismatch(network.links, flows, heads, at),
-      total,
-      (heads[link.from] - heads[link.to] - head_lost(link, flows[at])).abs(),
-      mismatches[at],
-    )
-    total += mismatches[at]
+    spec link = network.links[at]
+    proof if link.is_open() {
+      sum_of_larger(
+        total_mismatch(network.links, flows, heads, at),
+        total,
+        (heads[link.from] - heads[link.to] - head_lost(link, flows[at])).abs(),
+        mismatch,
+      )
+    }
+
+    total += mismatch
   }
 
   (mismatches, total)
 }
 
-fn link_mismatch(link: Link, flow: F64, from_head: F64, to_head: F64) -> F64 {
+// Adding up mismatches rounds too, so each is counted as this share of the tolerance more.
+const summing_share = 2e-14
+
+fn link_mismatch(link: Link, flow: F64, from_head: F64, to_head: F64, tolerance: F64) -> F64 {
   claim if result == result {
     (from_head - to_head - head_lost(link, flow)).abs() <= result
   }
 
+  claim if is_practical(tolerance) {
+    covers(result, from_head, to_head, head_lost(link, flow), tolerance)
+  }
+
   loss = link.head_loss(flow)
   bulk = from_head.abs() + to_head.abs() + loss.abs()
-  with_rounding(from_head - to_head - loss, bulk) + link.loss_rounding(flow).abs()
+  with_rounding(from_head - to_head - loss, bulk)
+    + tolerance.abs() * summing_share
+    + link.loss_rounding(flow).abs()
 }
 
 fn are_closed_valves_dry(network: Network, flows: [F64]) -> Bool {
@@ -161,6 +199,33 @@ pub spec fn loops_close(network: Network, flows: [F64], heads: [F64], tolerance:
     and every node in 0..heads.size {
       if network.nodes[node].kind is :reservoir(level) { heads[node] == level }
     }
+}
+
+// Follow any loop or path that repeats no link, and take each link's loss off the head at its
+// start. What's left is within the tolerance of the head at its end. So a loop comes back to the
+// head that it began with, and a path between reservoirs gets from one level to the other.
+pub spec fn routes_close(links: [Link], flows: [F64], heads: [F64], tolerance: F64) -> Bool {
+  every start in 0..heads.size {
+    every end in 0..heads.size {
+      every route: List<Size> {
+        if is_route(links, start, route, end) and has_no_repeats(route) and route.size > 0 {
+          (heads[end] - head_left(links, flows, heads[start], route, end)).abs() <= tolerance
+        }
+      }
+    }
+  }
+}
+
+// The prover needs a range to follow the rounding.
+pub spec fn is_practical(head_tolerance: F64) -> Bool { 1e-15 <= head_tolerance <= 1e6 }
+
+// The sum of the first `count` numbers.
+pub spec fn total_of(numbers: [F64], count: Int) -> F64 {
+  if count <= 0 or count > numbers.size {
+    0.0
+  } else {
+    total_of(numbers, count - 1) + numbers[count - 1]
+  }
 }
 
 // What the first `count` links bring to a node, less what they take from it.
