@@ -7,6 +7,8 @@ import ./comparison
 import ./input { Input }
 import ./network { Network, Scenario }
 import ./report { Finding }
+import ./routes { is_supplied }
+import ./sections { are_cut_off_sections }
 import ./solver { Settings }
 import ./tree { Tree }
 import ./warnings
@@ -69,6 +71,14 @@ fn find_scenario(scenarios: [Scenario], name: Str) -> Scenario {
 fn run(options: Options) -> Answer {
   // Nothing is solved until the search for cut-off sections has found none.
   claim before solver.solve(_, _, _, _) { Tree.span returned _ }
+
+  // No network with a junction that's cut off is ever solved, and what's reported is what's cut
+  // off.
+  claim before solver.solve(solved, _, _, _) {
+    every node in 0..solved.nodes.size { is_supplied(solved, node) }
+  }
+
+  claim before report.describe_cut_off(described, named) { are_cut_off_sections(described, named) }
 
   settings = Settings {
     tolerances: Tolerances { flow: options.flow_tolerance, head: options.head_tolerance },

@@ -242,3 +242,18 @@ test "a run that's cut short either meets its tolerances or names an offender" (
     }
   })
 }
+
+test "closing valves at random cuts off just what the model says" (seed: u32, size: JunctionCount)
+    with scenarios {
+  file = samples.with_closures(samples.random_network(seed, size, :awkward), seed)
+  expected = model.cut_off_lines(file)
+  with_tool(() => {
+    result = run_command("{each("solve", "compare")} - --trace", input: file)
+    if expected.is_empty() {
+      expect result.exit_code == if model.has_solution(file) { 0 } else { 1 }
+    } else {
+      expect result.exit_code == 3 and result.stdout.starts_with("NOT SOLVED: {expected.size} ")
+      expect result.stdout.lines()[1..].join("\n") == expected.join("\n")
+    }
+  })
+}

@@ -110,6 +110,24 @@ pub fn has_solution(file: Str) -> Bool {
   })
 }
 
+// Returns the report's line for each section that's cut off from every reservoir.
+pub fn cut_off_lines(file: Str) -> List<Text> {
+  links = rows(file).filter(row => row[0] is "pipe" | "pump" | "valve")
+  open = links.filter(link => link[4] != "closed")
+  junctions = rows(file).filter(row => row[0] == "junction").map(row => row[1])
+  var lines = List<Text>()
+  for junction in junctions {
+    joined = spread(junction, open)
+    members = junctions.filter(other => joined.has(other))
+    if members.size < joined.size or members[0] != junction { continue }
+    edge = links.filter(link => joined.has(link[2]) != joined.has(link[3])).map(link => link[1])
+    cause = if edge.is_empty() { "no link leads out" } else { "shut in by {edge.join(", ")}" }
+    lines.push("  {members.size.with_noun("junction")}: {members.join(", ")} ({cause})")
+  }
+
+  lines
+}
+
 // Returns the nodes that these links join to `start`.
 fn spread(start: Str, links: [List<Str>]) -> Set<Text> {
   var reached = Set<Text>(), count = 0

@@ -16,6 +16,7 @@ pub data Pump { points: List<PumpPoint> }
 pub data PumpPoint { flow: F64, head: F64 }
 
 pub data Network { nodes: List<Node>, links: List<Link> }
+  where every link in links { link.from < nodes.size and link.to < nodes.size }
 
 // There's a demand for each node, and a reservoir's is 0.
 pub data Scenario { name: Text, demands: List<F64> }

@@ -1,6 +1,6 @@
 // What the claims mean by a loop, a path, or being cut off. None of this is built into the program.
 import ./laws { head_lost }
-import ./network { Link }
+import ./network { Link, Network }
 
 // These open links lead from `start` to `end` in this order. Each may be followed either way.
 pub spec fn is_route(links: [Link], start: Int, route: [Size], end: Int) -> Bool {
@@ -38,4 +38,53 @@ pub spec fn head_left(
   } else {
     before + head_lost(link, flows[last])
   }
+}
+
+// A proof's lists can be of any size inside this.
+pub spec data AnyRoute { links: List<Size> }
+
+pub spec fn are_joined(links: [Link], start: Int, end: Int) -> Bool {
+  any route: AnyRoute { is_route(links, start, route.links, end) }
+}
+
+// Some route leads to this node from a reservoir.
+pub spec fn is_supplied(network: Network, node: Int) -> Bool {
+  any source in 0..network.nodes.size {
+    network.nodes[source].kind is :reservoir(_) and are_joined(network.links, source, node)
+  }
+}
+
+pub proof fn is_joined_to_itself(links: [Link], node: Int) {
+  claim are_joined(links, node, node)
+
+  route_joins(links, node, AnyRoute { links: [] }, node)
+}
+
+// Whatever reaches one end of an open link reaches the other.
+pub proof fn open_link_joins(links: [Link], at: Size, start: Int) {
+  require at < links.size, links[at].kind is not :closed_valve
+
+  claim are_joined(links, start, links[at].from) == are_joined(links, start, links[at].to)
+
+  prove every route: AnyRoute {
+    if is_route(links, start, route.links, links[at].from) {
+      are_joined(links, start, links[at].to)
+    }
+  } by {
+    route_joins(links, start, AnyRoute { links: route.links + [at] }, links[at].to)
+  }
+
+  prove every route: AnyRoute {
+    if is_route(links, start, route.links, links[at].to) {
+      are_joined(links, start, links[at].from)
+    }
+  } by {
+    route_joins(links, start, AnyRoute { links: route.links + [at] }, links[at].from)
+  }
+}
+
+proof fn route_joins(links: [Link], start: Int, route: AnyRoute, end: Int) {
+  require is_route(links, start, route.links, end)
+
+  claim are_joined(links, start, end)
 }

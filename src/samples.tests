@@ -40,6 +40,21 @@ pub fn random_network(seed: Int, junction_count: Int, mix: Mix = :ordinary) -> T
   text
 }
 
+// Turns about a third of the links into closed valves, and removes a few others.
+pub fn with_closures(file: Str, seed: Int) -> Text {
+  var rng = random.new(seed + 1), text = ""
+  for line in file.lines() {
+    match line.words().list() {
+      ["pipe" | "pump" | "valve", name, from, to, ..] if rng.chance(0.4) => if rng.chance(0.8) {
+        text.add("valve {name} {from} {to} closed\n")
+      }
+      else => text.add("{line}\n")
+    }
+  }
+
+  text
+}
+
 type Kind = pipe | low_exponent_pipe | frictionless_pipe | pump | open_valve | closed_valve
 
 fn random_kind(edit rng: random.Rng, mix: Mix) -> Kind {

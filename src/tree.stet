@@ -4,7 +4,8 @@
 // "chord", which closes either a loop or a path between two reservoirs. Whatever the chords carry,
 // there's just one set of flows in the tree that balances every junction.
 import ./network { Network }
-import ./sections { Section, cut_off_sections }
+import ./routes { is_supplied }
+import ./sections { Section, are_cut_off_sections, cut_off_sections }
 
 // Only a network with no section cut off has a Tree, and nothing can be solved without one.
 pub type Tree {
@@ -28,6 +29,9 @@ fn is_better(a: Candidate, b: Candidate) -> Bool {
 // link in its loop, which the solver relies on: loops then disturb each other little, and a chord
 // with no resistance closes a loop that has none anywhere.
 pub fn Tree.span(network: Network) -> Tree {
+  claim succeeds == every node in 0..network.nodes.size { is_supplied(network, node) }
+  claim if fails CutOff(cut_off) { are_cut_off_sections(network, cut_off.sections) }
+
   sections = cut_off_sections(network)
   if not sections.is_empty() { fail CutOff { sections } }
 
