@@ -1,6 +1,6 @@
 // The head that each kind of link loses, as README.md states it. The claims are written in these
 // terms, so this mustn't call the solver's own formulas, or a slip in one would change both.
-import ./network { Link, Pipe, Pump, PumpPoint }
+import ./network { Link, Network, Pipe, Pump, PumpPoint }
 
 // The head at the link's `from` end, less the head at its `to` end.
 pub spec fn head_lost(link: Link, flow: F64) -> F64 {
@@ -8,6 +8,12 @@ pub spec fn head_lost(link: Link, flow: F64) -> F64 {
     :pipe(pipe) => pipe_loss(pipe, flow)
     :pump(pump) => -pump_gain(pump.points, flow)
     :open_valve | :closed_valve => 0.0
+  }
+}
+
+pub spec fn are_losses(network: Network, flows: [F64], losses: [F64]) -> Bool {
+  losses.size == network.links.size and flows.size >= losses.size and every at in 0..losses.size {
+    identical(losses[at], head_lost(network.links[at], flows[at]))
   }
 }
 
@@ -37,6 +43,20 @@ pub spec fn segment_for(points: [PumpPoint], flow: F64) -> Int {
   if points.size <= 2 { return 0 }
   last = points.size - 2
   if points[last].flow <= flow { last } else { segment_for(points[..points.size - 1], flow) }
+}
+
+// Closed valves carry nothing.
+pub spec fn stay_dry(network: Network, flows: [F64]) -> Bool {
+  flows.size == network.links.size and every at in 0..flows.size {
+    if network.links[at].kind is :closed_valve { flows[at] == 0.0 }
+  }
+}
+
+// The head at each reservoir is its level.
+pub spec fn keep_levels(network: Network, heads: [F64]) -> Bool {
+  heads.size == network.nodes.size and every node in 0..heads.size {
+    if network.nodes[node].kind is :reservoir(level) { heads[node] == level }
+  }
 }
 
 // What follows checks those formulas against what an engineer would expect of them.

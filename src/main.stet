@@ -113,6 +113,8 @@ fn run(options: Options) -> Answer {
 
 // Each scenario starts afresh, so that its answer doesn't depend on which others are solved.
 fn study(network: Network, tree: Tree, scenario: Scenario, settings: Settings) -> Finding {
+  proved require tree.fits(network)
+
   outcome = solver.solve(network, tree, scenario.demands, settings)
   Finding {
     scenario,

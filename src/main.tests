@@ -181,6 +181,13 @@ test "the trace shows a step being shortened" with scenarios {
   })
 }
 
+test "the trace ends with the error that a failure reports" with scenarios {
+  with_tool(() => {
+    report = run_command("solve - --trace --max-iterations 1", input: town).stdout
+    expect report.lines()[3].ends_with(" 1.29") and report.contains("Heads miss by 1.29 in all")
+  })
+}
+
 fn refused(message: Str) -> CommandResult {
   CommandResult { exit_code: 2, stderr: "loopflow: {message}\n" }
 }

@@ -2,7 +2,8 @@
 import ./laws
 
 pub data Node { name: Text, kind: NodeKind }
-pub type NodeKind = junction(elevation: F64) | reservoir(level: F64)
+pub type NodeKind = junction(elevation: F64) | reservoir(level: Level)
+pub type Level = F64 where it.is_finite()
 
 // `from` and `to` are positions in the network's nodes. A positive flow runs from `from` to `to`.
 pub data Link { name: Text, from: Size, to: Size, kind: LinkKind }
@@ -42,6 +43,8 @@ pub fn Link.head_loss(self, flow: F64) -> F64 {
 }
 
 pub fn Network.head_losses(self, flows: [F64]) -> List<F64> {
+  claim laws.are_losses(self, flows, result)
+
   List.filled_by(@links.size, at => @links[at].head_loss(flows[at]))
 }
 

@@ -3,13 +3,24 @@
 // The tree balances every junction at every stage, so all that's left to remove is the head by
 // which each chord's loop misses. The sum of those misses is the "error".
 import math
+import ./laws { are_losses, stay_dry }
 import ./linear { Plan }
 import ./network { Link, Network }
 import ./tree { Tree }
 
 // `length` is the share of the full Newton step that was taken, and `error` is what it left.
 pub data Step { length: F64, error: F64 }
-pub data Run { flows: List<F64>, first_error: F64, steps: List<Step>, ending: Ending }
+
+pub data Run {
+  flows: List<F64>,
+  first_error: F64,
+  steps: List<Step>,
+  ending: Ending,
+  // Where the first guess stood, and then each step.
+  trail: ProofOnly<List<Stage>>,
+}
+
+pub spec data Stage { flows: List<F64>, losses: List<F64>, heads: List<F64> }
 pub type Ending = settled | stalled | out_of_iterations
 
 // A step is halved at most this often. By then it's lost in the rounding of the full step.
@@ -24,9 +35,21 @@ pub fn iterate(
   target: F64,
   max_iterations: Size,
 ) -> Run {
+  proved require tree.fits(network)
+
   // No step makes the error worse.
   claim is_falling(result.first_error, result.steps)
   claim result.steps.size <= max_iterations
+
+  // Each of those errors is the sum of the loops' misses for the flows at that stage, and the last
+  // of those flows are the answer.
+  claim result.trail.size == result.steps.size + 1
+  claim every at in 0..result.trail.size {
+    has_error(network, tree, result.trail[at], error_before(result.first_error, result.steps, at))
+  }
+
+  claim identical(result.flows, result.trail[result.steps.size].flows)
+  claim stay_dry(network, result.flows)
 
   plan = Plan.new(
     network.nodes.map(node => node.is_reservoir()),
@@ -37,8 +60,14 @@ pub fn iterate(
   var current = problem.first_guess(), steps = List<Step>()
   first_error = current.error
   var ending = Ending.settled
+  spec var trail: List<Stage> = [current.stage]
   while not current.error <= max(target, current.noise) {
     invariant identical(current.error, error_before(first_error, steps, steps.size))
+    invariant problem.is_sound(current)
+    invariant trail.size == steps.size + 1 and identical(trail[steps.size].flows, current.flows)
+    invariant every at in 0..trail.size {
+      has_error(network, tree, trail[at], error_before(first_error, steps, at))
+    }
 
     if steps.size >= max_iterations {
       ending = :out_of_iterations
@@ -51,10 +80,11 @@ pub fn iterate(
     }
 
     steps.push(Step { length, error: next.error })
+    spec trail = trail + [next.stage]
     current = next
   }
 
-  Run { flows: current.flows, first_error, steps, ending }
+  Run { flows: current.flows, first_error, steps, ending, trail: proof_only(trail) }
 }
 
 pub spec fn is_falling(first_error: F64, steps: [Step]) -> Bool {
@@ -65,15 +95,49 @@ pub spec fn error_before(first_error: F64, steps: [Step], at: Int) -> F64 {
   if 0 < at <= steps.size { steps[at - 1].error } else { first_error }
 }
 
+// The stage's losses follow from its flows, its heads follow from those along the tree, and `error`
+// is the sum of what's left over in each chord's loop.
+pub spec fn has_error(network: Network, tree: Tree, stage: Stage, error: F64) -> Bool {
+  are_losses(network, stage.flows, stage.losses)
+    and tree.follows(network, stage.losses, stage.heads)
+    and identical(error, total_miss(network.links, tree.chords, stage, tree.chords.size))
+}
+
+// The sum of the first `count` chords' misses.
+spec fn total_miss(links: [Link], chords: [Size], stage: Stage, count: Int) -> F64 {
+  if count <= 0 or count > chords.size { return 0.0 }
+  chord = chords[count - 1]
+  if chord >= links.size or chord >= stage.losses.size { return F64.nan() }
+  link = links[chord]
+  if link.from >= stage.heads.size or link.to >= stage.heads.size { return F64.nan() }
+  total_miss(links, chords, stage, count - 1)
+    + (stage.heads[link.from] - stage.heads[link.to] - stage.losses[chord]).abs()
+}
+
 type Problem { network: read Network, tree: read Tree, demands: [F64], plan: Plan }
+  claim @tree.fits(@network)
 
 // `flows` has an entry for each link, and `misses` has one for each chord. `noise` is the error
 // that rounding the heads could cause by itself.
-type Estimate { flows: List<F64>, misses: List<F64>, error: F64, noise: F64 }
+type Estimate {
+  flows: List<F64>,
+  misses: List<F64>,
+  error: F64,
+  noise: F64,
+  stage: ProofOnly<Stage>,
+}
+
+spec fn Problem.is_sound(self, estimate: Estimate) -> Bool {
+  identical(estimate.flows, estimate.stage.flows)
+    and has_error(@network, @tree, estimate.stage, estimate.error)
+    and stay_dry(@network, estimate.flows)
+}
 
 // Solves the network as if each link's loss were a straight line. Newton's method can't start from
 // no flow, since a pipe has no slope there.
 fn Problem.first_guess(self) -> Estimate {
+  claim @is_sound(result)
+
   var flows = List.filled(@network.links.size, 0.0)
   @tree.balance(@network, @demands, edit flows)
   slopes = @network.links.map(link => link.resistance())
@@ -92,7 +156,8 @@ fn straight_loss(link: Link, slope: F64, flow: F64) -> F64 {
 
 // Returns a step that lowers the error, with its length, or none if it can't find one.
 fn Problem.damped_step(self, current: Estimate) -> (F64, Estimate)? {
-  claim if result is some((_, next)) { next.error < current.error }
+  proved require stay_dry(@network, current.flows)
+  claim if result is some((_, next)) { next.error < current.error and @is_sound(next) }
 
   corrections = @corrections(current.misses, @slopes_at(current.flows))
   if @search_line(current, corrections) is some(step) { return step }
@@ -111,11 +176,13 @@ fn Problem.slopes_at(self, flows: [F64]) -> List<F64> {
 // Halves the step until it lowers the error, and then for as long as that lowers it further. The
 // second part stops the flows from swinging to and fro with hardly any gain.
 fn Problem.search_line(self, current: Estimate, corrections: [F64]) -> (F64, Estimate)? {
-  claim if result is some((_, next)) { next.error < current.error }
+  proved require stay_dry(@network, current.flows)
+  claim if result is some((_, next)) { next.error < current.error and @is_sound(next) }
 
   var best: (F64, Estimate)? = none, lowest = current.error, length = 1.0
   for _ in 0..=max_halvings {
     invariant identical(lowest, current.error) or lowest < current.error
+    invariant if best is some((_, next)) { next.error < current.error and @is_sound(next) }
 
     next = @moved(current.flows, corrections, length)
     if next.error < lowest {
@@ -135,7 +202,8 @@ fn Problem.search_line(self, current: Estimate, corrections: [F64]) -> (F64, Est
 // halving can jump over all that lies between. This closes in on the length at which the heads stop
 // pushing the flows onward.
 fn Problem.bisect_line(self, current: Estimate, corrections: [F64]) -> (F64, Estimate)? {
-  claim if result is some((_, next)) { next.error < current.error }
+  proved require stay_dry(@network, current.flows)
+  claim if result is some((_, next)) { next.error < current.error and @is_sound(next) }
 
   var short = 0.0, long = 1.0
   for _ in 0..=max_halvings {
@@ -192,17 +260,27 @@ fn Problem.corrections(self, misses: [F64], slopes: [F64]) -> List<F64> {
 }
 
 fn Problem.moved(self, take flows: List<F64>, corrections: [F64], length: F64) -> Estimate {
+  proved require stay_dry(@network, flows)
+  claim @is_sound(result)
+
   for at, chord in @tree.chords { flows[chord] += length * corrections[at] }
   @tree.balance(@network, @demands, edit flows)
   losses = @network.head_losses(flows)
   heads = @tree.heads(@network, losses)
   misses = @misses(heads, losses)
-  error = math.sum_of(misses, miss => miss.abs())
+  spec stage = Stage { flows, losses, heads }
+  var error = 0.0
+  for at, miss in misses {
+    invariant identical(error, total_miss(@network.links, @tree.chords, stage, at))
+
+    error += miss.abs()
+  }
+
   noise = 4.0 * F64.epsilon() * math.sum_of(@tree.chords, chord => {
     heads[@network.links[chord].from].abs() + heads[@network.links[chord].to].abs()
   })
 
-  Estimate { flows, misses, error, noise }
+  Estimate { flows, misses, error, noise, stage: proof_only(stage) }
 }
 
 // Returns the head that's left over in each chord's loop.

@@ -1,5 +1,6 @@
 import ./input
-import ./samples
+import ./samples { Mix }
+import ./walks { Walk }
 
 fn run(text: Str, max_iterations: Size = 100) -> Run {
   parsed = input.parse(text)
@@ -74,6 +75,27 @@ test "a flow doesn't swing around zero when an exponent is below 1" {
 test "random networks settle" (seed: u32) {
   result = run(samples.random_network(seed, each(2, 5, 40)))
   expect result.ending == :settled
+}
+
+test "each step's error is the sum of the misses that its flows leave" (seed: u32) {
+  file = samples.random_network(seed, each(3, 12), each(Mix.all))
+  network = input.parse(file).network
+  tree = Tree.span(network)
+  whole = run(file, 6)
+
+  // Stopping early gives the flows as they were after that step.
+  for count, recorded in [whole.first_error] + whole.steps.map(step => step.error) {
+    flows = run(file, count).flows
+    var total = Walk { miss: 0.0, bulk: 0.0 }
+    for chord in tree.chords {
+      route = tree.route_closed_by(network, chord)
+      walked = walks.walk(network, flows, route) else panic("that's no loop or path")
+      total.miss += walked.miss
+      total.bulk += walked.bulk
+    }
+
+    expect total.agrees_with(recorded)
+  }
 }
 
 test "it gets around a sharp corner in a pump's table" {

@@ -53,6 +53,7 @@ pub spec fn reads_as(printed: [Text], flows: [F64]) -> Bool {
 const target_share = 1e-6
 
 pub fn solve(network: Network, tree: Tree, demands: [F64], settings: Settings) -> Outcome {
+  proved require tree.fits(network)
   claim if result.verdict is :converged(solution) {
     is_solved(network, demands, solution, settings.tolerances)
   }
@@ -92,6 +93,7 @@ fn judge(
   take printed_flows: List<Text>,
   tolerances: Tolerances,
 ) -> Solution? {
+  proved require tree.fits(network)
   claim if result is some(solution) { is_solved(network, demands, solution, tolerances) }
 
   var flows = List<F64>()

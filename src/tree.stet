@@ -3,6 +3,7 @@
 // The tree reaches each junction from one reservoir by one route. Every other open link is a
 // "chord", which closes either a loop or a path between two reservoirs. Whatever the chords carry,
 // there's just one set of flows in the tree that balances every junction.
+import ./laws { keep_levels, stay_dry }
 import ./network { Network }
 import ./routes { is_supplied }
 import ./sections { Section, are_cut_off_sections, cut_off_sections }
@@ -31,6 +32,7 @@ fn is_better(a: Candidate, b: Candidate) -> Bool {
 pub fn Tree.span(network: Network) -> Tree {
   claim succeeds == every node in 0..network.nodes.size { is_supplied(network, node) }
   claim if fails CutOff(cut_off) { are_cut_off_sections(network, cut_off.sections) }
+  claim if succeeds { result.fits(network) }
 
   sections = cut_off_sections(network)
   if not sections.is_empty() { fail CutOff { sections } }
@@ -40,12 +42,26 @@ pub fn Tree.span(network: Network) -> Tree {
   var is_chord = network.links.map(link => link.is_open())
   var candidates = Heap<Candidate>(), branches = List<Branch>()
   for at, node in network.nodes {
+    invariant lead_outward(candidates.items(), network, is_reached)
+
     if node.is_reservoir() {
       add_candidates(edit candidates, network, at, links_at[at], 1)
     }
   }
 
   while candidates.pop(is_better) is some(best) {
+    invariant is_reached.size == network.nodes.size and is_chord.size == network.links.size
+    invariant lead_outward(candidates.items(), network, is_reached)
+    invariant every at, node in network.nodes {
+      if node.is_reservoir() { is_reached[at] }
+    }
+
+    invariant are_branches(branches, network)
+    invariant every branch in branches { is_reached[branch.node] and is_reached[branch.parent] }
+    invariant every at, link in network.links {
+      is_chord[at] == (link.is_open() and not branches.any(branch => branch.link == at))
+    }
+
     node = best.branch.node
     if is_reached[node] { continue }
     is_reached[node] = true
@@ -56,6 +72,11 @@ pub fn Tree.span(network: Network) -> Tree {
 
   var chords = List<Size>()
   for link, flag in is_chord {
+    invariant every chord in chords { chord < link and is_chord[chord] }
+    invariant every at in 0..link {
+      if is_chord[at] { chords.has(at) }
+    }
+
     if flag { chords.push(link) }
   }
 
@@ -63,6 +84,11 @@ pub fn Tree.span(network: Network) -> Tree {
 }
 
 fn open_links_at(network: Network) -> List<List<Size>> {
+  claim result.size == network.nodes.size
+  claim every node in 0..result.size {
+    every at in result[node] { is_open_at(network, at, node) }
+  }
+
   var links_at = List.filled(network.nodes.size, List<Size>())
   for at, link in network.links {
     if not link.is_open() { continue }
@@ -80,6 +106,12 @@ fn add_candidates(
   links: [Size],
   depth: Int,
 ) {
+  proved require every at in links { is_open_at(network, at, parent) }
+  claim every added in candidates.items() {
+    (added.branch.parent == parent and is_along_link(added.branch, network))
+      or any earlier in (old candidates).items() { earlier.branch == added.branch }
+  }
+
   for at in links {
     link = network.links[at]
     branch = Branch { node: link.other_end(parent), link: at, parent }
@@ -91,6 +123,9 @@ pub fn Tree.links(self) -> List<Size> { @branches.map(branch => branch.link) }
 
 // Keeps the chords' flows, and sets the tree's so that every junction balances.
 pub fn Tree.balance(self, network: Network, demands: [F64], edit flows: [F64]) {
+  proved require @fits(network)
+  claim if stay_dry(network, old flows) { stay_dry(network, flows) }
+
   var needs = copy demands
   for chord in @chords {
     needs[network.links[chord].from] += flows[chord]
@@ -106,8 +141,13 @@ pub fn Tree.balance(self, network: Network, demands: [F64], edit flows: [F64]) {
 
 // Returns each node's head, found by following each link's loss out from the reservoirs.
 pub fn Tree.heads(self, network: Network, losses: [F64]) -> List<F64> {
+  proved require @fits(network)
+  claim @follows(network, losses, result)
+
   var heads = network.nodes.map(node => if node.kind is :reservoir(level) { level } else { 0.0 })
-  for branch in @branches {
+  for at, branch in @branches {
+    invariant follow_branches(@branches[..at], network, losses, heads)
+
     loss = losses[branch.link]
     is_outward = network.links[branch.link].to == branch.node
     heads[branch.node] = heads[branch.parent] - if is_outward { loss } else { -loss }
@@ -141,4 +181,71 @@ pub fn Tree.route_closed_by(self, network: Network, chord: Size) -> Route {
   before.reverse()
   before.push(chord)
   Route { start, end, links: before + after }
+}
+
+// What the claims say of a tree.
+
+// Its branches lead out from the reservoirs, and its chords are all the other open links.
+pub spec fn Tree.fits(self, network: Network) -> Bool {
+  are_branches(@branches, network)
+    and (every chord in @chords {
+      chord < network.links.size and network.links[chord].is_open()
+    })
+    and every at, link in network.links {
+      if link.is_open() {
+        @chords.has(at) != @branches.any(branch => branch.link == at)
+      }
+    }
+}
+
+// Each branch leads along an open link to a junction that no earlier one touches.
+spec fn are_branches(branches: [Branch], network: Network) -> Bool {
+  every at, branch in branches {
+    is_along_link(branch, network)
+      and not network.nodes[branch.node].is_reservoir()
+      and branch.node != branch.parent
+      and every earlier in 0..at {
+        branches[earlier].node != branch.node and branches[earlier].parent != branch.node
+      }
+  }
+}
+
+spec fn is_along_link(branch: Branch, network: Network) -> Bool {
+  branch.node < network.nodes.size
+    and branch.parent < network.nodes.size
+    and is_open_at(network, branch.link, branch.parent)
+    and branch.node == network.links[branch.link].other_end(branch.parent)
+}
+
+spec fn is_open_at(network: Network, at: Size, node: Int) -> Bool {
+  at < network.links.size
+    and network.links[at].is_open()
+    and (network.links[at].from == node or network.links[at].to == node)
+}
+
+spec fn lead_outward(candidates: [Candidate], network: Network, is_reached: [Bool]) -> Bool {
+  every candidate in candidates {
+    is_along_link(candidate.branch, network) and is_reached.get(candidate.branch.parent) == true
+  }
+}
+
+// The reservoirs keep their levels, and the head changes by its link's loss along each branch.
+pub spec fn Tree.follows(self, network: Network, losses: [F64], heads: [F64]) -> Bool {
+  follow_branches(@branches, network, losses, heads)
+}
+
+spec fn follow_branches(branches: [Branch], network: Network, losses: [F64], heads: [F64]) -> Bool {
+  keep_levels(network, heads) and every branch in branches {
+    is_along_link(branch, network)
+      and branch.link < losses.size
+      and identical(
+        heads[branch.node],
+        heads[branch.parent]
+          - if network.links[branch.link].to == branch.node {
+            losses[branch.link]
+          } else {
+            -losses[branch.link]
+          },
+      )
+  }
 }
