@@ -7,7 +7,7 @@
 // by more than that sum, whatever the heads are.
 part proofs/audit
 
-import ./laws { head_lost }
+import ./laws { head_lost, keep_levels, stay_dry }
 import ./network { Link, Network }
 import ./routes { far_end, has_no_repeats, head_left, is_route }
 
@@ -38,6 +38,14 @@ pub fn Audit.of(
   claim if result.has_passed and is_practical(tolerances.head) {
     routes_close(network.links, flows, heads, tolerances.head)
   }
+
+  // Flows only fail for a reason that can be named, given what the solver never gets wrong.
+  claim if stay_dry(network, flows) and keep_levels(network, heads) and not result.has_passed {
+    result.imbalances.any(imbalance => not imbalance <= tolerances.flow)
+      or not result.loop_error <= tolerances.head
+  }
+
+  claim if not result.loop_error <= 0.0 { result.mismatches.any(mismatch => not mismatch <= 0.0) }
 
   imbalances = junction_imbalances(network, demands, flows)
   (mismatches, loop_error) = link_mismatches(network, flows, heads, tolerances.head)

@@ -58,16 +58,22 @@ pub fn solve(network: Network, tree: Tree, demands: [F64], settings: Settings) -
     is_solved(network, demands, solution, settings.tolerances)
   }
 
+  // A failure names at least one offender, and they're the worst for the flows that it ended with.
+  claim if result.verdict is :failed(offenders) and settings.tolerances.head > 0.0 {
+    offenders.junctions.size + offenders.loops.size > 0
+  }
+
+  claim if result.verdict is :failed(offenders) {
+    offenders.are_worst_in(
+      audit_flows(network, tree, demands, result.run.flows, settings.tolerances),
+      settings.tolerances,
+    )
+  }
+
   tolerances = settings.tolerances
   target = tolerances.head * target_share
   run = newton.iterate(network, tree, demands, target, settings.max_iterations)
-  unrounded = Audit.of(
-    network,
-    demands,
-    run.flows,
-    tree.heads(network, network.head_losses(run.flows)),
-    tolerances,
-  )
+  unrounded = audit_flows(network, tree, demands, run.flows, tolerances)
   if not unrounded.has_passed {
     return Outcome { verdict: :failed(Offenders.of(network, tree, unrounded, tolerances)), run }
   }
@@ -83,6 +89,18 @@ pub fn solve(network: Network, tree: Tree, demands: [F64], settings: Settings) -
   solution = judge(network, tree, demands, run.flows.map(flow => "{flow}"), tolerances)
     else panic("a flow that's printed in full reads back the same")
   Outcome { run, verdict: :converged(solution) }
+}
+
+fn audit_flows(
+  network: Network,
+  tree: Tree,
+  demands: [F64],
+  flows: [F64],
+  tolerances: Tolerances,
+) -> Audit {
+  proved require tree.fits(network)
+
+  Audit.of(network, demands, flows, tree.heads(network, network.head_losses(flows)), tolerances)
 }
 
 // Works everything out again from the printed flows alone. Returns none if they fail the audit.

@@ -163,6 +163,8 @@ pub data Route { start: Size, end: Size, links: List<Size> }
 pub fn Tree.route_closed_by(self, network: Network, chord: Size) -> Route {
   require @chords.has(chord)
 
+  claim result.links.has(chord)
+
   var start = network.links[chord].from, end = network.links[chord].to
   var before = List<Size>(), after = List<Size>()
 
