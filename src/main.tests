@@ -58,6 +58,30 @@ test "a failure names the worst offenders, and prints no flows" with scenarios {
   })
 }
 
+test "of many junctions that are out of balance, the worst five are named" with scenarios {
+  // Rounding could hide an imbalance of 6 × 2.2e-16 times each demand.
+  var file = "reservoir R 50\n"
+  for demand in [3, 7, 1, 6, 2, 5, 4] {
+    file.add("junction J{demand} 0 {demand}\nvalve V{demand} R J{demand} open\n")
+  }
+
+  with_tool(() => {
+    expect run_command("solve - --flow-tolerance 1e-20", input: file) == CommandResult {
+      exit_code: 1,
+      stdout: """
+        Scenario base FAILED after 0 iterations: the numbers are too large, or the tolerances too tight, for the arithmetic.
+        Junctions are out of balance (tolerance 1e-20). The worst:
+          9.33e-15 at junction J7
+          7.99e-15 at junction J6
+          6.66e-15 at junction J5
+          5.33e-15 at junction J4
+          4e-15 at junction J3
+
+        """,
+    }
+  })
+}
+
 test "the head tolerance decides between converged and failed" with scenarios {
   levels = "reservoir R 50\nreservoir S 49.5\nvalve V R S open"
   with_tool(() => {
