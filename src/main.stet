@@ -42,6 +42,13 @@ Options is cli.Cli {
   command as "COMMAND"
 }
 
+fn Options.settings(self) -> Settings {
+  Settings {
+    tolerances: Tolerances { flow: @flow_tolerance, head: @head_tolerance },
+    max_iterations: @max_iterations,
+  }
+}
+
 table Status    | exit_code: u8 {
   converged     | 0
   not_converged | 1
@@ -80,11 +87,21 @@ fn run(options: Options) -> Answer {
 
   claim before report.describe_cut_off(described, named) { are_cut_off_sections(described, named) }
 
-  settings = Settings {
-    tolerances: Tolerances { flow: options.flow_tolerance, head: options.head_tolerance },
-    max_iterations: options.max_iterations,
+  // Whichever command shows a scenario, and beside whichever others, it shows the same finding.
+  claim before report.describe(described, finding, _) {
+    stands_alone(described, finding, options.settings())
   }
 
+  claim before comparison.describe(described, compared, _) {
+    every finding in compared { stands_alone(described, finding, options.settings()) }
+  }
+
+  // The exit code is 0 only if every scenario that was solved converged.
+  claim if succeeds and result.status is :converged {
+    every solver.solve(_, _, _, _) returned outcome { outcome.verdict is :converged(_) }
+  }
+
+  settings = options.settings()
   file = match options.command {
     :solve(named, _) | :compare(named, _) => named
   }
@@ -121,6 +138,14 @@ fn study(network: Network, tree: Tree, scenario: Scenario, settings: Settings) -
     warnings: warnings.list(network, tree, outcome, settings.tolerances),
     outcome,
   }
+}
+
+// The finding is what comes of solving its scenario with nothing else in hand.
+spec fn stands_alone(network: Network, finding: Finding, settings: Settings) -> Bool {
+  Tree.span(network) returns tree
+    and tree.fits(network)
+    and solver.solve(network, tree, finding.scenario.demands, settings) returns _
+    and identical(finding.outcome, solver.solve(network, tree, finding.scenario.demands, settings))
 }
 
 fn complain(status: Status, message: Str) -> u8 {

@@ -288,3 +288,59 @@ test "closing valves at random cuts off just what the model says" (seed: u32, si
     }
   })
 }
+
+type ScenarioNumber = Int where 0 <= it < 4
+type Lineup = List<ScenarioNumber> where 1 <= it.size <= 4
+
+// Returns the rows of a comparison's table, without its heading.
+fn table_rows(report: Str, title: Str) -> List<List<Str>> {
+  text = report.split_text("\n\n").first_where(part => part.starts_with("{title} "))
+    else panic("there's no such table")
+  text.lines()[1..].map(line => line.words().list())
+}
+
+// Returns one column of a single scenario's report, with the name on each row.
+fn named_cells(report: Str, kinds: [Str], column: Int) -> List<(Str, Str)> {
+  rows = report.lines().map(line => line.words().list())
+  rows.filter(row => row.size == 6 and kinds.has(row[0])).map(row => (row[1], row[column]))
+}
+
+// The lineup may repeat a scenario. With only three steps, some often converge while others fail.
+test "random scenarios meet their own demands, and are the same alone as in any lineup" (
+  seed: u32,
+  size: JunctionCount,
+  lineup: Lineup,
+) with scenarios {
+  file = samples.with_scenarios(samples.random_network(seed, size, :awkward), seed, size)
+  names = lineup.map(at => samples.scenario_names[at])
+  limit = each(3, 200)
+  with_tool(() => {
+    together = run_command("compare - {names.join(" ")} --max-iterations {limit}", input: file)
+    flows = table_rows(together.stdout, "flow")
+    pressures = table_rows(together.stdout, "pressure")
+    var has_failed = false
+    for at, name in names {
+      alone = run_command("solve - --scenario {name} --max-iterations {limit}", input: file)
+      if limit == 200 {
+        expect alone.exit_code == if model.has_solution(file) { 0 } else { 1 }
+      }
+
+      // The verdict, with any offenders and warnings, comes before the first blank line.
+      expect together.stdout.contains(alone.stdout.cut_text("\n\n").0)
+      if alone.exit_code != 0 {
+        has_failed = true
+        expect (flows + pressures).all(row => row[at + 1] == "failed")
+        continue
+      }
+
+      misses = model.misses(file, alone.stdout, name)
+      expect misses.junction <= 1e-6 and misses.closed_valve == 0.0 and misses.route <= 0.001
+      expect flows.map(row => (row[0], row[at + 1]))
+        == named_cells(alone.stdout, ["pipe", "pump", "valve"], 4)
+      expect pressures.map(row => (row[0], row[at + 1]))
+        == named_cells(alone.stdout, ["junction"], 5)
+    }
+
+    expect together.exit_code == if has_failed { 1 } else { 0 }
+  })
+}

@@ -28,7 +28,23 @@ fn pump_gain(words: [Str], flow: F64) -> F64 {
   (1.0 - share) * points[at - 1][1] + share * points[at][1]
 }
 
-pub fn misses(file: Str, report: Str) -> Misses {
+// A `demand` line sets a junction's demand. Otherwise it's the junction's own, times the factor.
+fn demand_in(file: Str, scenario: Str, junction: Str) -> F64 {
+  var own = 0.0, factor = 1.0
+  for row in rows(file) {
+    match row {
+      ["demand", name, node, demand] if name == scenario and node == junction =>
+        return number(demand)
+      ["scenario", name, times] if name == scenario => factor = number(times)
+      ["junction", node, _, demand] if node == junction => own = number(demand)
+      else => {}
+    }
+  }
+
+  own * factor
+}
+
+pub fn misses(file: Str, report: Str, scenario: Str = "base") -> Misses {
   var survey = Survey {}, inflows = Map<Text, F64>()
   var worst = Misses { junction: 0.0, closed_valve: 0.0, route: 0.0, pressure: 0.0 }
   var heads = Map<Text, F64>()
@@ -38,7 +54,7 @@ pub fn misses(file: Str, report: Str) -> Misses {
       heads[row[1]] = number(row[2])
     } else if row[0] == "junction" {
       heads[row[1]] = number(row[2]) + printed(report, "junction", row[1], 5)
-    } else {
+    } else if row[0] is "pipe" | "pump" | "valve" {
       flow = printed(report, row[0], row[1], 4)
       inflows.get_or_insert(row[2], 0.0) -= flow
       inflows.get_or_insert(row[3], 0.0) += flow
@@ -59,7 +75,8 @@ pub fn misses(file: Str, report: Str) -> Misses {
 
   for row in rows(file) {
     if row[0] != "junction" { continue }
-    worst.junction = max(worst.junction, (inflows[row[1]] - number(row[3])).abs())
+    demand = demand_in(file, scenario, row[1])
+    worst.junction = max(worst.junction, (inflows[row[1]] - demand).abs())
   }
 
   for edge in survey.edges {
@@ -150,4 +167,11 @@ test "the model notices wrong flows" {
   expect misses(file, report)
     == Misses { junction: 1.0, closed_valve: 0.0, route: 20.0, pressure: 20.0 }
   expect misses(file, report.replace("-2", "-3")).route == 1.0
+}
+
+test "the model works out a scenario's demands" {
+  file = "demand fire B 30\nscenario fire 2\nscenario night 0.5\njunction A 0 4\njunction B 0 -2"
+  expect ["base", "fire", "night"].map(
+    name => (demand_in(file, name, "A"), demand_in(file, name, "B"))
+  ) == [(4.0, -2.0), (8.0, 30.0), (2.0, -1.0)]
 }

@@ -40,6 +40,26 @@ pub fn random_network(seed: Int, junction_count: Int, mix: Mix = :ordinary) -> T
   text
 }
 
+pub const scenario_names: List<Text> = ["base", "night", "peak", "fire"]
+
+// Adds those scenarios, with random factors and a few demands of their own. Each new line goes
+// either before the file's or after them.
+pub fn with_scenarios(file: Str, seed: Int, junction_count: Int) -> Text {
+  var rng = random.new(seed + 2), lines = List<Text>(), text = "{file}"
+  for name in scenario_names[1..] {
+    lines.push("scenario {name} {[0.0, 0.3, 1.0, 2.5][rng.below(4)]}\n")
+    for at in 0..junction_count {
+      if rng.chance(0.25) { lines.push("demand {name} J{at} {rng.between(-3, 20)}\n") }
+    }
+  }
+
+  for line in lines {
+    text = if rng.chance(0.5) { line + text } else { text + line }
+  }
+
+  text
+}
+
 // Turns about a third of the links into closed valves, and removes a few others.
 pub fn with_closures(file: Str, seed: Int) -> Text {
   var rng = random.new(seed + 1), text = ""
