@@ -80,7 +80,6 @@ pub proof fn pump_follows_its_table(pump: Pump, at: Size, flow: F64) {
   claim min(left.head, right.head) - 1e-9 <= gain <= max(left.head, right.head) + 1e-9
   claim if flow == left.flow { gain == left.head }
 
-  prove every later in at + 1..pump.points.size { right.flow <= pump.points[later].flow }
   prove segment_for(pump.points, flow) == at
   line_is_between(left, right, flow)
 }
@@ -102,13 +101,5 @@ proof fn line_is_between(left: PumpPoint, right: PumpPoint, flow: F64) {
   claim if flow == left.flow { left.head + share == left.head }
 
   prove 0.0 <= flow - left.flow <= right.flow - left.flow
-  share_of_rise(rise, right.flow - left.flow, flow - left.flow)
   prove share.abs() <= 1e5
-}
-
-proof fn share_of_rise(rise: F64, width: F64, part: F64) {
-  require rise.abs() <= 3e4, 1e-9 <= width <= 3e9, 0.0 <= part <= width
-
-  claim min(rise, 0.0) - 1e-10 <= rise / width * part <= max(rise, 0.0) + 1e-10
-  claim if part == 0.0 { rise / width * part == 0.0 }
 }

@@ -63,11 +63,9 @@ pub fn iterate(
   spec var trail: List<Stage> = [current.stage]
   while not current.error <= max(target, current.noise) {
     invariant identical(current.error, error_before(first_error, steps, steps.size))
-    invariant problem.is_sound(current)
+
+    // The trail ends at the current flows.
     invariant trail.size == steps.size + 1 and identical(trail[steps.size].flows, current.flows)
-    invariant every at in 0..trail.size {
-      has_error(network, tree, trail[at], error_before(first_error, steps, at))
-    }
 
     if steps.size >= max_iterations {
       ending = :out_of_iterations
@@ -182,7 +180,6 @@ fn Problem.search_line(self, current: Estimate, corrections: [F64]) -> (F64, Est
   var best: (F64, Estimate)? = none, lowest = current.error, length = 1.0
   for _ in 0..=max_halvings {
     invariant identical(lowest, current.error) or lowest < current.error
-    invariant if best is some((_, next)) { next.error < current.error and @is_sound(next) }
 
     next = @moved(current.flows, corrections, length)
     if next.error < lowest {

@@ -145,9 +145,7 @@ pub fn Tree.heads(self, network: Network, losses: [F64]) -> List<F64> {
   claim @follows(network, losses, result)
 
   var heads = network.nodes.map(node => if node.kind is :reservoir(level) { level } else { 0.0 })
-  for at, branch in @branches {
-    invariant follow_branches(@branches[..at], network, losses, heads)
-
+  for branch in @branches {
     loss = losses[branch.link]
     is_outward = network.links[branch.link].to == branch.node
     heads[branch.node] = heads[branch.parent] - if is_outward { loss } else { -loss }

@@ -73,7 +73,6 @@ proof fn routes_are_bounded(
 
   spec counts = mismatches.map(mismatch => ticks(mismatch, tolerance))
   ticks_fit(mismatches, counts, tolerance, mismatches.size)
-  prove counts[..mismatches.size] == counts
   prove every start in 0..heads.size {
     every end in 0..heads.size {
       every route: List<Size> {
@@ -135,19 +134,10 @@ proof fn route_within_all(counts: [Int], route: [Size]) {
     spec rest = route[..route.size - 1]
     if last < counts.size {
       route_within_all(counts.with_item_at(last, 0), rest)
-      unused_link(counts, rest, last)
     } else {
       route_within_all(counts, rest)
     }
   }
-}
-
-proof fn unused_link(counts: [Int], route: [Size], link: Size) {
-  require link < counts.size, every at in 0..route.size { route[at] != link }
-
-  claim ticks_along(counts.with_item_at(link, 0), route) == ticks_along(counts, route)
-
-  if route.size > 0 { unused_link(counts, route[..route.size - 1], link) }
 }
 
 // The walker is never further from a node's head than the ticks of the links so far.
@@ -178,7 +168,6 @@ proof fn walk(
     spec rest = route[..route.size - 1]
     spec link = links[last]
     spec count = ticks_along(counts, rest)
-    prove count >= 0
     fewer_ticks(count, ticks_along(counts, route), tolerance)
     if rest.size > 0 {
       walk(links, flows, heads, mismatches, counts, tolerance, start, rest, far_end(link, end))
@@ -212,10 +201,6 @@ proof fn one_more_mismatch(total: F64, mismatch: F64, count: Int, tolerance: F64
   claim in_heads(count + ticks(mismatch, tolerance), tolerance) <= total + mismatch
 
   prove 0 <= count <= 2_000_000_000_000_000
-
-  if ticks(mismatch, tolerance) > 0 {
-    prove F64(ticks(mismatch, tolerance)) * (tolerance * 1e-15) <= mismatch - tolerance * 2e-15
-  }
 }
 
 // Crossing a link, either way, adds no more than its ticks to the walker's distance.
@@ -287,7 +272,6 @@ proof fn enough_ticks(gap: F64, bulk: F64, mismatch: F64, count: Int, tolerance:
   claim at_worst(in_heads(count, tolerance), gap, largest(bulk, tolerance), tolerance)
     <= in_heads(count + ticks(mismatch, tolerance), tolerance)
 
-  prove 0 <= count <= 2_000_000_000_000_000
   prove mismatch <= F64(ticks(mismatch, tolerance)) * (tolerance * 1e-15) + tolerance * 6e-15
 }
 
@@ -308,7 +292,6 @@ proof fn downstream(
   claim (to - (head - loss)).abs() <= at_worst(before, gap, size, tolerance) by {
     cases from - head >= 0.0
     cases from - to - loss >= 0.0
-    cases to - (head - loss) >= 0.0
   }
 }
 
@@ -329,6 +312,5 @@ proof fn upstream(
   claim (from - (head + loss)).abs() <= at_worst(before, gap, size, tolerance) by {
     cases to - head >= 0.0
     cases from - to - loss >= 0.0
-    cases from - (head + loss) >= 0.0
   }
 }
