@@ -4,7 +4,7 @@
 // a larger one that's made from them may not be. So this takes a head for each node, and adds up
 // how far each open link's loss is from the drop between its ends. Around a loop the drops cancel,
 // and between two reservoirs they add up to the difference in level. So no loop or path can miss
-// by more than that sum, whatever the heads are.
+// by more than that sum, whatever the heads are. proofs/audit.stet proves that, rounding included.
 part proofs/audit
 
 import ./laws { head_lost, keep_levels, stay_dry }
@@ -34,7 +34,7 @@ pub fn Audit.of(
   require demands.size == network.nodes.size, heads.size == network.nodes.size
 
   claim if result.has_passed { junctions_balance(network, demands, flows, tolerances.flow) }
-  claim if result.has_passed { loops_close(network, flows, heads, tolerances.head) }
+  claim if result.has_passed { gaps_sum_within(network, flows, heads, tolerances.head) }
   claim if result.has_passed and is_practical(tolerances.head) {
     routes_close(network.links, flows, heads, tolerances.head)
   }
@@ -200,7 +200,7 @@ pub spec fn junctions_balance(
     }
 }
 
-pub spec fn loops_close(network: Network, flows: [F64], heads: [F64], tolerance: F64) -> Bool {
+pub spec fn gaps_sum_within(network: Network, flows: [F64], heads: [F64], tolerance: F64) -> Bool {
   flows.size == network.links.size
     and heads.size == network.nodes.size
     and total_mismatch(network.links, flows, heads, flows.size) <= tolerance
@@ -263,7 +263,7 @@ pub proof fn no_link_is_far_off(
   tolerance: F64,
   at: Size,
 ) {
-  require loops_close(network, flows, heads, tolerance)
+  require gaps_sum_within(network, flows, heads, tolerance)
   require at < network.links.size, network.links[at].is_open()
   require network.links[at].from < heads.size, network.links[at].to < heads.size
 

@@ -79,8 +79,7 @@ fn run(options: Options) -> Answer {
   // Nothing is solved until the search for cut-off sections has found none.
   claim before solver.solve(_, _, _, _) { Tree.span returned _ }
 
-  // No network with a junction that's cut off is ever solved, and what's reported is what's cut
-  // off.
+  // No network with a junction that's cut off is ever solved, and the right sections are reported.
   claim before solver.solve(solved, _, _, _) {
     every node in 0..solved.nodes.size { is_supplied(solved, node) }
   }

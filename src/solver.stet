@@ -1,5 +1,5 @@
 // Solves one scenario, and judges the flows as they'll be printed.
-import ./audit { Audit, Tolerances, is_practical, junctions_balance, loops_close, routes_close }
+import ./audit { Audit, Tolerances, gaps_sum_within, is_practical, junctions_balance, routes_close }
 import ./decimals
 import ./network { Network }
 import ./newton
@@ -38,7 +38,7 @@ pub spec fn is_solved(
 ) -> Bool {
   reads_as(solution.printed_flows, solution.flows)
     and junctions_balance(network, demands, solution.flows, tolerances.flow)
-    and loops_close(network, solution.flows, solution.heads, tolerances.head)
+    and gaps_sum_within(network, solution.flows, solution.heads, tolerances.head)
     and if is_practical(tolerances.head) {
       routes_close(network.links, solution.flows, solution.heads, tolerances.head)
     }

@@ -1,8 +1,8 @@
 #!/usr/bin/env python3
 # Checks the allowance for rounding, which no proof covers. It solves networks with the built
 # program, $PROGRAM, at tolerances near the limit of its arithmetic. For each that converges, it
-# takes the file and the printed flows as exact decimals, and walks every loop and path in 60 digits.
-# An argument sets the number of networks.
+# takes the file and the printed flows as exact decimals, and walks every loop and path in 60
+# digits. An argument sets the number of networks.
 import os
 import random
 import re
@@ -94,7 +94,8 @@ def check(seed):
     assert miss <= Decimal(head_tolerance), f"a route misses by {miss}\n{story}"
 
     # The report's own bounds have to hold too. They're rounded to three digits.
-    for found, bound in zip([imbalance, miss], re.findall(r"to within (\S+)", run.stdout), strict=True):
+    bounds = re.findall(r"to within (\S+)", run.stdout)
+    for found, bound in zip([imbalance, miss], bounds, strict=True):
         assert found <= Decimal(bound) * Decimal("1.005"), f"{found} is over {bound}\n{story}"
     return True
 
