@@ -8,6 +8,9 @@
   has no demand, since its pressures are undefined and every junction is owed one.
 - **Does an open valve lose head?** The spec gives valves no coefficient, so it loses none. To give
   one a loss, put a pipe in series with it.
+- **Should exponents far below 1 be refused?** The spec sets no limit, so any above 0 is accepted.
+  At about 0.25 and below, a few solvable networks fail, and say so. Such a pipe loses much of its
+  head at almost no flow, so rule 6 may not always hold for it.
 
 ## Rules that must always hold
 1. If it says "converged", the flows as printed balance at every junction, within the flow
@@ -25,7 +28,11 @@
 ## Other rules
 - The head tolerance applies to the sum of all the links' gaps, so a run can fail although no one
   loop misses by that much. The largest gaps are then named.
-- A failure names at most five junctions, and five loops or paths.
+- Each gap and imbalance includes what rounding could hide, so an exact answer still shows a tiny
+  one. That allowance grows with the steepness of a link's curve.
+- A failure names at most five junctions, and five loops or paths. Those are the worst of the
+  solver's own loops, and a larger loop that's made from several of them may miss by more.
+- The error in rule 5 and in `--trace` is the sum of the misses around the solver's own loops.
 - Verdicts, warnings and cut-off sections go to standard output. Only a bad file or option, or lost
   output, goes to standard error.
 - A warning doesn't change the exit code. There's one for a pump outside its table, a pump whose

@@ -51,23 +51,54 @@ reservoirs. Both tests allow for rounding, so a tolerance that's too tight for t
 A failure names the worst junctions, loops and paths, and prints no flows.
 
 ## How far you can trust it
-**Proved,** in double-precision arithmetic:
-- A solution is accepted only if its flows, read back from their decimal text, balance every
+The proofs are in double-precision arithmetic, for networks of any size. They begin with the network
+and demands as they were read, and end with the values that the report is made from. The numbers are
+those of the rules in NOTES.md.
+
+**Proved:**
+- (1) A solution is accepted only if its flows, read back from their decimal text, balance every
   junction within the flow tolerance, and leave every closed valve dry.
-- It's accepted only if reservoirs keep their levels, and the links' gaps add up to no more than the
-  head tolerance. So no one link's gap exceeds it either.
-- Those two hold because the answer is checked on every run. What's proved is that the check tests
-  them and can't be skipped, and not that an answer is found.
-- Each Newton step leaves a smaller error than the last, by the solver's own measure, and there are
-  no more steps than you allowed.
-- Nothing is solved until the search for cut-off sections has passed. That search is only tested.
+- (2) It's accepted only if reservoirs keep their levels, and the links' gaps add up to no more than
+  the head tolerance. Then every loop and path that repeats no link closes: take each loss off the
+  head at its start, and you're within the tolerance of the head at its end. That last step is
+  proved for head tolerances from 1e-15 to 1e6.
+- Those two hold because the answer is checked on every run. What's proved is that the check is
+  enough and can't be skipped, and not that an answer is found. The answer is only given the status
+  for exit code 0 if every scenario in it was accepted.
+- The losses follow the formulas above, which src/laws.stet states apart from the solver's code. A
+  pipe's loss reverses with its flow. Between two points of its table, a pump's gain stays between
+  their heads, to within 1e-9, if the heads are up to 1e4 in size, and the flows are up to 1e9 and
+  at least 1e-9 apart.
+- (3) A failure names at least one offender. It names the junctions and the links that the check
+  found furthest out for the last flows, worst first, and leaves one that's out of tolerance unnamed
+  only for five that are at least as bad.
+- (4) The cut-off sections hold every junction that no route of open links joins to a reservoir, and
+  no other, and each is one whole connected part. Nothing is solved if there's any.
+- (5) Each Newton step leaves a smaller error than the last, and there are no more steps than you
+  allowed. That error is worked out from the step's own flows, and the last of those are the result.
+  It's the sum of the gaps at the open links outside the solver's tree, with heads from that tree.
+- (7) The flows, heads and verdict that either command has for a scenario are those of solving its
+  demands alone.
 
 **Only tested:**
-- That the sum bounds every loop and path. A separate model reads the reports for small random
-  networks, and walks them all.
-- The pipe and pump formulas, which the check shares with the solver, and the allowance for rounding.
-- That it converges, with zero and reversed flows, pumps, valves and several reservoirs. It can fail
-  on a solvable network if a pump's head rises with its flow, which it warns of, or very rarely if
-  tables are shaped like staircases.
-- Reading the file, the tables and exit codes, the offenders, the warnings and the comparisons.
+- That a converged report also holds in exact arithmetic, with the file's numbers and the printed
+  flows taken as decimals. test/exact.py walks every loop in 60 digits, at tight tolerances. The
+  proofs take the standard library's `pow` and its reading of numbers as they are.
+- (6) That it converges, with zero and reversed flows, pumps, valves anywhere, several reservoirs,
+  coefficients of 0 and exponents from 0.3 to 3. A separate model says which random networks have a
+  solution, and walks every loop in the reports of the small ones.
+- (3) That a named link's loop or path is a real one, that its miss is the one that's printed, and
+  that a failure prints no flows. (4) That each section is listed once, with its closed valves.
+  (5) That each gap in the error equals the miss around a real loop or path.
+- Reading the file and the options, working out a scenario's demands, the tables and exit codes, the
+  warnings and the layout of comparisons. (7) Random comparisons are checked cell by cell against
+  each scenario's own report.
 - Size. A square grid of 40,000 junctions takes about 2 seconds, and one of 500,000 about 2 minutes.
+
+**It can fail on a solvable network,** and then says so:
+- if a pump's head rises with its flow, which it warns of, or very rarely if tables are shaped like
+  staircases;
+- if exponents are far below 1. Of 10,000 random networks of 40 junctions, with a third of their
+  pipes at that exponent, none failed at 0.5 or 0.3, one at 0.25 and 73 at 0.1;
+- if rounding could hide a miss, as it can with flows over about 1e9 at the default tolerance, or
+  with a pump's table that's all but vertical.
