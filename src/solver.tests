@@ -116,3 +116,15 @@ test "any numbers give either an answer or someone to blame" {
     """)
   expect printed(result).size == 3 or not blamed(result).is_empty()
 }
+
+test "a pump with a hump in its table isn't run backward when it can make the lift" {
+  // At a flow of 18 the pump gains 67, and the other 82 lose 1.3448 on their way from the tower.
+  expect printed(verdict("""
+    reservoir Well 0
+    reservoir Tower 68.3448
+    junction A 0 100
+    pump U Well A 0:73 4:77 8:78 12:76 16:71 20:63 28:40
+    pipe P Tower A 0.0002 2
+    """))
+    == ["18.0000000", "82.0000000"]
+}
