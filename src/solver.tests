@@ -1,4 +1,5 @@
 import ./input
+import ./known { Pumps }
 import ./model
 import ./offenders { Place }
 import ./samples
@@ -127,4 +128,10 @@ test "a pump with a hump in its table isn't run backward when it can make the li
     pipe P Tower A 0.0002 2
     """))
     == ["18.0000000", "82.0000000"]
+}
+
+test "a network that's built from an answer gives that answer" (seed: u32) {
+  built = known.network(seed, each(1, 3, 12), each(Pumps.all))
+  :converged(solution) = verdict(built.file, flow: 1e-9) else panic("it has a solution")
+  for at, head in built.heads { expect solution.heads[at].is_near(head, 1e-3) }
 }

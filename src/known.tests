@@ -1,0 +1,98 @@
+// Makes random networks backward from an answer: the heads come first, then links that fit them,
+// and last the demands that balance their flows.
+import random
+
+// `heads` has each junction's head, in the order of the file, which has them before the reservoirs.
+pub data Known { file: Text, heads: List<F64> }
+
+// A humped table rises to a peak before it falls, and its pump works beyond the peak.
+pub type Pumps = falling | humped
+
+type Builder {
+  rng: random.Rng,
+  heads: List<F64> = [],
+  demands: List<F64> = [],
+  lines: List<Text> = [],
+}
+
+pub fn network(seed: Int, junction_count: Int, pumps: Pumps) -> Known {
+  var builder = Builder { rng: random.new(seed) }
+  for _ in 0..junction_count { builder.add_junction() }
+  for _ in 0..builder.rng.below(junction_count) { builder.add_loop() }
+  for _ in 0..builder.rng.between(0, 2) { builder.add_tower() }
+  for _ in 0..builder.rng.between(1, 4) { builder.add_station(pumps) }
+
+  junctions = List.filled_by(junction_count, at => "junction J{at} 0 {builder.demands[at]}")
+  Known { file: (junctions + builder.lines).join("\n"), heads: builder.heads }
+}
+
+fn Builder.random_head(edit self) -> F64 { 50.0 + 20.0 * @rng.float() }
+
+fn Builder.add_junction(edit self) {
+  at = @heads.size
+  head = @random_head()
+  @heads.push(head)
+  @demands.push(0.0)
+  if at > 0 { @join(at, @rng.below(at)) }
+}
+
+fn Builder.add_loop(edit self) {
+  from = @rng.below(@heads.size)
+  to = @rng.below(@heads.size)
+  if from != to { @join(from, to) }
+}
+
+fn Builder.join(edit self, from: Int, to: Int) {
+  flow = @add_pipe("J{from}", @heads[from], to)
+  @demands[from] -= flow
+}
+
+fn Builder.add_tower(edit self) {
+  level = @random_head()
+  tower = @add_reservoir(level)
+  _ = @add_pipe(tower, level, @rng.below(@heads.size))
+}
+
+fn Builder.add_reservoir(edit self, level: F64) -> Text {
+  name = "R{@lines.size}"
+  @lines.push("reservoir {name} {level}")
+  name
+}
+
+// Returns the pipe's flow.
+fn Builder.add_pipe(edit self, from: Str, from_head: F64, to: Int) -> F64 {
+  drop = from_head - @heads[to]
+  flow = 10.0.pow(3.0 * @rng.float() - 1.0).copysign(drop)
+  exponent = if @rng.chance(0.5) { 1.852 } else { 2.0 }
+  @lines.push("pipe P{@lines.size} {from} J{to} {drop.abs() / flow.abs().pow(exponent)} {exponent}")
+  @demands[to] += flow
+  flow
+}
+
+// Adds a well, and up to three like pumps that lift from it side by side.
+fn Builder.add_station(edit self, pumps: Pumps) {
+  // The table has a head for each multiple of `spacing`.
+  gains = @random_gains(pumps)
+  spacing = F64(@rng.between(2, 20))
+  curve = List.filled_by(gains.size, at => "{F64(at) * spacing}:{gains[at]}").join(" ")
+
+  segment = @rng.between(if pumps == :humped { 2 } else { 0 }, gains.size - 2)
+  share = @rng.float()
+  to = @rng.below(@heads.size)
+  well = @add_reservoir(@heads[to] - (1.0 - share) * gains[segment] - share * gains[segment + 1])
+  for _ in 0..@rng.between(1, 3) {
+    @lines.push("pump U{@lines.size} {well} J{to} {curve}")
+    @demands[to] += (F64(segment) + share) * spacing
+  }
+}
+
+fn Builder.random_gains(edit self, pumps: Pumps) -> List<F64> {
+  var gain = F64(@rng.between(40, 90)), gains: List<F64> = [gain]
+  for at in 0..5 {
+    change = 0.2 + 3.0 * @rng.float()
+    gain += if pumps == :humped and at < 2 { change } else { -change * F64(at + 1) }
+    gains.push(gain)
+  }
+
+  gains
+}
