@@ -109,6 +109,27 @@ fn Pump.segment_at(self, flow: F64) -> Size {
   @points[1..@points.size - 1].partition_point(point => point.flow <= flow)
 }
 
+// Returns the position of the last point whose head is above the one before it.
+pub fn Pump.last_rise(self) -> Size? {
+  for at in reverse 1..@points.size {
+    if @points[at].head > @points[at - 1].head { return at }
+  }
+
+  none
+}
+
+// Returns the network with each pump's table beginning after its last rise, if it falls from there.
+pub fn Network.without_humps(self) -> Network {
+  Network { nodes: @nodes, links: @links.map(link => link.without_hump()) }
+}
+
+fn Link.without_hump(self) -> Link {
+  :pump(pump) = @kind else return self
+  peak = pump.last_rise() else return self
+  if pump.points[peak].head == pump.points[pump.points.size - 1].head { return self }
+  Link { ..self, kind: :pump(Pump { points: pump.points[peak..] }) }
+}
+
 // Returns a rough slope of head loss against flow, for use before any flow is known. It's 0 only
 // for a link whose loss doesn't depend on its flow.
 pub fn Link.resistance(self) -> F64 {

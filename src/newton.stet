@@ -27,29 +27,17 @@ pub type Ending = settled | stalled | out_of_iterations
 const max_halvings = 53
 
 // Iterates until the error is at most `target`, or is no more than rounding would leave. Whether
-// the result is good enough is for the caller to judge.
+// the result is good enough is for the caller to judge. With no flows to `start` from, it guesses.
 pub fn iterate(
   network: Network,
   tree: Tree,
   demands: [F64],
   target: F64,
   max_iterations: Size,
+  start: List<F64>? = none,
 ) -> Run {
   proved require tree.fits(network)
-
-  // No step makes the error worse.
-  claim is_falling(result.first_error, result.steps)
-  claim result.steps.size <= max_iterations
-
-  // Each of those errors is the sum of the loops' misses for the flows at that stage, and the last
-  // of those flows are the answer.
-  claim result.trail.size == result.steps.size + 1
-  claim every at in 0..result.trail.size {
-    has_error(network, tree, result.trail[at], error_before(result.first_error, result.steps, at))
-  }
-
-  claim identical(result.flows, result.trail[result.steps.size].flows)
-  claim stay_dry(network, result.flows)
+  claim result.is_damped(network, tree, max_iterations)
 
   plan = Plan.new(
     network.nodes.map(node => node.is_reservoir()),
@@ -57,7 +45,8 @@ pub fn iterate(
   )
 
   problem = Problem { network, tree, demands, plan }
-  var current = problem.first_guess(), steps = List<Step>()
+  var current = if start is some(flows) { problem.estimate(flows) } else { problem.first_guess() }
+  var steps = List<Step>()
   first_error = current.error
   var ending = Ending.settled
   spec var trail: List<Stage> = [current.stage]
@@ -83,6 +72,19 @@ pub fn iterate(
   }
 
   Run { flows: current.flows, first_error, steps, ending, trail: proof_only(trail) }
+}
+
+// No step makes the error worse. Each of those errors is the sum of the loops' misses for the flows
+// at that stage, and the last of those flows are the answer.
+pub spec fn Run.is_damped(self, network: Network, tree: Tree, max_iterations: Size) -> Bool {
+  is_falling(@first_error, @steps)
+    and @steps.size <= max_iterations
+    and @trail.size == @steps.size + 1
+    and (every at in 0..@trail.size {
+      has_error(network, tree, @trail[at], error_before(@first_error, @steps, at))
+    })
+    and identical(@flows, @trail[@steps.size].flows)
+    and stay_dry(network, @flows)
 }
 
 pub spec fn is_falling(first_error: F64, steps: [Step]) -> Bool {
@@ -129,6 +131,13 @@ spec fn Problem.is_sound(self, estimate: Estimate) -> Bool {
   identical(estimate.flows, estimate.stage.flows)
     and has_error(@network, @tree, estimate.stage, estimate.error)
     and stay_dry(@network, estimate.flows)
+}
+
+// Only the chords' flows are kept, since the tree's follow from them.
+fn Problem.estimate(self, flows: [F64]) -> Estimate {
+  claim @is_sound(result)
+
+  @moved(List.filled(@network.links.size, 0.0), @tree.chords.map(chord => flows[chord]), 1.0)
 }
 
 // Solves the network as if each link's loss were a straight line. Newton's method can't start from

@@ -4,6 +4,7 @@ import ./decimals
 import ./network { Network }
 import ./newton
 import ./offenders { Offenders }
+import ./starts
 import ./tree { Tree }
 
 pub data Settings { tolerances: Tolerances, max_iterations: Size }
@@ -54,6 +55,7 @@ const target_share = 1e-6
 
 pub fn solve(network: Network, tree: Tree, demands: [F64], settings: Settings) -> Outcome {
   proved require tree.fits(network)
+  claim result.run.is_damped(network, tree, settings.max_iterations)
   claim if result.verdict is :converged(solution) {
     is_solved(network, demands, solution, settings.tolerances)
   }
@@ -72,7 +74,7 @@ pub fn solve(network: Network, tree: Tree, demands: [F64], settings: Settings) -
 
   tolerances = settings.tolerances
   target = tolerances.head * target_share
-  run = newton.iterate(network, tree, demands, target, settings.max_iterations)
+  run = starts.find_flows(network, tree, demands, target, settings.max_iterations)
   unrounded = audit_flows(network, tree, demands, run.flows, tolerances)
   if not unrounded.has_passed {
     return Outcome { verdict: :failed(Offenders.of(network, tree, unrounded, tolerances)), run }

@@ -1,14 +1,14 @@
 // Spots what an engineer should know about an answer, even though it meets the tolerances.
 import ./audit { Tolerances }
 import ./decimals { as_given, fixed }
-import ./network { Link, Network, Pump }
+import ./network { Link, Network }
 import ./solver { Outcome, Solution }
 import ./tree { Tree }
 
 pub fn list(network: Network, tree: Tree, outcome: Outcome, tolerances: Tolerances) -> List<Text> {
   var warnings = List<Text>()
   for link in network.links {
-    if link.kind is :pump(pump) and has_rising_head(pump) {
+    if link.kind is :pump(pump) and pump.last_rise() is not none {
       warnings.push(
         "pump {link.name}'s head rises with its flow in places, "
           + "so there may be several solutions, or none that can be found"
@@ -32,14 +32,6 @@ pub fn list(network: Network, tree: Tree, outcome: Outcome, tolerances: Toleranc
 
   if pressure_warning(network, solution, tolerances) is some(text) { warnings.push(text) }
   warnings
-}
-
-fn has_rising_head(pump: Pump) -> Bool {
-  for at in 1..pump.points.size {
-    if pump.points[at].head > pump.points[at - 1].head { return true }
-  }
-
-  false
 }
 
 fn pump_warning(link: Link, flow: F64, tolerances: Tolerances) -> Text? {
