@@ -38,9 +38,8 @@ units, with one for all flows and one for all heights. Pressure is given as a he
 - A pump gains head from FROM to TO, along straight lines between its points, which go in order of
   rising flow. Beyond its table, the end segment is continued, with a warning. It has no check valve.
 - If a pump's head rises with its flow anywhere, there may be several answers, and it warns of that.
-  It first solves with each such table cut off at its last rise, and starts from those flows. So if
-  there's an answer with every pump beyond its hump, that's the one you get. `--trace` and the count
-  of iterations leave out that first solving, which has its own `--max-iterations`.
+  If there's one with every pump beyond the last rise in its table, that's the one you get. The
+  search for it has its own `--max-iterations`, and isn't in `--trace` or the count of iterations.
 - An open valve loses no head, and a closed one carries no flow.
 - The scenario `base` has the junctions' own demands. Any other multiplies them by its FACTOR, apart
   from those that its `demand` lines set.

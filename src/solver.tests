@@ -135,3 +135,15 @@ test "a network that's built from an answer gives that answer" (seed: u32) {
   :converged(solution) = verdict(built.file, flow: 1e-9) else panic("it has a solution")
   for at, head in built.heads { expect solution.heads[at].is_near(head, 1e-3) }
 }
+
+test "a pump can still work short of a hump that comes late in its table" {
+  // At a flow of 5 the pump gains 49, and the other 10 lose 1.
+  text = """
+    reservoir Well 0
+    reservoir Tower 50
+    junction A 0 15
+    pump U Well A 0:54 10:44 20:46 30:26
+    pipe P Tower A 0.01 2
+    """
+  expect printed(verdict(text)) == ["5.0000000", "10.0000000"]
+}

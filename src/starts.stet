@@ -21,8 +21,8 @@ pub fn find_flows(
   newton.iterate(network, tree, demands, target, max_iterations, start)
 }
 
-// Solves the network with its humps cut off. If that leaves each pump beyond its hump, it's the
-// real network's answer too. Returns none if there are no humps, or if it doesn't settle.
+// Solves the network with its humps cut off. Returns none unless that leaves each pump beyond its
+// hump, since from anywhere else the iteration would have a hump to climb over.
 fn flows_beyond_humps(
   network: Network,
   tree: Tree,
@@ -35,5 +35,6 @@ fn flows_beyond_humps(
   falling = network.without_humps()
   if falling == network { return none }
   run = newton.iterate(falling, tree, demands, target, max_iterations)
-  if run.ending == :settled { run.flows } else { none }
+  is_real = falling.head_losses(run.flows) == network.head_losses(run.flows)
+  if run.ending == :settled and is_real { run.flows } else { none }
 }
