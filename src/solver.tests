@@ -147,3 +147,16 @@ test "a pump can still work short of a hump that comes late in its table" {
     """
   expect printed(verdict(text)) == ["5.0000000", "10.0000000"]
 }
+
+test "pumps side by side get down the steps of their tables" {
+  // At a head of 53, U is on its level stretch, V gives 62, and the tower takes the root of 3000.
+  text = """
+    reservoir Well 0
+    reservoir Tower 50
+    junction A 0 20
+    pipe P Tower A 0.001 2
+    pump U Well A 0:58 10:53 40:53 70:53 80:48
+    pump V Well A 0:55 10:55 40:55 50:55 80:50
+    """
+  expect printed(verdict(text)) == ["-54.7722558", "12.7722558", "62.0000000"]
+}
