@@ -1,12 +1,14 @@
 // Makes random networks backward from an answer: the heads come first, then links that fit them,
 // and last the demands that balance their flows.
 import random
+import ./network { PumpPoint }
 
 // `heads` has each junction's head, in the order of the file, which has them before the reservoirs.
 pub data Known { file: Text, heads: List<F64> }
 
-// A humped table rises to a peak before it falls, and its pump works beyond the peak.
-pub type Pumps = falling | humped
+// A humped table rises to a peak before it falls, and its pump works beyond the peak. A stepped one
+// is level in about half of its segments.
+pub type Pumps = falling | humped | stepped
 
 type Builder {
   rng: random.Rng,
@@ -15,7 +17,7 @@ type Builder {
   lines: List<Text> = [],
 }
 
-pub fn network(seed: Int, junction_count: Int, pumps: Pumps) -> Known {
+pub fn build(seed: Int, junction_count: Int, pumps: Pumps) -> Known {
   var builder = Builder { rng: random.new(seed) }
   for _ in 0..junction_count { builder.add_junction() }
   for _ in 0..builder.rng.below(junction_count) { builder.add_loop() }
@@ -71,28 +73,33 @@ fn Builder.add_pipe(edit self, from: Str, from_head: F64, to: Int) -> F64 {
 
 // Adds a well, and up to three like pumps that lift from it side by side.
 fn Builder.add_station(edit self, pumps: Pumps) {
-  // The table has a head for each multiple of `spacing`.
-  gains = @random_gains(pumps)
-  spacing = F64(@rng.between(2, 20))
-  curve = List.filled_by(gains.size, at => "{F64(at) * spacing}:{gains[at]}").join(" ")
-
-  segment = @rng.between(if pumps == :humped { 2 } else { 0 }, gains.size - 2)
+  points = @random_table(pumps)
+  curve = points.map(point => "{point.flow}:{point.head}").join(" ")
+  segment = @rng.between(if pumps == :humped { 2 } else { 0 }, points.size - 2)
+  (left, right) = (points[segment], points[segment + 1])
   share = @rng.float()
   to = @rng.below(@heads.size)
-  well = @add_reservoir(@heads[to] - (1.0 - share) * gains[segment] - share * gains[segment + 1])
+  well = @add_reservoir(@heads[to] - (left.head + share * (right.head - left.head)))
   for _ in 0..@rng.between(1, 3) {
     @lines.push("pump U{@lines.size} {well} J{to} {curve}")
-    @demands[to] += (F64(segment) + share) * spacing
+    @demands[to] += left.flow + share * (right.flow - left.flow)
   }
 }
 
-fn Builder.random_gains(edit self, pumps: Pumps) -> List<F64> {
-  var gain = F64(@rng.between(40, 90)), gains: List<F64> = [gain]
+fn Builder.random_table(edit self, pumps: Pumps) -> List<PumpPoint> {
+  var point = PumpPoint { flow: 0.0, head: F64(@rng.between(40, 90)) }
+  var points: List<PumpPoint> = [point]
   for at in 0..5 {
     change = 0.2 + 3.0 * @rng.float()
-    gain += if pumps == :humped and at < 2 { change } else { -change * F64(at + 1) }
-    gains.push(gain)
+    point.flow += [1.0, 10.0, 30.0][@rng.below(3)]
+    point.head += match pumps {
+      :humped if at < 2 => change
+      :stepped if @rng.chance(0.5) => 0.0
+      else => -change * F64(at + 1)
+    }
+
+    points.push(point)
   }
 
-  gains
+  points
 }
