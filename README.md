@@ -38,8 +38,7 @@ units, with one for all flows and one for all heights. Pressure is given as a he
 - A pump gains head from FROM to TO, along straight lines between its points, which go in order of
   rising flow. Beyond its table, the end segment is continued, with a warning. It has no check valve.
 - If a pump's head rises with its flow anywhere, there may be several answers, and it warns of that.
-  If there's one with every pump beyond the last rise in its table, that's the one you get. The
-  search for it has its own `--max-iterations`, and isn't in `--trace` or the count of iterations.
+  If there's one with every pump beyond the last rise in its table, that's the one you get.
 - An open valve loses no head, and a closed one carries no flow.
 - The scenario `base` has the junctions' own demands. Any other multiplies them by its FACTOR, apart
   from those that its `demand` lines set.
@@ -52,6 +51,10 @@ the head tolerance. That sum bounds the miss around every possible loop and alon
 reservoirs. Both tests allow for rounding, so a tolerance that's too tight for the arithmetic fails.
 
 A failure names the worst junctions, loops and paths, and prints no flows.
+
+Pump tables with humps or level stretches can take more than one run of the iteration, and a search
+for where to start it. `--max-iterations` limits each of those. `--trace` and the count of iterations
+show only the run that gave the result.
 
 ## How far you can trust it
 The proofs are in double-precision arithmetic, for networks of any size. They begin with the network
@@ -99,8 +102,7 @@ those of the rules in NOTES.md.
 - Size. A square grid of 40,000 junctions takes about 2 seconds, and one of 500,000 about 2 minutes.
 
 **It can fail on a solvable network,** and then says so:
-- if a pump's head rises with its flow, which it warns of, or very rarely if tables are shaped like
-  staircases;
+- if a table has a hump, and there's no answer with every pump beyond its hump;
 - if exponents are far below 1. Of 10,000 random networks of 40 junctions, with a third of their
   pipes at that exponent, none failed at 0.5 or 0.3, one at 0.25 and 73 at 0.1;
 - if rounding could hide a miss, as it can with flows over about 1e9 at the default tolerance, or

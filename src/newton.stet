@@ -39,12 +39,7 @@ pub fn iterate(
   proved require tree.fits(network)
   claim result.is_damped(network, tree, max_iterations)
 
-  plan = Plan.new(
-    network.nodes.map(node => node.is_reservoir()),
-    network.links.map(link => (link.from, link.to)),
-  )
-
-  problem = Problem { network, tree, demands, plan }
+  problem = Problem { network, tree, demands, plan: plan_for(network) }
   var current = if start is some(flows) { problem.estimate(flows) } else { problem.first_guess() }
   var steps = List<Step>()
   first_error = current.error
@@ -72,6 +67,44 @@ pub fn iterate(
   }
 
   Run { flows: current.flows, first_error, steps, ending, trail: proof_only(trail) }
+}
+
+pub fn Run.last_error(self) -> F64 { @steps.last()?.error else @first_error }
+
+// Returns better flows to start from, for when a run is caught on the corners of pump tables.
+//
+// Each move goes along a Newton step for as long as the heads push the flows that way, even if the
+// error rises on the way. If no pump's head rises with its flow, such moves can only come to rest
+// at the answer.
+pub fn slide(
+  network: Network,
+  tree: Tree,
+  demands: [F64],
+  target: F64,
+  max_moves: Size,
+) -> List<F64> {
+  proved require tree.fits(network)
+
+  problem = Problem { network, tree, demands, plan: plan_for(network) }
+  var current = problem.first_guess()
+  for _ in 0..max_moves {
+    invariant stay_dry(network, current.flows)
+
+    corrections = problem.corrections(current.misses, problem.slopes_at(current.flows))
+    before = current.error
+    current =
+      problem.moved(current.flows, corrections, problem.resting_length(current, corrections))
+    if not (current.error - before).abs() > max(target, current.noise) { break }
+  }
+
+  current.flows
+}
+
+fn plan_for(network: Network) -> Plan {
+  Plan.new(
+    network.nodes.map(node => node.is_reservoir()),
+    network.links.map(link => (link.from, link.to)),
+  )
 }
 
 // No step makes the error worse. Each of those errors is the sum of the loops' misses for the flows
@@ -205,11 +238,19 @@ fn Problem.search_line(self, current: Estimate, corrections: [F64]) -> (F64, Est
 }
 
 // On a level stretch of a pump's table, a short step changes nothing and a long one overshoots, and
-// halving can jump over all that lies between. This closes in on the length at which the heads stop
-// pushing the flows onward.
+// halving can jump over all that lies between.
 fn Problem.bisect_line(self, current: Estimate, corrections: [F64]) -> (F64, Estimate)? {
   proved require stay_dry(@network, current.flows)
   claim if result is some((_, next)) { next.error < current.error and @is_sound(next) }
+
+  length = @resting_length(current, corrections)
+  next = @moved(current.flows, corrections, length)
+  if next.error < current.error { (length, next) } else { none }
+}
+
+// Closes in on the length at which the heads stop pushing the flows onward.
+fn Problem.resting_length(self, current: Estimate, corrections: [F64]) -> F64 {
+  proved require stay_dry(@network, current.flows)
 
   var short = 0.0, long = 1.0
   for _ in 0..=max_halvings {
@@ -218,8 +259,7 @@ fn Problem.bisect_line(self, current: Estimate, corrections: [F64]) -> (F64, Est
     if math.dot(corrections, misses) > 0.0 { short = middle } else { long = middle }
   }
 
-  next = @moved(current.flows, corrections, long)
-  if next.error < current.error { (long, next) } else { none }
+  long
 }
 
 // Returns the slope of the link's loss, kept away from 0 and infinity, which it reaches at zero

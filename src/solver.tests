@@ -132,8 +132,7 @@ test "a pump with a hump in its table isn't run backward when it can make the li
 
 test "a network that's built from an answer gives that answer" (seed: u32) {
   built = known.build(seed, each(1, 3, 12), each(Pumps.all))
-  :converged(solution) =
-    verdict(built.file, flow: 1e-9, max_iterations: 200) else panic("it has a solution")
+  :converged(solution) = verdict(built.file, max_iterations: 200) else panic("it has a solution")
   for at, head in built.heads { expect solution.heads[at].is_near(head, 1e-3) }
 }
 
