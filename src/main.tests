@@ -344,3 +344,12 @@ test "random scenarios meet their own demands, and are the same alone as in any 
     expect together.exit_code == if has_failed { 1 } else { 0 }
   })
 }
+
+test "rounding the flows for print doesn't move the pressures" with scenarios {
+  // A house in m3/s. Its pipe loses 1e8 × 0.00054321^2 = 29.508, which leaves it 1.508 short.
+  file = "reservoir R 50\njunction House 22 0.00054321\npipe P R House 1e8 2"
+  with_tool(() => {
+    report = run_command("solve - --flow-tolerance {each("1e-3", "1e-6")}", input: file).stdout
+    expect report.contains("Warning: the pressure is negative") and report.ends_with(" -1.508\n")
+  })
+}
