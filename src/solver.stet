@@ -49,6 +49,11 @@ pub spec fn reads_as(printed: [Text], flows: [F64]) -> Bool {
   printed.size == flows.size and every at in 0..flows.size { printed[at].to_float() == flows[at] }
 }
 
+pub spec fn are_near(heads: [F64], others: [F64], limit: F64) -> Bool {
+  heads.size == others.size
+    and every at in 0..heads.size { (heads[at] - others[at]).abs() <= limit }
+}
+
 // The iteration aims this far below the head tolerance. That costs about one more step, leaves room
 // to round the flows, and settles those in loops that lose very little head.
 const target_share = 1e-6
@@ -58,6 +63,15 @@ pub fn solve(network: Network, tree: Tree, demands: [F64], settings: Settings) -
   claim result.run.is_damped(network, tree, settings.max_iterations)
   claim if result.verdict is :converged(solution) {
     is_solved(network, demands, solution, settings.tolerances)
+  }
+
+  // Rounding the flows for print moves no head by more than a tenth of the head tolerance.
+  claim if result.verdict is :converged(solution) {
+    are_near(
+      solution.heads,
+      tree.heads(network, network.head_losses(result.run.flows)),
+      settings.tolerances.head / 10.0,
+    )
   }
 
   // A failure names at least one offender, and they're the worst for the flows that it ended with.

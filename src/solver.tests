@@ -130,9 +130,10 @@ test "a pump with a hump in its table isn't run backward when it can make the li
     == ["18.0000000", "82.0000000"]
 }
 
-test "a network that's built from an answer gives that answer" (seed: u32) {
+test "a network that's built from an answer gives that answer, at any flow tolerance" (seed: u32) {
   built = known.build(seed, each(1, 3, 12), each(Pumps.all))
-  :converged(solution) = verdict(built.file, max_iterations: 200) else panic("it has a solution")
+  :converged(solution) =
+    verdict(built.file, flow: each(1e-6, 1.0), max_iterations: 200) else panic("it has a solution")
   for at, head in built.heads { expect solution.heads[at].is_near(head, 1e-3) }
 }
 
