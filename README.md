@@ -44,7 +44,8 @@ units, with one for all flows and one for all heights. Pressure is given as a he
   from those that its `demand` lines set.
 
 ## What "converged" means
-The flows are printed, read back and checked, and they get as many decimal places as that takes.
+The flows are printed, read back and checked. They get as many decimal places as it takes to pass,
+and to keep the rounding from moving any pressure by more than a tenth of the head tolerance.
 Every junction has to balance within the flow tolerance. Heads are then worked out from those flows,
 and the gaps between each open link's loss and the drop across it have to *add up* to no more than
 the head tolerance. That sum bounds the miss around every possible loop and along every path between

@@ -49,7 +49,7 @@ pub spec fn reads_as(printed: [Text], flows: [F64]) -> Bool {
   printed.size == flows.size and every at in 0..flows.size { printed[at].to_float() == flows[at] }
 }
 
-pub spec fn are_near(heads: [F64], others: [F64], limit: F64) -> Bool {
+spec fn are_near(heads: [F64], others: [F64], limit: F64) -> Bool {
   heads.size == others.size
     and every at in 0..heads.size { (heads[at] - others[at]).abs() <= limit }
 }
@@ -94,15 +94,17 @@ pub fn solve(network: Network, tree: Tree, demands: [F64], settings: Settings) -
     return Outcome { verdict: :failed(Offenders.of(network, tree, unrounded, tolerances)), run }
   }
 
-  // Rounding can undo convergence, so flows get as many decimal places as it takes.
+  // Rounding can undo convergence or move the heads, so flows get as many decimal places as it
+  // takes.
+  heads = tree.heads(network, network.head_losses(run.flows))
   for places in decimals.places_for(tolerances.flow) + 1..=decimals.max_places {
     printed = run.flows.map(flow => decimals.fixed(flow, places))
-    if judge(network, tree, demands, printed, tolerances) is some(solution) {
+    if judge(network, tree, demands, printed, heads, tolerances) is some(solution) {
       return Outcome { run, verdict: :converged(solution) }
     }
   }
 
-  solution = judge(network, tree, demands, run.flows.map(flow => "{flow}"), tolerances)
+  solution = judge(network, tree, demands, run.flows.map(flow => "{flow}"), heads, tolerances)
     else panic("a flow that's printed in full reads back the same")
   Outcome { run, verdict: :converged(solution) }
 }
@@ -119,21 +121,32 @@ fn audit_flows(
   Audit.of(network, demands, flows, tree.heads(network, network.head_losses(flows)), tolerances)
 }
 
-// Works everything out again from the printed flows alone. Returns none if they fail the audit.
+// Works everything out again from the printed flows alone. Returns none if they fail the audit, or
+// if their heads have strayed from those of the unrounded flows.
 fn judge(
   network: Network,
   tree: Tree,
   demands: [F64],
   take printed_flows: List<Text>,
+  unrounded_heads: [F64],
   tolerances: Tolerances,
 ) -> Solution? {
   proved require tree.fits(network)
+  require unrounded_heads.size == network.nodes.size
+
   claim if result is some(solution) { is_solved(network, demands, solution, tolerances) }
+  claim if result is some(solution) {
+    are_near(solution.heads, unrounded_heads, tolerances.head / 10.0)
+  }
 
   var flows = List<F64>()
   for printed in printed_flows { flows.push(try printed.to_float()) }
 
   heads = tree.heads(network, network.head_losses(flows))
+  for at, head in heads {
+    if not (head - unrounded_heads[at]).abs() <= tolerances.head / 10.0 { return none }
+  }
+
   audit = Audit.of(network, demands, flows, heads, tolerances)
   if not audit.has_passed { return none }
   Solution { printed_flows, flows, heads, audit }
