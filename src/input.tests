@@ -84,3 +84,8 @@ test "a scenario can't be ambiguous, or overflow" {
     ..,
   }
 }
+
+test "a comment ends at a carriage return" {
+  expect parse("reservoir R 50 # the tower\rjunction A 0 1\rpipe P R A 1 2\r").network.links.size
+    == 1
+}
