@@ -1,3 +1,7 @@
+import random
+
+const town: [u8] = embed "../examples/town.net"
+
 test "reads each kind of line, in any order" {
   input = parse("""
     pipe P R A 0.5 1.852  # R and A are defined below.
@@ -88,4 +92,16 @@ test "a scenario can't be ambiguous, or overflow" {
 test "a comment ends at a carriage return" {
   expect parse("reservoir R 50 # the tower\rjunction A 0 1\rpipe P R A 1 2\r").network.links.size
     == 1
+}
+
+test "a file reads the same with any mix of line endings" (seed: u32) {
+  file = town.utf8_lossy()
+  var rng = random.new(seed), mixed = ""
+  for line in file.lines() { mixed.add(line + ["\n", "\r\n", "\r"][rng.below(3)]) }
+  expect parse(mixed) == parse(file)
+}
+
+test "a line ending of any kind counts as one line" {
+  ending = each("\n", "\r\n", "\r")
+  expect parse("reservoir R 1{ending}{ending}tank T") fails InputError { line_number: some(3), .. }
 }
