@@ -42,6 +42,7 @@
 - A coefficient can't be negative, an exponent has to be above 0, a pump needs two points or more,
   a factor can't be negative, and a link can't join a node to itself.
 - A scenario's factor also scales negative demands.
+- A line ends with LF, CR LF or CR.
 - Names are single words, and their case matters. Junctions and reservoirs share one set of names,
   and pipes, pumps and valves share another.
 - Heads and pressures are printed to the head tolerance's decimal place.

@@ -25,9 +25,11 @@ type Reader {
 type Pass = definitions | uses | overrides
 
 pub fn parse(text: Str) -> Input {
+  // A bare CR ends a line too, or a comment would hide the lines after it.
+  with_newlines = text.replace("\r\n", "\n").replace("\r", "\n")
   var reader = Reader {}
   for pass in Pass.all {
-    for index, line in text.lines() {
+    for index, line in with_newlines.lines() {
       (content, _) = line.cut('#')
       reader.read_line(pass, content.words().list()) catch e {
         fail InputError { line_number: index + 1, message: e.message }
