@@ -353,3 +353,11 @@ test "rounding the flows for print doesn't move the pressures" with scenarios {
     expect report.contains("Warning: the pressure is negative") and report.ends_with(" -1.508\n")
   })
 }
+
+test "an inflow that's scaled to nothing has no minus sign" with scenarios {
+  file = "reservoir R 50\njunction A 0 -1\npipe P R A 1 2\nscenario still 0"
+  with_tool(() => {
+    report = run_command("solve - --scenario still", input: file).stdout
+    expect named_cells(report, ["junction"], 3) == [("A", "0")]
+  })
+}
