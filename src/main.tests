@@ -333,6 +333,10 @@ test "random scenarios meet their own demands, and are the same alone as in any 
         continue
       }
 
+      for report in [alone.stdout, together.stdout] {
+        expect not report.words().any(word => word.starts_with("-") and word.to_float() == 0.0)
+      }
+
       misses = model.misses(file, alone.stdout, name)
       expect misses.junction <= 1e-6 and misses.closed_valve == 0.0 and misses.route <= 0.001
       expect flows.map(row => (row[0], row[at + 1]))
