@@ -23,7 +23,9 @@ pub fn fixed(number: F64, places: Places) -> Text {
 pub fn brief(number: F64) -> Text { printf.format_double(number, 'g', 3) }
 
 // Fifteen significant digits, which shows a number from the user's file as they wrote it.
-pub fn as_given(number: F64) -> Text { printf.format_double(number, 'g', 15) }
+pub fn as_given(number: F64) -> Text {
+  if number == 0.0 { "0" } else { printf.format_double(number, 'g', 15) }
+}
 
 expect [5.0, 0.5, 0.001, 0.002, 1e-6, 1e-30].map(places_for) == [0, 1, 3, 3, 6, 20]
 expect fixed(-0.004, 2) == "0.00" and fixed(-0.006, 2) == "-0.01"
