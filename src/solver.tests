@@ -161,3 +161,27 @@ test "pumps side by side get down the steps of their tables" {
     """
   expect printed(verdict(text)) == ["-54.7722558", "12.7722558", "62.0000000"]
 }
+
+test "pumps get past sharp corners in tables that have no level stretch" {
+  text = """
+    junction J0 0 24.5
+    junction J1 0 102
+    junction J2 0 65
+    pipe P0 J1 J0 0.014 1.852
+    pipe P1 J2 J1 0.22 1.852
+    reservoir R2 50.34
+    pipe P3 R2 J2 0.0069 1.852
+    reservoir R4 56.9
+    pipe P5 R4 J2 0.0065 2
+    reservoir R6 1.23
+    pump U7 R6 J1 0:67 10:66.58 40:62.1 41:55 42:49.02 43:47.2
+    pump U8 R6 J1 0:67 10:66.58 40:62.1 41:55 42:49.02 43:47.2
+    pump U9 R6 J1 0:67 10:66.58 40:62.1 41:55 42:49.02 43:47.2
+    reservoir R10 4.167
+    pump U11 R10 J2 0:67 10:65 11:60 41:54.504 42:43 72:28.35
+    pump U12 R10 J2 0:67 10:65 11:60 41:54.504 42:43 72:28.35
+    pump U13 R10 J2 0:67 10:65 11:60 41:54.504 42:43 72:28.35
+    """
+  :converged(solution) = verdict(text, max_iterations: 200) else panic("it has a solution")
+  expect solution.flows[4].is_near(41.074, 0.001) and solution.flows[7].is_near(41.078, 0.001)
+}
