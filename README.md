@@ -53,9 +53,9 @@ reservoirs. Both tests allow for rounding, so a tolerance that's too tight for t
 
 A failure names the worst junctions, loops and paths, and prints no flows.
 
-Pump tables with humps or level stretches can take more than one run of the iteration, and a search
-for where to start it. `--max-iterations` limits each of those. `--trace` and the count of iterations
-show only the run that gave the result.
+If a table has a hump, or the iteration gets stuck, it also searches for better flows to start from.
+`--max-iterations` limits each search and each run. `--trace` and the count of iterations show only
+the run that gave the result.
 
 ## How far you can trust it
 The proofs are in double-precision arithmetic, for networks of any size. They begin with the network

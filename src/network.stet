@@ -109,16 +109,10 @@ fn Pump.segment_at(self, flow: F64) -> Size {
   @points[1..@points.size - 1].partition_point(point => point.flow <= flow)
 }
 
-pub fn Pump.has_level_stretch(self) -> Bool {
-  for at in 1..@points.size {
-    if @points[at].head == @points[at - 1].head { return true }
-  }
-
-  false
-}
+pub fn Link.has_hump(self) -> Bool { @kind is :pump(pump) and pump.last_rise() is not none }
 
 // Returns the position of the last point whose head is above the one before it.
-pub fn Pump.last_rise(self) -> Size? {
+fn Pump.last_rise(self) -> Size? {
   for at in reverse 1..@points.size {
     if @points[at].head > @points[at - 1].head { return at }
   }

@@ -1,8 +1,8 @@
 // Chooses where the Newton iteration starts.
 //
-// If every pump's head falls as its flow rises, there's only one answer, and any start will do.
-// A hump in a table can add others, in which the pump surges or runs backward, and the iteration
-// goes to whichever it meets first. A level stretch has corners, where it can be caught.
+// If every pump's head falls as its flow rises, there's only one answer, though the iteration can
+// be caught on a table's corners before it gets there. A hump in a table can add other answers, in
+// which the pump surges or runs backward, and the iteration goes to whichever it meets first.
 import ./network { Network }
 import ./newton { Run }
 import ./tree { Tree }
@@ -24,7 +24,7 @@ pub fn find_flows(
   iterate_past_corners(network, tree, demands, target, max_iterations)
 }
 
-// Starts once more if the first run doesn't settle on stepped tables, and keeps the better run.
+// Starts once more if the first run is caught, and keeps the better run.
 fn iterate_past_corners(
   network: Network,
   tree: Tree,
@@ -36,17 +36,22 @@ fn iterate_past_corners(
   claim result.is_damped(network, tree, max_iterations)
 
   first = newton.iterate(network, tree, demands, target, max_iterations)
-  if first.ending == :settled or not is_stepped(network) { return first }
+
+  // Sliding off a hump would mostly end with its pump running backward, far outside its table,
+  // which is less use than a failure.
+  if not is_caught(first) or network.links.any(link => link.has_hump()) { return first }
   start = newton.slide(network, tree, demands, target, max_iterations)
   second = newton.iterate(network, tree, demands, target, max_iterations, start)
   if second.last_error() < first.last_error() { second } else { first }
 }
 
-// Some table has a level stretch, and none has a hump. Sliding off a hump would mostly end with its
-// pump running backward, far outside its table, which is less use than a failure.
-fn is_stepped(network: Network) -> Bool {
-  pumps = network.links.filter_map(link => if link.kind is :pump(pump) { pump } else { none })
-  pumps.any(pump => pump.has_level_stretch()) and pumps.all(pump => pump.last_rise() is none)
+// A run that's out of iterations wasn't caught if it took off a tenth of its error per step.
+fn is_caught(run: Run) -> Bool {
+  match run.ending {
+    :settled => false
+    :stalled => true
+    :out_of_iterations => run.last_error() > run.first_error * 0.9.pow(F64(run.steps.size))
+  }
 }
 
 // Solves the network with its humps cut off. Returns none unless that leaves each pump beyond its

@@ -8,7 +8,7 @@ import ./tree { Tree }
 pub fn list(network: Network, tree: Tree, outcome: Outcome, tolerances: Tolerances) -> List<Text> {
   var warnings = List<Text>()
   for link in network.links {
-    if link.kind is :pump(pump) and pump.last_rise() is not none {
+    if link.has_hump() {
       warnings.push(
         "pump {link.name}'s head rises with its flow in places, "
           + "so there may be several solutions, or none that can be found"
