@@ -4,6 +4,15 @@
 - **Do pumps have check valves?** The spec names none, so a pump that can't make the lift runs
   backward. Outside its table, its first or last segment is continued in a straight line, and the
   report warns of it. A pump with a real check valve would stop instead.
+- **What should a pump with a hump do when it can't work beyond it?** It may be shown on the rising
+  part of its table, or running backward along that part's continuation, or the run may fail. One
+  such pump does the same to any others with humps. Each is warned of. A check valve would stop the
+  pump, or such tables could be refused.
+- **Should the flows be accurate as well as balanced?** The spec only asks that loops close, and the
+  iteration stops at a millionth of the head tolerance. In a loop that loses less head than that, a
+  flow can be 20% off. It could go on until the flows change by less than the flow tolerance.
+- **Should it warn when pumps share a level stretch?** Side by side at the same head, they can split
+  their flow in many ways. One is shown, and there's no warning of that.
 - **Should the rest be solved when a section is cut off?** Nothing is solved, even if the section
   has no demand, since its pressures are undefined and every junction is owed one.
 - **Does an open valve lose head?** The spec gives valves no coefficient, so it loses none. To give
@@ -21,7 +30,7 @@
 3. Otherwise it says that it failed, names the worst offenders, and prints no flows or pressures
    that I could mistake for an answer.
 4. If part of my network is cut off from every reservoir, I'm told which part, before any solving.
-5. No step of the iteration makes the error worse.
+5. No step of the iteration makes the error worse. The search for a place to start isn't a step.
 6. A pipe with no flow, or with flow against the way I drew it, doesn't stop it from converging.
 7. A scenario's answer is the same whether I solve it alone or compare it with others.
 

@@ -38,7 +38,7 @@ units, with one for all flows and one for all heights. Pressure is given as a he
 - A pump gains head from FROM to TO, along straight lines between its points, which go in order of
   rising flow. Beyond its table, the end segment is continued, with a warning. It has no check valve.
 - If a pump's head rises with its flow anywhere, there may be several answers, and it warns of that.
-  If there's one with every pump beyond the last rise in its table, that's the one you get.
+  It prefers the one with every pump beyond its hump, where the table falls from its last rise.
 - An open valve loses no head, and a closed one carries no flow.
 - The scenario `base` has the junctions' own demands. Any other multiplies them by its FACTOR, apart
   from those that its `demand` lines set.
@@ -50,6 +50,9 @@ Every junction has to balance within the flow tolerance. Heads are then worked o
 and the gaps between each open link's loss and the drop across it have to *add up* to no more than
 the head tolerance. That sum bounds the miss around every possible loop and along every path between
 reservoirs. Both tests allow for rounding, so a tolerance that's too tight for the arithmetic fails.
+
+The tolerances don't say how accurate each flow is. In a loop that loses almost no head, flows that
+are well off can still close it, however many decimal places they're given.
 
 A failure names the worst junctions, loops and paths, and prints no flows.
 
@@ -69,7 +72,8 @@ those of the rules in NOTES.md.
   the head tolerance. Then every loop and path that repeats no link closes: take each loss off the
   head at its start, and you're within the tolerance of the head at its end. That last step is
   proved for head tolerances from 1e-15 to 1e6.
-- Those two hold because the answer is checked on every run. What's proved is that the check is
+- Rounding the flows for print moves no head by more than a tenth of the head tolerance.
+- Those three hold because the answer is checked on every run. What's proved is that the check is
   enough and can't be skipped, and not that an answer is found. The answer is only given the status
   for exit code 0 if every scenario in it was accepted.
 - The losses follow the formulas above, which src/laws.stet states apart from the solver's code. A
@@ -81,9 +85,10 @@ those of the rules in NOTES.md.
   only for five that are at least as bad.
 - (4) The cut-off sections hold every junction that no route of open links joins to a reservoir, and
   no other, and each is one whole connected part. Nothing is solved if there's any.
-- (5) Each Newton step leaves a smaller error than the last, and there are no more steps than you
-  allowed. That error is worked out from the step's own flows, and the last of those are the result.
-  It's the sum of the gaps at the open links outside the solver's tree, with heads from that tree.
+- (5) In the run that's reported, each Newton step leaves a smaller error than the last, and there
+  are no more steps than you allowed. That error is worked out from the step's own flows, and the
+  last of those are the result. It's the sum of the gaps at the open links outside the solver's
+  tree, with heads from that tree.
 - (7) The flows, heads and verdict that either command has for a scenario are those of solving its
   demands alone.
 
@@ -94,6 +99,8 @@ those of the rules in NOTES.md.
 - (6) That it converges, with zero and reversed flows, pumps, valves anywhere, several reservoirs,
   coefficients of 0 and exponents from 0.3 to 3. A separate model says which random networks have a
   solution, and walks every loop in the reports of the small ones.
+- That the heads are the right ones. Networks are built backward from known heads, with pump tables
+  that fall, have level stretches or have humps, and those heads have to come out.
 - (3) That a named link's loop or path is a real one, that its miss is the one that's printed, and
   that a failure prints no flows. (4) That each section is listed once, with its closed valves.
   (5) That each gap in the error equals the miss around a real loop or path.
@@ -103,8 +110,9 @@ those of the rules in NOTES.md.
 - Size. A square grid of 40,000 junctions takes about 2 seconds, and one of 500,000 about 2 minutes.
 
 **It can fail on a solvable network,** and then says so:
-- if a table has a hump, and there's no answer with every pump beyond its hump;
+- if a table has a hump, and there's no answer with every pump beyond its hump. It may then also
+  show a pump running backward, with a warning, when there's an answer in which it runs forward;
 - if exponents are far below 1. Of 10,000 random networks of 40 junctions, with a third of their
-  pipes at that exponent, none failed at 0.5 or 0.3, one at 0.25 and 73 at 0.1;
+  pipes at that exponent, none failed at 0.5 or 0.3, two at 0.25 and 74 at 0.1;
 - if rounding could hide a miss, as it can with flows over about 1e9 at the default tolerance, or
   with a pump's table that's all but vertical.
