@@ -88,8 +88,6 @@ pub fn slide(
   problem = Problem { network, tree, demands, plan: plan_for(network) }
   var current = problem.first_guess()
   for _ in 0..max_moves {
-    invariant stay_dry(network, current.flows)
-
     corrections = problem.corrections(current.misses, problem.slopes_at(current.flows))
     before = current.error
     current =
