@@ -365,3 +365,38 @@ test "an inflow that's scaled to nothing has no minus sign" with scenarios {
     expect named_cells(report, ["junction"], 3) == [("A", "0")]
   })
 }
+
+test "demands that cancel have a total of 0" with scenarios {
+  file = """
+    reservoir R 50
+    junction A 0 0.1
+    junction B 0 0.2
+    junction C 0 -0.3
+    pipe P R A 1 2
+    pipe Q A B 1 2
+    pipe S B C 1 2
+    """
+  with_tool(() => {
+    expect run_command("compare -", input: file) == CommandResult {
+      stdout: """
+        Scenario base converged after 0 iterations. Recomputed from the flows as printed:
+          every junction balances to within 4.27e-16 (tolerance 1e-06)
+          every loop and path between reservoirs closes to within 1.39e-13 (tolerance 0.001)
+
+        scenario  total demand  lowest pressure  largest change from base
+        base                 0  50.000 at A      -
+
+        flow        base
+        P      0.0000000
+        Q     -0.1000000
+        S     -0.3000000
+
+        pressure    base
+        A         50.000
+        B         50.010
+        C         50.100
+
+        """,
+    }
+  })
+}
