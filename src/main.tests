@@ -400,3 +400,24 @@ test "demands that cancel have a total of 0" with scenarios {
     }
   })
 }
+
+type Thousandths = Int where -99_999 <= it <= 99_999
+
+// The last demand cancels the others, but for `total`. They're whole thousandths, so integers say
+// what the total is, and a ten-thousandth more is rounded away.
+test "a total demand is the decimal sum, to the flow tolerance's place" (
+  parts: List<Thousandths>,
+  rest: Thousandths,
+) with scenarios {
+  total = each(0, 1, rest)
+  (tolerance, extra) = each(("1e-9", "0"), ("1e-6", "4e-7"), ("0.002", "-1e-4"))
+  var file = "reservoir R 50\njunction X 0 {extra}\nvalve X R X open\n"
+  for at, part in parts + [total - parts.sum()] {
+    file.add("junction J{at} 0 {part}e-3\nvalve V{at} R J{at} open\n")
+  }
+
+  with_tool(() => {
+    report = run_command("compare - --flow-tolerance {tolerance}", input: file).stdout
+    expect table_rows(report, "scenario")[0][1] == "{F64.from_decimal(total, -3)}"
+  })
+}
