@@ -13,22 +13,24 @@ pub fn describe(network: Network, findings: [Finding], tolerances: Tolerances) -
 
   places = decimals.places_for(tolerances.head)
   var parts = findings.map(finding => report.summary(network, finding, tolerances))
-  parts.push(overview(network, findings, places))
+  parts.push(overview(network, findings, tolerances))
   parts.push(flow_table(network, findings))
   parts.push(pressure_table(network, findings, places))
   parts.join("\n")
 }
 
-fn overview(network: Network, findings: [Finding], places: Places) -> Text {
+fn overview(network: Network, findings: [Finding], tolerances: Tolerances) -> Text {
+  places = decimals.places_for(tolerances.head)
   first = findings[0]
   var rows: List<List<Text>> = [
     ["scenario", "total demand", "lowest pressure", "largest change from {first.scenario.name}"],
   ]
 
   for at, finding in findings {
+    total = math.exact_sum(finding.scenario.demands)
     rows.push([
       finding.scenario.name,
-      as_given(math.exact_sum(finding.scenario.demands)),
+      as_given(decimals.rounded(total, decimals.places_for(tolerances.flow))),
       cell(finding, solution => lowest_pressure(network, solution, places)),
       cell(finding, solution => {
         :converged(reference) = first.outcome.verdict else return "-"

@@ -19,6 +19,11 @@ pub fn fixed(number: F64, places: Places) -> Text {
   if text.to_float() == 0.0 { text.trim_prefix("-") } else { text }
 }
 
+// A number that isn't finite is left as it is.
+pub fn rounded(number: F64, places: Places) -> F64 {
+  number.to_fixed(places).to_float() else number
+}
+
 // Three significant digits, which is enough for an error.
 pub fn brief(number: F64) -> Text { printf.format_double(number, 'g', 3) }
 
@@ -29,5 +34,6 @@ pub fn as_given(number: F64) -> Text {
 
 expect [5.0, 0.5, 0.001, 0.002, 1e-6, 1e-30].map(places_for) == [0, 1, 3, 3, 6, 20]
 expect fixed(-0.004, 2) == "0.00" and fixed(-0.006, 2) == "-0.01"
+expect rounded(1.26, 1) == 1.3 and rounded(F64.infinity(), 1) == F64.infinity()
 expect brief(12.345) == "12.3" and brief(1e-7) == "1e-07"
 expect as_given(1.2 * 3.0) == "3.6"

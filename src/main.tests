@@ -412,9 +412,11 @@ test "a total demand is the decimal sum, to the flow tolerance's place" (
   total = each(0, 1, rest)
   (tolerance, extra) = each(("1e-9", "0"), ("1e-6", "4e-7"), ("0.002", "-1e-4"))
   var file = "reservoir R 50\njunction X 0 {extra}\nvalve X R X open\n"
-  for at, part in parts + [total - parts.sum()] {
+  for at, part in parts {
     file.add("junction J{at} 0 {part}e-3\nvalve V{at} R J{at} open\n")
   }
+
+  file.add("junction Y 0 {total - parts.sum()}e-3\nvalve Y R Y open")
 
   with_tool(() => {
     report = run_command("compare - --flow-tolerance {tolerance}", input: file).stdout
