@@ -35,3 +35,7 @@ test "negative pressures are counted" {
   expect warnings_for("junction A 1 0\njunction B 2 0\npipe P R A 1 2\npipe Q A B 1 2")
     == ["the pressure is negative at 2 junctions, and lowest at B (-2.000)"]
 }
+
+test "pipes with a very low exponent aren't said to have no resistance" {
+  expect warnings_for("junction A -9 1\npipe P R A 0.0001 0.01\npipe Q R A 0.0001 0.01").is_empty()
+}
