@@ -39,3 +39,12 @@ test "negative pressures are counted" {
 test "pipes with a very low exponent aren't said to have no resistance" {
   expect warnings_for("junction A -9 1\npipe P R A 0.0001 0.01\npipe Q R A 0.0001 0.01").is_empty()
 }
+
+// The valve holds both ends of the link at one head, so the link is what closes the route.
+test "a link is said to have no resistance just when its flow can't change its loss" {
+  size = each("0", "1e-300", "0.0001", "1", "1e300")
+  scale = each("1e-300", "0.01", "0.5", "2", "1e300")
+  link = each("pipe L R A {size} {scale}", "pump L R A 0:0 {scale}:-{size}")
+  warnings = warnings_for("junction A 0 0\nvalve V R A open\n{link}")
+  expect warnings.any(warning => warning.contains("no resistance")) == (size == "0")
+}
