@@ -132,8 +132,16 @@ fn Link.without_hump(self) -> Link {
   Link { ..self, kind: :pump(Pump { points: pump.points[peak..] }) }
 }
 
-// Returns a rough slope of head loss against flow, for use before any flow is known. It's 0 only
-// for a link whose loss doesn't depend on its flow.
+pub fn Link.has_constant_loss(self) -> Bool {
+  match @kind {
+    :pipe(pipe) => pipe.coefficient == 0.0
+    :pump(pump) => pump.points.all(point => point.head == pump.points[0].head)
+    :open_valve | :closed_valve => true
+  }
+}
+
+// Returns a rough slope of head loss against flow, for use before any flow is known. It's 0 for a
+// link with a constant loss, and for one whose slope is too small for the arithmetic.
 pub fn Link.resistance(self) -> F64 {
   match @kind {
     // This is the slope from the origin to where the pipe loses one unit of head.

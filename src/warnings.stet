@@ -23,7 +23,7 @@ pub fn list(network: Network, tree: Tree, outcome: Outcome, tolerances: Toleranc
 
   for chord in tree.chords {
     link = network.links[chord]
-    if link.resistance() > 0.0 { continue }
+    if not link.has_constant_loss() { continue }
     warnings.push(
       "{link.kind.noun()} {link.name} closes a route with no resistance, "
         + "so any flow through it would do, and it's shown as 0"
