@@ -5,10 +5,12 @@
 // how far each open link's loss is from the drop between its ends. Around a loop the drops cancel,
 // and between two reservoirs they add up to the difference in level. So no loop or path can miss
 // by more than that sum, whatever the heads are. proofs/audit.stet proves that, rounding included.
+//
+// A stopped pump is on no loop or path. It adds to the sum only if its lift is too low to stop it.
 part proofs/audit
 
-import ./laws { head_lost, keep_levels, stay_dry }
-import ./network { Link, Network }
+import ./laws { head_lost, keep_levels, lift_shortfall, stay_dry }
+import ./network { Link, Network, Pump }
 import ./routes { far_end, has_no_repeats, head_left, is_route }
 
 pub data Tolerances { flow: F64, head: F64 }
@@ -16,7 +18,8 @@ pub data Tolerances { flow: F64, head: F64 }
 pub type Audit {
   // For each node, how far its flows may be from balancing. That's 0 for a reservoir.
   pub readonly imbalances: List<F64>,
-  // For each link, how far its loss may be from the drop in head. That's 0 for a closed valve.
+  // For each link, how far its loss may be from the drop in head. That's 0 for a closed valve,
+  // and for a stopped pump it's how far its lift may be below its shutoff head.
   pub readonly mismatches: List<F64>,
   // No loop, and no path between reservoirs, misses by more than this.
   pub readonly loop_error: F64,
@@ -39,6 +42,8 @@ pub fn Audit.of(
     routes_close(network.links, flows, heads, tolerances.head)
   }
 
+  claim if result.has_passed { stops_are_held(network.links, heads, tolerances.head) }
+
   // Flows only fail for a reason that can be named, given what the solver never gets wrong.
   claim if stay_dry(network, flows) and keep_levels(network, heads) and not result.has_passed {
     result.imbalances.any(imbalance => not imbalance <= tolerances.flow)
@@ -56,7 +61,7 @@ pub fn Audit.of(
   // Each test is written so that a NaN fails it.
   has_passed = imbalances.all(imbalance => imbalance <= tolerances.flow)
     and loop_error <= tolerances.head
-    and are_closed_valves_dry(network, flows)
+    and are_shut_links_dry(network, flows)
     and are_levels_kept(network, heads)
   Audit { imbalances, mismatches, loop_error, has_passed }
 }
@@ -118,8 +123,12 @@ fn link_mismatches(
 
   mismatches = List.filled_by(flows.size, at => {
     link = network.links[at]
-    if not link.is_open() { return 0.0 }
-    link_mismatch(link, flows[at], heads[link.from], heads[link.to], tolerance)
+    match link.kind {
+      :closed_valve => 0.0
+      :stopped_pump(pump) => stop_mismatch(link, pump, heads[link.from], heads[link.to])
+      :pipe(_) | :pump(_) | :open_valve =>
+        link_mismatch(link, flows[at], heads[link.from], heads[link.to], tolerance)
+    }
   })
 
   var total = 0.0
@@ -164,7 +173,18 @@ fn link_mismatch(link: Link, flow: F64, from_head: F64, to_head: F64, tolerance:
     + link.loss_rounding(flow).abs()
 }
 
-fn are_closed_valves_dry(network: Network, flows: [F64]) -> Bool {
+fn stop_mismatch(link: Link, pump: Pump, from_head: F64, to_head: F64) -> F64 {
+  claim not result < 0.0
+  claim if result == result { lift_shortfall(pump, from_head, to_head) <= result }
+
+  shutoff = pump.shutoff_head()
+  bulk = from_head.abs() + to_head.abs() + shutoff.abs()
+  allowance = 2.0 * F64.epsilon() * bulk + link.loss_rounding(0.0).abs()
+  shortfall = shutoff - (to_head - from_head) + allowance
+  if shortfall < 0.0 { 0.0 } else { shortfall }
+}
+
+fn are_shut_links_dry(network: Network, flows: [F64]) -> Bool {
   for at, link in network.links {
     if not link.is_open() and flows[at] != 0.0 { return false }
   }
@@ -191,7 +211,7 @@ pub spec fn junctions_balance(
   flows.size == network.links.size
     and demands.size == network.nodes.size
     and (every at in 0..flows.size {
-      if network.links[at].kind is :closed_valve { flows[at] == 0.0 }
+      if network.links[at].kind is :closed_valve | :stopped_pump(_) { flows[at] == 0.0 }
     })
     and every node in 0..demands.size {
       if network.nodes[node].kind is :junction(_) {
@@ -207,6 +227,17 @@ pub spec fn gaps_sum_within(network: Network, flows: [F64], heads: [F64], tolera
     and every node in 0..heads.size {
       if network.nodes[node].kind is :reservoir(level) { heads[node] == level }
     }
+}
+
+// No stopped pump's lift is below its shutoff head by more than the tolerance.
+pub spec fn stops_are_held(links: [Link], heads: [F64], tolerance: F64) -> Bool {
+  every link in links {
+    if link.kind is :stopped_pump(pump) {
+      link.from < heads.size
+        and link.to < heads.size
+        and lift_shortfall(pump, heads[link.from], heads[link.to]) <= tolerance
+    }
+  }
 }
 
 // Follow any loop or path that repeats no link, and take each link's loss off the head at its
@@ -250,7 +281,7 @@ pub spec fn total_mismatch(links: [Link], flows: [F64], heads: [F64], count: Int
   if count <= 0 or count > links.size or count > flows.size { return 0.0 }
   link = links[count - 1]
   before = total_mismatch(links, flows, heads, count - 1)
-  if link.kind is :closed_valve { return before }
+  if link.kind is :closed_valve | :stopped_pump(_) { return before }
   if link.from >= heads.size or link.to >= heads.size { return F64.nan() }
   before + (heads[link.from] - heads[link.to] - head_lost(link, flows[count - 1])).abs()
 }

@@ -45,3 +45,21 @@ test "huge flows can't hide a missing one" {
   valves = "reservoir R 0\njunction A 0 0\nvalve U R A open\nvalve V R A open\nvalve W A R open"
   expect not passes(valves, [1e20, 1.0, 1e20], [0.0, 0.0])
 }
+
+// The first link is a pump with a shutoff head of 50, which is stopped.
+fn audit_stop(level: F64, flow: F64 = 0.0) -> Audit {
+  parsed = input.parse("reservoir R 10\nreservoir S {level}\npump U R S 10:45 20:40")
+  tolerances = Tolerances { flow: 0.01, head: 0.1 }
+  Audit.of(parsed.network.with_stops([true]), [0.0, 0.0], [flow], [10.0, level], tolerances)
+}
+
+test "a stopped pump has to be dry, and its lift has to reach its shutoff head" {
+  expect audit_stop(each(59.91, 60.0, 1e6)).has_passed
+  expect not audit_stop(each(59.89, -100.0)).has_passed
+  expect not audit_stop(70.0, flow: 0.001).has_passed
+}
+
+test "only a shortfall in a stopped pump's lift counts as a miss" {
+  expect audit_stop(70.0).loop_error == 0.0
+  expect audit_stop(59.95).loop_error.is_near(0.05, 1e-9)
+}

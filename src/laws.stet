@@ -7,7 +7,27 @@ pub spec fn head_lost(link: Link, flow: F64) -> F64 {
   match link.kind {
     :pipe(pipe) => pipe_loss(pipe, flow)
     :pump(pump) => -pump_gain(pump.points, flow)
-    :open_valve | :closed_valve => 0.0
+    :stopped_pump(_) | :open_valve | :closed_valve => 0.0
+  }
+}
+
+// How far the lift across a stopped pump is below its head at zero flow.
+pub spec fn lift_shortfall(pump: Pump, from_head: F64, to_head: F64) -> F64 {
+  pump_gain(pump.points, 0.0) - (to_head - from_head)
+}
+
+// The two have the same nodes and links, but a pump that runs in one may be stopped in the other.
+pub spec fn differ_only_in_stops(network: Network, other: Network) -> Bool {
+  identical(network.nodes, other.nodes)
+    and network.links.size == other.links.size
+    and every at in 0..network.links.size { is_same_link(network.links[at], other.links[at]) }
+}
+
+spec fn is_same_link(link: Link, other: Link) -> Bool {
+  link.name == other.name and link.from == other.from and link.to == other.to and match link.kind {
+    :pump(pump) | :stopped_pump(pump) =>
+      other.kind is :pump(same) | :stopped_pump(same) and identical(pump, same)
+    :pipe(_) | :open_valve | :closed_valve => identical(link.kind, other.kind)
   }
 }
 
@@ -45,10 +65,10 @@ pub spec fn segment_for(points: [PumpPoint], flow: F64) -> Int {
   if points[last].flow <= flow { last } else { segment_for(points[..points.size - 1], flow) }
 }
 
-// Closed valves carry nothing.
+// Closed valves and stopped pumps carry nothing.
 pub spec fn stay_dry(network: Network, flows: [F64]) -> Bool {
   flows.size == network.links.size and every at in 0..flows.size {
-    if network.links[at].kind is :closed_valve { flows[at] == 0.0 }
+    if network.links[at].kind is :closed_valve | :stopped_pump(_) { flows[at] == 0.0 }
   }
 }
 

@@ -7,7 +7,9 @@ pub type Level = F64 where it.is_finite()
 
 // `from` and `to` are positions in the network's nodes. A positive flow runs from `from` to `to`.
 pub data Link { name: Text, from: Size, to: Size, kind: LinkKind }
-pub type LinkKind = pipe(Pipe) | pump(Pump) | open_valve | closed_valve
+
+// A file has no stopped pumps. The solver stops them, in a copy of the network for each scenario.
+pub type LinkKind = pipe(Pipe) | pump(Pump) | stopped_pump(Pump) | open_valve | closed_valve
 
 pub data Pipe { coefficient: F64, exponent: F64 }
 
@@ -24,22 +26,35 @@ pub data Scenario { name: Text, demands: List<F64> }
 
 pub fn Node.is_reservoir(self) -> Bool { @kind is :reservoir(_) }
 
-pub fn Link.is_open(self) -> Bool { @kind is not :closed_valve }
+pub fn Link.is_open(self) -> Bool { @kind is not :closed_valve | :stopped_pump(_) }
 
 pub fn Link.other_end(self, node: Size) -> Size {
   if node == @from { @to } else { @from }
 }
 
-// Returns the head at `from` less the head at `to`. A closed valve holds back any head, so callers
-// have to leave it out.
+// Returns the head at `from` less the head at `to`. The flow doesn't set that for a link that isn't
+// open, so callers have to leave those out.
 pub fn Link.head_loss(self, flow: F64) -> F64 {
   claim identical(result, laws.head_lost(self, flow))
 
   match @kind {
     :pipe(pipe) => pipe.head_loss(flow)
     :pump(pump) => -pump.head_gain(flow)
-    :open_valve | :closed_valve => 0.0
+    :stopped_pump(_) | :open_valve | :closed_valve => 0.0
   }
+}
+
+// Returns the network with the pumps that `is_stopped` marks stopped, and all its others running.
+pub fn Network.with_stops(self, is_stopped: [Bool]) -> Network {
+  claim laws.differ_only_in_stops(self, result)
+
+  links = List.filled_by(@links.size, at => {
+    link = @links[at]
+    :pump(pump) | :stopped_pump(pump) = link.kind else return link
+    Link { ..link, kind: if is_stopped[at] { :stopped_pump(pump) } else { :pump(pump) } }
+  })
+
+  Network { nodes: @nodes, links }
 }
 
 pub fn Network.head_losses(self, flows: [F64]) -> List<F64> {
@@ -57,7 +72,7 @@ pub fn Link.loss_rounding(self, flow: F64) -> F64 {
       F64.epsilon() / 2.0 * magnification * pipe.head_loss(flow).abs()
     }
     // A flow that reads as one of the table's may really be on the segment before it.
-    :pump(pump) =>
+    :pump(pump) | :stopped_pump(pump) =>
       max(pump.gain_rounding(flow), pump.gain_rounding(flow.nextafter(F64.min_value())))
     :pipe(_) | :open_valve | :closed_valve => 0.0
   }
@@ -68,7 +83,7 @@ pub fn Link.loss_slope(self, flow: F64) -> F64 {
   match @kind {
     :pipe(pipe) => pipe.coefficient * pipe.exponent * flow.abs().pow(pipe.exponent - 1.0)
     :pump(pump) => -pump.gain_slope(flow)
-    :open_valve | :closed_valve => 0.0
+    :stopped_pump(_) | :open_valve | :closed_valve => 0.0
   }
 }
 
@@ -82,6 +97,8 @@ pub fn Pipe.head_loss(self, flow: F64) -> F64 {
 pub fn Pump.head_gain(self, flow: F64) -> F64 {
   @points[@segment_at(flow)].head + @gain_slope(flow) * (flow - @points[@segment_at(flow)].flow)
 }
+
+pub fn Pump.shutoff_head(self) -> F64 { @head_gain(0.0) }
 
 // Returns the head gained for each extra unit of flow, which is negative for most pumps.
 fn Pump.gain_slope(self, flow: F64) -> F64 {
@@ -136,7 +153,7 @@ pub fn Link.has_constant_loss(self) -> Bool {
   match @kind {
     :pipe(pipe) => pipe.coefficient == 0.0
     :pump(pump) => pump.points.all(point => point.head == pump.points[0].head)
-    :open_valve | :closed_valve => true
+    :stopped_pump(_) | :open_valve | :closed_valve => true
   }
 }
 
@@ -152,14 +169,14 @@ pub fn Link.resistance(self) -> F64 {
       for point in pump.points { spread = max(spread, (point.head - first.head).abs()) }
       spread / (pump.points[pump.points.size - 1].flow - first.flow)
     }
-    :open_valve | :closed_valve => 0.0
+    :stopped_pump(_) | :open_valve | :closed_valve => 0.0
   }
 }
 
 pub fn LinkKind.noun(self) -> Str {
   match self {
     :pipe(_) => "pipe"
-    :pump(_) => "pump"
+    :pump(_) | :stopped_pump(_) => "pump"
     :open_valve | :closed_valve => "valve"
   }
 }

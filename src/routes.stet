@@ -5,7 +5,7 @@ import ./network { Link, Network }
 // These open links lead from `start` to `end` in this order. Each may be followed either way.
 pub spec fn is_route(links: [Link], start: Int, route: [Size], end: Int) -> Bool {
   last = route.last() else return start == end
-  if last >= links.size or links[last].kind is :closed_valve { return false }
+  if last >= links.size or links[last].kind is :closed_valve | :stopped_pump(_) { return false }
   if links[last].to != end and links[last].from != end { return false }
   is_route(links, start, route[..route.size - 1], far_end(links[last], end))
 }
@@ -62,7 +62,7 @@ pub proof fn is_joined_to_itself(links: [Link], node: Int) {
 
 // Whatever reaches one end of an open link reaches the other.
 pub proof fn open_link_joins(links: [Link], at: Size, start: Int) {
-  require at < links.size, links[at].kind is not :closed_valve
+  require at < links.size, links[at].kind is not :closed_valve | :stopped_pump(_)
 
   claim are_joined(links, start, links[at].from) == are_joined(links, start, links[at].to)
 

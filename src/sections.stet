@@ -117,7 +117,9 @@ proof fn route_stays_in_group(
   require every link in links {
     link.from < group_of.size
       and link.to < group_of.size
-      and if link.kind is not :closed_valve { group_of[link.from] == group_of[link.to] }
+      and if link.kind is not :closed_valve | :stopped_pump(_) {
+        group_of[link.from] == group_of[link.to]
+      }
   }
 
   require 0 <= start < group_of.size, 0 <= end < group_of.size, is_route(links, start, route, end)

@@ -17,9 +17,7 @@ spec fn are_mismatches(
 ) -> Bool {
   flows.size == links.size and mismatches.size == links.size and every at in 0..links.size {
     link = links[at]
-    if link.kind is :closed_valve {
-      mismatches[at] == 0.0
-    } else {
+    if link.kind is not :closed_valve | :stopped_pump(_) {
       link.from < heads.size
         and link.to < heads.size
         and covers(
