@@ -322,8 +322,11 @@ test "random scenarios meet their own demands, and are the same alone as in any 
     for at, name in names {
       alone = run_command("solve - --scenario {name} --max-iterations {limit}", input: file)
       if limit == 200 {
-        expect alone.exit_code == if model.has_solution(file) { 0 } else { 1 }
+        expect alone.exit_code == if model.has_solution(file, name) { 0 } else { 1 }
       }
+
+      expect alone.stdout.contains("FAILED after 0 iterations: water would have to run backward")
+        == model.needs_backflow(file, name)
 
       // The verdict, with any offenders and warnings, comes before the first blank line.
       expect together.stdout.contains(alone.stdout.cut_text("\n\n").0)
@@ -421,5 +424,51 @@ test "a total demand is the decimal sum, to the flow tolerance's place" (
   with_tool(() => {
     report = run_command("compare - --flow-tolerance {tolerance}", input: file).stdout
     expect table_rows(report, "scenario")[0][1] == "{F64.from_decimal(total, -3)}"
+  })
+}
+
+test "a demand that's behind a pump's back fails" with scenarios {
+  file = """
+    reservoir Well 10
+    junction Town 20 10
+    pump Duty Town Well 0:60 20:56 40:44
+    """
+  with_tool(() => {
+    expect run_command("solve -", input: file) == CommandResult {
+      exit_code: 1,
+      stdout: """
+        Scenario base FAILED after 0 iterations: water would have to run backward through Duty.
+        Junctions are out of balance (tolerance 1e-06). The worst:
+          10 at junction Town
+
+        """,
+    }
+  })
+}
+
+test "a zone's junctions share what it lacks, and are named even if each share is small"
+    with scenarios {
+  file = """
+    reservoir Well 10
+    junction Works 0 -4
+    junction A 0 2
+    junction B 0 6
+    pump U Works Well 0:60 20:56
+    pump V Works Well 0:60 20:56
+    pipe P Works A 1 2
+    pipe Q A B 1 2
+    """
+  tolerance = each("1e-06", "3.5")
+  with_tool(() => {
+    expect run_command("solve - --flow-tolerance {tolerance}", input: file) == CommandResult {
+      exit_code: 1,
+      stdout: """
+        Scenario base FAILED after 0 iterations: water would have to run backward through U, V.
+        Junctions are out of balance (tolerance {tolerance}). The worst:
+          3 at junction B
+          1 at junction A
+
+        """,
+    }
   })
 }

@@ -118,13 +118,51 @@ fn Survey.worst_route(self, path: List<Text>, lost: F64) -> F64 {
 }
 
 // No flows can meet the tolerances if links that lose nothing join reservoirs at different levels.
-pub fn has_solution(file: Str) -> Bool {
+pub fn has_solution(file: Str, scenario: Str = "base") -> Bool {
+  if needs_backflow(file, scenario) { return false }
   reservoirs = rows(file).filter(row => row[0] == "reservoir")
   lossless = rows(file).filter(row => row is ["pipe", _, _, _, "0", _] | ["valve", _, _, _, "open"])
   reservoirs.all(first => {
     joined = spread(first[1], lossless)
     reservoirs.all(other => other[2] == first[2] or not joined.has(other[1]))
   })
+}
+
+// Tries every part of the network that only pumps join to the rest, and that has no reservoir. It
+// can't balance if it draws water and no pump leads in, or feeds water in and no pump leads out.
+pub fn needs_backflow(file: Str, scenario: Str = "base") -> Bool {
+  lines = rows(file)
+  plain = lines.filter(row => row is ["pipe", ..] | ["valve", _, _, _, "open"])
+  var zone_of = Map<Text, Int>(), demands = List<F64>()
+  for row in lines {
+    if row[0] != "junction" or zone_of.has(row[1]) { continue }
+    members = spread(row[1], plain).keys()
+    has_reservoir = lines.any(other => other[0] == "reservoir" and members.has(other[1]))
+    if not has_reservoir { demands.push(0.0) }
+    for member in members {
+      zone_of[member] = if has_reservoir { 0 } else { 1 << (demands.size - 1) }
+      if not has_reservoir {
+        demands[demands.size - 1] += demand_in(file, scenario, member)
+      }
+    }
+  }
+
+  // Each zone is one bit of a part.
+  pumps = lines
+    .filter(row => row[0] == "pump")
+    .map(row => (zone_of.get(row[2]) else 0, zone_of.get(row[3]) else 0))
+  for part in 1..(1 << demands.size) {
+    var demand = 0.0
+    for zone, own in demands {
+      if (part & (1 << zone)) != 0 { demand += own }
+    }
+
+    has_way_in = pumps.any(((from, to)) => (from & part) == 0 and (to & part) != 0)
+    has_way_out = pumps.any(((from, to)) => (from & part) != 0 and (to & part) == 0)
+    if (demand > 1e-6 and not has_way_in) or (demand < -1e-6 and not has_way_out) { return true }
+  }
+
+  false
 }
 
 // Returns the report's line for each section that's cut off from every reservoir.

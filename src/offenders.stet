@@ -23,8 +23,7 @@ pub fn Offenders.of(
 ) -> Offenders {
   claim result.are_worst_in(audit, tolerances)
 
-  junctions = worst_above(audit.imbalances, tolerances.flow)
-    .map(node => Offender { at: node, place: :junction(node), miss: audit.imbalances[node] })
+  junctions = worst_junctions(audit.imbalances, tolerances.flow)
 
   // Small misses can add up to a failure, and then the largest of them are to blame.
   var links = worst_above(audit.mismatches, tolerances.head)
@@ -43,6 +42,21 @@ pub fn Offenders.of(
   })
 
   Offenders { junctions, loops, loop_error: audit.loop_error }
+}
+
+// Names the junctions that go short. If no one of them is over the tolerance, though all of a
+// zone's together are, it names the largest.
+pub fn Offenders.among_junctions(imbalances: [F64], tolerance: F64) -> Offenders {
+  claim result.are_worst_of(imbalances, tolerance)
+  claim if imbalances.any(imbalance => imbalance > 0.0) { result.junctions.size > 0 }
+
+  limit = if imbalances.all(imbalance => imbalance <= tolerance) { 0.0 } else { tolerance }
+  Offenders { junctions: worst_junctions(imbalances, limit), loops: [], loop_error: 0.0 }
+}
+
+fn worst_junctions(imbalances: [F64], limit: F64) -> List<Offender> {
+  worst_above(imbalances, limit)
+    .map(node => Offender { at: node, place: :junction(node), miss: imbalances[node] })
 }
 
 // Returns the positions of the largest misses that are above `limit`. A NaN is the worst of all.
@@ -76,6 +90,14 @@ pub spec fn Offenders.are_worst_in(self, audit: Audit, tolerances: Tolerances) -
     })
     and every offender in @loops {
       offender.is_on_its_link() and offender.shows(audit.mismatches)
+    }
+}
+
+pub spec fn Offenders.are_worst_of(self, imbalances: [F64], tolerance: F64) -> Bool {
+  limit = if imbalances.all(imbalance => imbalance <= tolerance) { 0.0 } else { tolerance }
+  are_worst(@junctions.map(offender => offender.at), imbalances, limit)
+    and every offender in @junctions {
+      offender.place == :junction(offender.at) and offender.shows(imbalances)
     }
 }
 

@@ -50,6 +50,9 @@ fn verdict(network: Network, scenario: Scenario, outcome: Outcome, tolerances: T
       "Scenario {scenario.name} FAILED after {iterations}: {reason}.\n"
         + blame(network, offenders, tolerances)
     }
+    :blocked(pumps, offenders) => "Scenario {scenario.name} FAILED after {iterations}: "
+      + "water would have to run backward through {link_names(network, pumps)}.\n"
+      + blame(network, offenders, tolerances)
   }
 }
 

@@ -1,5 +1,6 @@
 // Solves one scenario, and judges the flows as they'll be printed.
 import ./audit { Audit, Tolerances, gaps_sum_within, is_practical, junctions_balance, routes_close }
+import ./backflow
 import ./decimals
 import ./network { Network }
 import ./newton
@@ -9,7 +10,11 @@ import ./tree { Tree }
 
 pub data Settings { tolerances: Tolerances, max_iterations: Size }
 pub data Outcome { run: newton.Run, verdict: Verdict }
-pub type Verdict = converged(Solution) | failed(Offenders)
+
+pub type Verdict =
+  | converged(Solution)
+  | failed(Offenders)
+  | blocked(pumps: List<Size>, Offenders)  // Water would have to run backward through these pumps.
 
 // Only `solve` can make one of these.
 pub type Solution {
@@ -86,8 +91,18 @@ pub fn solve(network: Network, tree: Tree, demands: [F64], settings: Settings) -
     )
   }
 
+  claim if result.verdict is :blocked(_, offenders) { offenders.junctions.size > 0 }
+
   tolerances = settings.tolerances
   target = tolerances.head * target_share
+  if backflow.find(network, demands, tolerances.flow) is some(found) {
+    // No step could help, so the run that's reported takes none.
+    return Outcome {
+      run: newton.iterate(network, tree, demands, target, 0),
+      verdict: :blocked(found.pumps, Offenders.among_junctions(found.imbalances, tolerances.flow)),
+    }
+  }
+
   run = starts.find_flows(network, tree, demands, target, settings.max_iterations)
   unrounded = audit_flows(network, tree, demands, run.flows, tolerances)
   if not unrounded.has_passed {

@@ -16,8 +16,6 @@ fn pumped(demand: Int) -> List<Text> {
 test "a pump is only warned of outside its table" {
   expect pumped(each(0, 5, 10)).is_empty()
   expect pumped(11) == ["pump U runs outside its table (0 to 10), so its head is extrapolated"]
-  expect pumped(-1)
-    == ["pump U runs backward, outside its table (0 to 10), so its head is extrapolated"]
 }
 
 test "a table with a hump is warned of, whether or not the pump can make the lift" {
