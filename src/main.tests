@@ -472,3 +472,149 @@ test "a zone's junctions share what it lacks, and are named even if each share i
     }
   })
 }
+
+test "a pump that can't make the lift is stopped" with scenarios {
+  file = """
+    reservoir Well 10
+    reservoir Tower 70
+    pump Lift Well Tower 0:50 10:49.9 20:40
+    """
+  with_tool(() => {
+    expect run_command("solve -", input: file) == CommandResult {
+      stdout: """
+        Scenario base converged after 0 iterations. Recomputed from the flows as printed:
+          every junction balances to within 0 (tolerance 1e-06)
+          every loop and path between reservoirs closes to within 0 (tolerance 0.001)
+        Warning: pump Lift is stopped by a lift of 60.000.
+
+        kind  link  from  to          flow  head loss
+        pump  Lift  Well  Tower  0.0000000    stopped
+
+        kind       node   elevation  demand    head  pressure
+        reservoir  Well           -       -  10.000         -
+        reservoir  Tower          -       -  70.000         -
+
+        """,
+    }
+  })
+}
+
+test "a small pump beside a stronger one is stopped" with scenarios {
+  file = """
+    reservoir Well 10
+    junction Town 20 10
+    pump Duty Well Town 0:60 20:56 40:44 60:24
+    pump Jockey Well Town 0:45 5:43 10:38
+    scenario peak 4.8
+    """
+  with_tool(() => {
+    expect run_command("solve -", input: file) == CommandResult {
+      stdout: """
+        Scenario base converged after 0 iterations. Recomputed from the flows as printed:
+          every junction balances to within 1.78e-14 (tolerance 1e-06)
+          every loop and path between reservoirs closes to within 1.78e-13 (tolerance 0.001)
+        Warning: pump Jockey is stopped by a lift of 58.000.
+
+        kind  link    from  to          flow  head loss
+        pump  Duty    Well  Town  10.0000000    -58.000
+        pump  Jockey  Well  Town   0.0000000    stopped
+
+        kind       node  elevation  demand    head  pressure
+        reservoir  Well          -       -  10.000         -
+        junction   Town         20      10  68.000    48.000
+
+        """,
+    }
+  })
+}
+
+test "each scenario has its own stopped pumps" with scenarios {
+  file = """
+    reservoir Well 10
+    junction Town 20 10
+    pump Duty Well Town 0:60 20:56 40:44 60:24
+    pump Jockey Well Town 0:45 5:43 10:38
+    scenario peak 4.8
+    """
+  with_tool(() => {
+    expect run_command("compare -", input: file) == CommandResult {
+      stdout: """
+        Scenario base converged after 0 iterations. Recomputed from the flows as printed:
+          every junction balances to within 1.78e-14 (tolerance 1e-06)
+          every loop and path between reservoirs closes to within 1.78e-13 (tolerance 0.001)
+        Warning: pump Jockey is stopped by a lift of 58.000.
+
+        Scenario peak converged after 2 iterations. Recomputed from the flows as printed:
+          every junction balances to within 8.26e-14 (tolerance 1e-06)
+          every loop and path between reservoirs closes to within 2.35e-13 (tolerance 0.001)
+
+        scenario  total demand  lowest pressure  largest change from base
+        base                10  48.000 at Town   -
+        peak                48  32.000 at Town   -16.000 at Town
+
+        flow          base        peak
+        Duty    10.0000000  42.0000000
+        Jockey   0.0000000   6.0000000
+
+        pressure    base    peak
+        Town      48.000  32.000
+
+        """,
+    }
+  })
+}
+
+test "a shutoff head is read from a table that doesn't begin at zero flow" with scenarios {
+  file = """
+    reservoir Well 10
+    reservoir Tower 70
+    junction Town 20 10
+    pump Lift Well Town 10:50 20:45 30:35
+    pipe Riser Town Tower 0.01 2
+    """
+  with_tool(() => {
+    expect run_command("solve -", input: file) == CommandResult {
+      stdout: """
+        Scenario base converged after 0 iterations. Recomputed from the flows as printed:
+          every junction balances to within 1.33e-14 (tolerance 1e-06)
+          every loop and path between reservoirs closes to within 6.29e-14 (tolerance 0.001)
+        Warning: pump Lift is stopped by a lift of 59.000.
+
+        kind  link   from  to            flow  head loss
+        pump  Lift   Well  Town     0.0000000    stopped
+        pipe  Riser  Town  Tower  -10.0000000     -1.000
+
+        kind       node   elevation  demand    head  pressure
+        reservoir  Well           -       -  10.000         -
+        reservoir  Tower          -       -  70.000         -
+        junction   Town          20      10  69.000    49.000
+
+        """,
+    }
+  })
+}
+
+test "a pump that alone holds up a zone with no demand isn't stopped" with scenarios {
+  file = """
+    reservoir Well 10
+    junction Town 20 0
+    pump Duty Well Town 0:60 20:56 40:44
+    """
+  with_tool(() => {
+    expect run_command("solve -", input: file) == CommandResult {
+      stdout: """
+        Scenario base converged after 0 iterations. Recomputed from the flows as printed:
+          every junction balances to within 0 (tolerance 1e-06)
+          every loop and path between reservoirs closes to within 1.4e-13 (tolerance 0.001)
+
+        kind  link  from  to         flow  head loss
+        pump  Duty  Well  Town  0.0000000    -60.000
+
+        kind       node  elevation  demand    head  pressure
+        reservoir  Well          -       -  10.000         -
+        junction   Town         20       0  70.000    50.000
+
+        """,
+    }
+  })
+}
