@@ -72,6 +72,13 @@ pub spec fn stay_dry(network: Network, flows: [F64]) -> Bool {
   }
 }
 
+// No pump runs backward.
+pub spec fn run_forward(network: Network, flows: [F64]) -> Bool {
+  flows.size == network.links.size and every at in 0..flows.size {
+    if network.links[at].kind is :pump(_) { not flows[at] < 0.0 }
+  }
+}
+
 // The head at each reservoir is its level.
 pub spec fn keep_levels(network: Network, heads: [F64]) -> Bool {
   heads.size == network.nodes.size and every node in 0..heads.size {

@@ -246,7 +246,7 @@ test "random networks converge if they can, and the model agrees" (seed: u32, si
     expect result.exit_code == if model.has_solution(file) { 0 } else { 1 }
     if result.exit_code != 0 { return }
     misses = model.misses(file, result.stdout)
-    expect misses.junction <= 1e-6 and misses.closed_valve == 0.0 and misses.route <= 0.001
+    expect misses.junction <= 1e-6 and misses.forbidden_flow == 0.0 and misses.route <= 0.001
 
     // Each of a link's two pressures is also rounded, by up to half of the last place.
     expect misses.pressure <= 0.002
@@ -265,7 +265,7 @@ test "a run that's cut short either meets its tolerances or names an offender" (
       result = run_command("solve - {options}", input: file)
       if result.exit_code == 0 {
         misses = model.misses(file, result.stdout)
-        expect misses.junction <= 0.5 and misses.closed_valve == 0.0 and misses.route <= 0.5
+        expect misses.junction <= 0.5 and misses.forbidden_flow == 0.0 and misses.route <= 0.5
       } else {
         expect result.exit_code == 1 and result.stdout.contains("FAILED")
         expect result.stdout.contains(" through ") and not result.stdout.contains("pressure")
@@ -341,7 +341,7 @@ test "random scenarios meet their own demands, and are the same alone as in any 
       }
 
       misses = model.misses(file, alone.stdout, name)
-      expect misses.junction <= 1e-6 and misses.closed_valve == 0.0 and misses.route <= 0.001
+      expect misses.junction <= 1e-6 and misses.forbidden_flow == 0.0 and misses.route <= 0.001
       expect flows.map(row => (row[0], row[at + 1]))
         == named_cells(alone.stdout, ["pipe", "pump", "valve"], 4)
       expect pressures.map(row => (row[0], row[at + 1]))

@@ -5,19 +5,25 @@
 data Edge { from: Text, to: Text, loss: F64 }
 type Survey { levels: Map<Text, F64> = Map(), edges: List<Edge> = [] }
 
-// The largest miss of each kind.
-pub data Misses { junction: F64, closed_valve: F64, route: F64, pressure: F64 }
+// The largest miss of each kind. `forbidden_flow` is a flow backward through a pump, or either way
+// through a closed valve or a stopped pump. `pressure` is how far the printed pressures are from
+// a link's loss, or how far they leave a stopped pump's lift below its shutoff head.
+pub data Misses { junction: F64, forbidden_flow: F64, route: F64, pressure: F64 }
 
 fn number(word: Str) -> F64 { word.to_float() else panic("not a number") }
 
 fn rows(text: Str) -> List<List<Str>> { text.lines().map(line => line.words().list()) }
 
-fn printed(report: Str, kind: Str, name: Str, column: Int) -> F64 {
+fn cell(report: Str, kind: Str, name: Str, column: Int) -> Text {
   for row in rows(report) {
-    if row.size == 6 and row[0] == kind and row[1] == name { return number(row[column]) }
+    if row.size == 6 and row[0] == kind and row[1] == name { return row[column] }
   }
 
   panic("not in the report")
+}
+
+fn printed(report: Str, kind: Str, name: Str, column: Int) -> F64 {
+  number(cell(report, kind, name, column))
 }
 
 fn pump_gain(words: [Str], flow: F64) -> F64 {
@@ -46,8 +52,8 @@ fn demand_in(file: Str, scenario: Str, junction: Str) -> F64 {
 
 pub fn misses(file: Str, report: Str, scenario: Str = "base") -> Misses {
   var survey = Survey {}, inflows = Map<Text, F64>()
-  var worst = Misses { junction: 0.0, closed_valve: 0.0, route: 0.0, pressure: 0.0 }
-  var heads = Map<Text, F64>()
+  var worst = Misses { junction: 0.0, forbidden_flow: 0.0, route: 0.0, pressure: 0.0 }
+  var heads = Map<Text, F64>(), stops = List<Edge>()
   for row in rows(file) {
     if row[0] == "reservoir" {
       survey.levels[row[1]] = number(row[2])
@@ -58,10 +64,17 @@ pub fn misses(file: Str, report: Str, scenario: Str = "base") -> Misses {
       flow = printed(report, row[0], row[1], 4)
       inflows.get_or_insert(row[2], 0.0) -= flow
       inflows.get_or_insert(row[3], 0.0) += flow
-      if row[4] == "closed" {
-        worst.closed_valve = max(worst.closed_valve, flow.abs())
+      is_stopped = cell(report, row[0], row[1], 5) == "stopped"
+      if is_stopped {
+        stops.push(Edge { from: row[2], to: row[3], loss: -pump_gain(row[4..], 0.0) })
+      }
+
+      if row[4] == "closed" or is_stopped {
+        worst.forbidden_flow = max(worst.forbidden_flow, flow.abs())
         continue
       }
+
+      if row[0] == "pump" { worst.forbidden_flow = max(worst.forbidden_flow, -flow) }
 
       loss = match row[0] {
         "pipe" => (number(row[4]) * flow.abs().pow(number(row[5]))).copysign(flow)
@@ -81,6 +94,10 @@ pub fn misses(file: Str, report: Str, scenario: Str = "base") -> Misses {
 
   for edge in survey.edges {
     worst.pressure = max(worst.pressure, (heads[edge.from] - heads[edge.to] - edge.loss).abs())
+  }
+
+  for stop in stops {
+    worst.pressure = max(worst.pressure, heads[stop.from] - heads[stop.to] - stop.loss)
   }
 
   for start, _ in heads {
@@ -203,8 +220,14 @@ test "the model notices wrong flows" {
     "reservoir R 50\nreservoir S 0\njunction A 0 9\npipe P R A 1 2\npipe Q A R 4 2\npipe T R S 1 1"
   report = "pipe P R A 6 0\npipe Q A R -2 0\npipe T R S 49 0\njunction A 0 9 14 14"
   expect misses(file, report)
-    == Misses { junction: 1.0, closed_valve: 0.0, route: 20.0, pressure: 20.0 }
+    == Misses { junction: 1.0, forbidden_flow: 0.0, route: 20.0, pressure: 20.0 }
   expect misses(file, report.replace("-2", "-3")).route == 1.0
+}
+
+test "the model notices a pump that runs backward, or that's stopped when it could lift" {
+  file = "reservoir R 0\nreservoir S 45\npump U R S 0:40 10:30\npump V R S 0:48 10:38"
+  expect misses(file, "pump U R S -5 -45\npump V R S 0 stopped")
+    == Misses { junction: 0.0, forbidden_flow: 5.0, route: 0.0, pressure: 3.0 }
 }
 
 test "the model works out a scenario's demands" {

@@ -1,7 +1,10 @@
 // Solves one scenario, and judges the flows as they'll be printed.
-import ./audit { Audit, Tolerances, gaps_sum_within, is_practical, junctions_balance, routes_close }
+import ./audit {
+  Audit, Tolerances, gaps_sum_within, is_practical, junctions_balance, routes_close, stops_are_held,
+}
 import ./backflow
 import ./decimals
+import ./laws { run_forward }
 import ./network { Network }
 import ./newton
 import ./offenders { Offenders }
@@ -44,6 +47,8 @@ pub spec fn is_solved(
 ) -> Bool {
   reads_as(solution.printed_flows, solution.flows)
     and junctions_balance(network, demands, solution.flows, tolerances.flow)
+    and run_forward(network, solution.flows)
+    and stops_are_held(network.links, solution.heads, tolerances.head)
     and gaps_sum_within(network, solution.flows, solution.heads, tolerances.head)
     and if is_practical(tolerances.head) {
       routes_close(network.links, solution.flows, solution.heads, tolerances.head)
