@@ -9,7 +9,7 @@
 // A stopped pump is on no loop or path. It adds to the sum only if its lift is too low to stop it.
 part proofs/audit
 
-import ./laws { head_lost, keep_levels, lift_shortfall, stay_dry }
+import ./laws { head_lost, keep_levels, lift_shortfall, run_forward, stay_dry }
 import ./network { Link, Network, Pump }
 import ./routes { far_end, has_no_repeats, head_left, is_route }
 
@@ -42,10 +42,14 @@ pub fn Audit.of(
     routes_close(network.links, flows, heads, tolerances.head)
   }
 
+  claim if result.has_passed { run_forward(network, flows) }
   claim if result.has_passed { stops_are_held(network.links, heads, tolerances.head) }
 
   // Flows only fail for a reason that can be named, given what the solver never gets wrong.
-  claim if stay_dry(network, flows) and keep_levels(network, heads) and not result.has_passed {
+  claim if stay_dry(network, flows)
+      and run_forward(network, flows)
+      and keep_levels(network, heads)
+      and not result.has_passed {
     result.imbalances.any(imbalance => not imbalance <= tolerances.flow)
       or not result.loop_error <= tolerances.head
   }
@@ -62,6 +66,7 @@ pub fn Audit.of(
   has_passed = imbalances.all(imbalance => imbalance <= tolerances.flow)
     and loop_error <= tolerances.head
     and are_shut_links_dry(network, flows)
+    and are_pumps_forward(network, flows)
     and are_levels_kept(network, heads)
   Audit { imbalances, mismatches, loop_error, has_passed }
 }
@@ -187,6 +192,14 @@ fn stop_mismatch(link: Link, pump: Pump, from_head: F64, to_head: F64) -> F64 {
 fn are_shut_links_dry(network: Network, flows: [F64]) -> Bool {
   for at, link in network.links {
     if not link.is_open() and flows[at] != 0.0 { return false }
+  }
+
+  true
+}
+
+fn are_pumps_forward(network: Network, flows: [F64]) -> Bool {
+  for at, link in network.links {
+    if link.kind is :pump(_) and flows[at] < 0.0 { return false }
   }
 
   true

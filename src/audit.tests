@@ -63,3 +63,8 @@ test "only a shortfall in a stopped pump's lift counts as a miss" {
   expect audit_stop(70.0).loop_error == 0.0
   expect audit_stop(59.95).loop_error.is_near(0.05, 1e-9)
 }
+
+test "a pump can't run backward at all, even on its table" {
+  lift = "reservoir R 0\nreservoir S 50\npump U R S -10:55 10:45"
+  expect passes(lift, [0.0], [0.0, 50.0]) and not passes(lift, [-1e-9], [0.0, 50.0])
+}

@@ -12,7 +12,7 @@ pub fn describe(network: Network, findings: [Finding], tolerances: Tolerances) -
   require findings.size > 0
 
   places = decimals.places_for(tolerances.head)
-  var parts = findings.map(finding => report.summary(network, finding, tolerances))
+  var parts = findings.map(finding => report.summary(finding, tolerances))
   parts.push(overview(network, findings, tolerances))
   parts.push(flow_table(network, findings))
   parts.push(pressure_table(network, findings, places))

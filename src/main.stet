@@ -132,11 +132,7 @@ fn study(network: Network, tree: Tree, scenario: Scenario, settings: Settings) -
   proved require tree.fits(network)
 
   outcome = solver.solve(network, tree, scenario.demands, settings)
-  Finding {
-    scenario,
-    warnings: warnings.list(network, tree, outcome, settings.tolerances),
-    outcome,
-  }
+  Finding { scenario, warnings: warnings.list(network, outcome, settings.tolerances), outcome }
 }
 
 // The finding is what comes of solving its scenario with nothing else in hand.

@@ -28,6 +28,8 @@ pub fn Node.is_reservoir(self) -> Bool { @kind is :reservoir(_) }
 
 pub fn Link.is_open(self) -> Bool { @kind is not :closed_valve | :stopped_pump(_) }
 
+pub fn Link.is_stopped(self) -> Bool { @kind is :stopped_pump(_) }
+
 pub fn Link.other_end(self, node: Size) -> Size {
   if node == @from { @to } else { @from }
 }
@@ -55,6 +57,34 @@ pub fn Network.with_stops(self, is_stopped: [Bool]) -> Network {
   })
 
   Network { nodes: @nodes, links }
+}
+
+// Returns the positions of the links that pass the test.
+pub fn Network.links_where(self, test: fn(Size) -> Bool) -> List<Size> {
+  var positions = List<Size>()
+  for at in 0..@links.size {
+    if test(at) { positions.push(at) }
+  }
+
+  positions
+}
+
+pub fn Network.stopped_pumps(self) -> List<Size> { @links_where(at => @links[at].is_stopped()) }
+
+// Returns the flows that the pumps' check valves let through.
+pub fn Network.without_backflow(self, flows: [F64]) -> List<F64> {
+  require flows.size == @links.size
+
+  claim laws.run_forward(self, result)
+  claim if laws.stay_dry(self, flows) { laws.stay_dry(self, result) }
+  claim every at in 0..flows.size {
+    identical(result[at], flows[at])
+      or (@links[at].kind is :pump(_) and flows[at] <= 0.0 and result[at] == 0.0)
+  }
+
+  List.filled_by(flows.size, at => {
+    if @links[at].kind is :pump(_) and flows[at] <= 0.0 { 0.0 } else { flows[at] }
+  })
 }
 
 pub fn Network.head_losses(self, flows: [F64]) -> List<F64> {

@@ -12,7 +12,8 @@ pub data Offenders { junctions: List<Offender>, loops: List<Offender>, loop_erro
 // `at` is the position of the junction, or of the link whose mismatch this is.
 pub data Offender { at: Size, place: Place, miss: F64 }
 
-// A link in the tree closes no loop, and only misses when its heads are too large to be precise.
+// A `link` closes no loop. It's a stopped pump whose lift is too low, or else it's in the tree, and
+// only misses when its heads are too large to be precise.
 pub type Place = junction(Size) | route(Route) | link(Size)
 
 pub fn Offenders.of(

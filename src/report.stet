@@ -11,10 +11,10 @@ import ./solver { Outcome, Solution }
 pub data Finding { scenario: Scenario, outcome: Outcome, warnings: List<Text> }
 
 pub fn describe(network: Network, finding: Finding, tolerances: Tolerances) -> Text {
-  var text = summary(network, finding, tolerances)
+  var text = summary(finding, tolerances)
   if finding.outcome.verdict is :converged(solution) {
     places = decimals.places_for(tolerances.head)
-    text.add("\n" + link_table(network, solution, places))
+    text.add("\n" + link_table(finding.outcome.trial.network, solution, places))
     text.add("\n" + node_table(network, finding.scenario, solution, places))
   }
 
@@ -22,14 +22,15 @@ pub fn describe(network: Network, finding: Finding, tolerances: Tolerances) -> T
 }
 
 // The verdict, and any warnings.
-pub fn summary(network: Network, finding: Finding, tolerances: Tolerances) -> Text {
-  var text = verdict(network, finding.scenario, finding.outcome, tolerances)
+pub fn summary(finding: Finding, tolerances: Tolerances) -> Text {
+  var text = verdict(finding.scenario, finding.outcome, tolerances)
   for warning in finding.warnings { text.add("Warning: {warning}.\n") }
   text
 }
 
-fn verdict(network: Network, scenario: Scenario, outcome: Outcome, tolerances: Tolerances) -> Text {
-  iterations = outcome.run.steps.size.with_noun("iteration")
+fn verdict(scenario: Scenario, outcome: Outcome, tolerances: Tolerances) -> Text {
+  network = outcome.trial.network
+  iterations = outcome.trial.run.steps.size.with_noun("iteration")
   match outcome.verdict {
     :converged(solution) => {
       imbalance = solution.audit.imbalances.max() else panic("a network has a node")
@@ -41,7 +42,9 @@ fn verdict(network: Network, scenario: Scenario, outcome: Outcome, tolerances: T
         """
     }
     :failed(offenders) => {
-      reason = match outcome.run.ending {
+      reason = match outcome.trial.run.ending {
+        :settled if offenders.loops.any(offender => network.links[offender.at].is_stopped()) =>
+          "it couldn't settle which pumps stop"
         :settled => "the numbers are too large, or the tolerances too tight, for the arithmetic"
         :stalled => "no step made the error smaller"
         :out_of_iterations => "it reached --max-iterations"
@@ -75,6 +78,8 @@ fn blame(network: Network, offenders: Offenders, tolerances: Tolerances) -> Text
 fn offender_line(network: Network, offender: Offender) -> Text {
   place = match offender.place {
     :junction(node) => "at junction {network.nodes[node].name}"
+    :link(link) if network.links[link].is_stopped() =>
+      "in the lift of stopped pump {network.links[link].name}"
     :link(link) => "along {network.links[link].kind.noun()} {network.links[link].name}"
     :route(route) => {
       start = network.nodes[route.start].name
@@ -99,7 +104,11 @@ fn link_table(network: Network, solution: Solution, places: decimals.Places) -> 
       network.nodes[link.from].name,
       network.nodes[link.to].name,
       solution.printed_flows[at],
-      if link.is_open() { fixed(link.head_loss(solution.flows[at]), places) } else { "closed" },
+      match link.kind {
+        :closed_valve => "closed"
+        :stopped_pump(_) => "stopped"
+        :pipe(_) | :pump(_) | :open_valve => fixed(link.head_loss(solution.flows[at]), places)
+      },
     ])
   }
 
@@ -132,7 +141,7 @@ fn node_table(
 }
 
 pub fn describe_steps(finding: Finding) -> Text {
-  run = finding.outcome.run
+  run = finding.outcome.trial.run
   var rows: List<List<Text>> = [["step", "length", "error"], ["0", "-", brief(run.first_error)]]
   for at, step in run.steps {
     rows.push(["{at + 1}", brief(step.length), brief(step.error)])

@@ -1,6 +1,7 @@
 import ./input
 import ./samples { Mix }
 import ./solver { Settings }
+import ./stops { Trial }
 import ./tree { Route, Tree }
 import ./walks
 
@@ -28,22 +29,32 @@ fn read_offender(network: Network, line: Str) -> (F64, Route)? {
 
 test "a failure's report has the worst loops, with their real misses, and no flows" (seed: u32) {
   parsed = input.parse(samples.random_network(seed, each(4, 25), each(Mix.all)))
-  network = parsed.network
-  tree = Tree.span(network)
   settings = Settings {
     tolerances: Tolerances { flow: 1.0, head: 0.01 },
     max_iterations: each(0, 2),
   }
 
-  outcome = solver.solve(network, tree, parsed.scenarios[0].demands, settings)
+  outcome =
+    solver.solve(parsed.network, Tree.span(parsed.network), parsed.scenarios[0].demands, settings)
   if outcome.verdict is :blocked(_, _) { return }
-  flows = outcome.run.flows
+  Trial { network, tree, run } = outcome.trial
+  flows = network.without_backflow(run.flows)
 
   // These are the misses of all the loops that the solver works with, worst first.
   var misses = tree.chords
     .filter_map(chord => walks.walk(network, flows, tree.route_closed_by(network, chord)))
     .map(walk => walk.miss)
   expect misses.size == tree.chords.size
+
+  // A pump that was stopped too soon misses by the shortfall in its lift.
+  heads = tree.heads(network, network.head_losses(flows))
+  var shortfalls = Map<Text, F64>()
+  for link in network.links {
+    :stopped_pump(pump) = link.kind else continue
+    shortfalls[link.name] = pump.points[0].head - (heads[link.to] - heads[link.from])
+  }
+
+  misses.append(shortfalls.values())
   misses.sort_by(miss => -miss)
   too_large = misses.count(miss => miss > 0.01)
   if too_large == 0 { return }
@@ -54,6 +65,12 @@ test "a failure's report has the worst loops, with their real misses, and no flo
   expect lines.size == 2 + min(too_large, 5)
   expect lines[0].starts_with("Scenario base FAILED") and lines[1].starts_with("Heads miss by")
   for rank, line in lines[2..] {
+    if line.cut_text(" in the lift of stopped pump ") is (size, some(name)) {
+      expect shortfalls[name] == misses[rank]
+      expect size.trim().to_float() is some(miss) and miss.is_near(misses[rank], 0.005 * miss)
+      continue
+    }
+
     (printed, route) = read_offender(network, line) else panic("that line names no route")
     walk = walks.walk(network, flows, route) else panic("that's no loop or path")
     expect walk.agrees_with(misses[rank]) and printed.is_near(walk.miss, 0.005 * walk.miss)

@@ -4,15 +4,16 @@ import ./audit {
 }
 import ./backflow
 import ./decimals
-import ./laws { run_forward }
+import ./laws { run_forward, stay_dry }
 import ./network { Network }
 import ./newton
 import ./offenders { Offenders }
 import ./starts
+import ./stops { Search, Trial }
 import ./tree { Tree }
 
 pub data Settings { tolerances: Tolerances, max_iterations: Size }
-pub data Outcome { run: newton.Run, verdict: Verdict }
+pub data Outcome { trial: Trial, verdict: Verdict }
 
 pub type Verdict =
   | converged(Solution)
@@ -70,63 +71,78 @@ const target_share = 1e-6
 
 pub fn solve(network: Network, tree: Tree, demands: [F64], settings: Settings) -> Outcome {
   proved require tree.fits(network)
-  claim result.run.is_damped(network, tree, settings.max_iterations)
-  claim if result.verdict is :converged(solution) {
-    is_solved(network, demands, solution, settings.tolerances)
-  }
+  claim result.trial.is_of(network, settings.max_iterations)
+  claim result.is_fair(demands, settings.tolerances)
 
-  // Rounding the flows for print moves no head by more than a tenth of the head tolerance.
-  claim if result.verdict is :converged(solution) {
-    are_near(
-      solution.heads,
-      tree.heads(network, network.head_losses(result.run.flows)),
-      settings.tolerances.head / 10.0,
-    )
-  }
-
-  // A failure names at least one offender, and they're the worst for the flows that it ended with.
-  claim if result.verdict is :failed(offenders) and settings.tolerances.head > 0.0 {
-    offenders.junctions.size + offenders.loops.size > 0
-  }
-
-  claim if result.verdict is :failed(offenders) {
-    offenders.are_worst_in(
-      audit_flows(network, tree, demands, result.run.flows, settings.tolerances),
-      settings.tolerances,
-    )
-  }
-
-  claim if result.verdict is :blocked(_, offenders) { offenders.junctions.size > 0 }
-
-  tolerances = settings.tolerances
+  Settings { tolerances, max_iterations } = settings
   target = tolerances.head * target_share
+  run = starts.find_flows(network, tree, demands, target, max_iterations)
+  all_running = conclude(Trial { network, tree, run }, demands, tolerances)
+  if all_running.verdict is :converged(_) { return all_running }
+
   if backflow.find(network, demands, tolerances.flow) is some(found) {
     // No step could help, so the run that's reported takes none.
     return Outcome {
-      run: newton.iterate(network, tree, demands, target, 0),
+      trial: Trial { network, tree, run: newton.iterate(network, tree, demands, target, 0) },
       verdict: :blocked(found.pumps, Offenders.among_junctions(found.imbalances, tolerances.flow)),
     }
   }
 
-  run = starts.find_flows(network, tree, demands, target, settings.max_iterations)
-  unrounded = audit_flows(network, tree, demands, run.flows, tolerances)
+  search = Search { demands, head_tolerance: tolerances.head, target, max_iterations }
+  conclude(search.settle(network, all_running.trial), demands, tolerances)
+}
+
+// The verdict is true of the network that the trial ran, with its stopped pumps.
+spec fn Outcome.is_fair(self, demands: [F64], tolerances: Tolerances) -> Bool {
+  Trial { network, tree, run } = @trial
+  tree.fits(network) and run.flows.size == network.links.size and match @verdict {
+    // Rounding the flows for print moves no head by more than a tenth of the head tolerance.
+    :converged(solution) => is_solved(network, demands, solution, tolerances)
+      and are_near(
+        solution.heads,
+        tree.heads(network, network.head_losses(network.without_backflow(run.flows))),
+        tolerances.head / 10.0,
+      )
+    // A failure names at least one offender, and they're the worst for the flows that it ended
+    // with.
+    :failed(offenders) => (if tolerances.head > 0.0 {
+      offenders.junctions.size + offenders.loops.size > 0
+    })
+      and offenders.are_worst_in(
+        audit_flows(network, tree, demands, network.without_backflow(run.flows), tolerances),
+        tolerances,
+      )
+    :blocked(_, offenders) => offenders.junctions.size > 0
+  }
+}
+
+fn conclude(take trial: Trial, demands: [F64], tolerances: Tolerances) -> Outcome {
+  proved require trial.tree.fits(trial.network), stay_dry(trial.network, trial.run.flows)
+  claim identical(result.trial, old trial) and result.is_fair(demands, tolerances)
+
+  // A pump with no flow can be left running backward by a rounding error. If it's by more than
+  // that, this leaves its ends out of balance.
+  network = trial.network
+  tree = trial.tree
+  flows = network.without_backflow(trial.run.flows)
+  unrounded = audit_flows(network, tree, demands, flows, tolerances)
   if not unrounded.has_passed {
-    return Outcome { verdict: :failed(Offenders.of(network, tree, unrounded, tolerances)), run }
+    return Outcome { verdict: :failed(Offenders.of(network, tree, unrounded, tolerances)), trial }
   }
 
   // Rounding can undo convergence or move the heads, so flows get as many decimal places as it
   // takes.
-  heads = tree.heads(network, network.head_losses(run.flows))
+  heads = tree.heads(network, network.head_losses(flows))
   for places in decimals.places_for(tolerances.flow) + 1..=decimals.max_places {
-    printed = run.flows.map(flow => decimals.fixed(flow, places))
+    printed = flows.map(flow => decimals.fixed(flow, places))
     if judge(network, tree, demands, printed, heads, tolerances) is some(solution) {
-      return Outcome { run, verdict: :converged(solution) }
+      return Outcome { trial, verdict: :converged(solution) }
     }
   }
 
-  solution = judge(network, tree, demands, run.flows.map(flow => "{flow}"), heads, tolerances)
+  solution = judge(network, tree, demands, flows.map(flow => "{flow}"), heads, tolerances)
     else panic("a flow that's printed in full reads back the same")
-  Outcome { run, verdict: :converged(solution) }
+  Outcome { trial, verdict: :converged(solution) }
 }
 
 fn audit_flows(

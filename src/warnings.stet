@@ -3,9 +3,8 @@ import ./audit { Tolerances }
 import ./decimals { as_given, fixed }
 import ./network { Link, Network }
 import ./solver { Outcome, Solution }
-import ./tree { Tree }
 
-pub fn list(network: Network, tree: Tree, outcome: Outcome, tolerances: Tolerances) -> List<Text> {
+pub fn list(network: Network, outcome: Outcome, tolerances: Tolerances) -> List<Text> {
   var warnings = List<Text>()
   for link in network.links {
     if link.has_hump() {
@@ -17,11 +16,18 @@ pub fn list(network: Network, tree: Tree, outcome: Outcome, tolerances: Toleranc
   }
 
   :converged(solution) = outcome.verdict else return warnings
-  for at, link in network.links {
-    if pump_warning(link, solution.flows[at], tolerances) is some(text) { warnings.push(text) }
+  for at, link in outcome.trial.network.links {
+    if link.is_stopped() {
+      lift = solution.heads[link.to] - solution.heads[link.from]
+      warnings.push(
+        "pump {link.name} is stopped by a lift of {fixed(lift, decimals.places_for(tolerances.head))}"
+      )
+    } else if pump_warning(link, solution.flows[at], tolerances) is some(text) {
+      warnings.push(text)
+    }
   }
 
-  for chord in tree.chords {
+  for chord in outcome.trial.tree.chords {
     link = network.links[chord]
     if not link.has_constant_loss() { continue }
     warnings.push(
@@ -39,8 +45,7 @@ fn pump_warning(link: Link, flow: F64, tolerances: Tolerances) -> Text? {
   low = pump.points[0].flow
   high = pump.points[pump.points.size - 1].flow
   if low - tolerances.flow <= flow <= high + tolerances.flow { return none }
-  direction = if flow < 0.0 { "backward, " } else { "" }
-  "pump {link.name} runs {direction}outside its table ({as_given(low)} to {as_given(high)}), "
+  "pump {link.name} runs outside its table ({as_given(low)} to {as_given(high)}), "
     + "so its head is extrapolated"
 }
 

@@ -1,12 +1,13 @@
 import ./input
 import ./solver { Settings }
+import ./tree { Tree }
 
 fn warnings_for(lines: Str) -> List<Text> {
   parsed = input.parse("reservoir R 0\n{lines}")
   tree = Tree.span(parsed.network)
   settings = Settings { tolerances: Tolerances { flow: 1e-6, head: 1e-3 }, max_iterations: 100 }
   outcome = solver.solve(parsed.network, tree, parsed.scenarios[0].demands, settings)
-  list(parsed.network, tree, outcome, settings.tolerances)
+  list(parsed.network, outcome, settings.tolerances)
 }
 
 fn pumped(demand: Int) -> List<Text> {

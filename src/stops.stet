@@ -1,0 +1,127 @@
+// Chooses which pumps stop.
+//
+// This is an active-set method. Each trial solves the network with some pumps stopped. Pumps that
+// ran backward are then stopped too, and once none does, those that could make their lifts are
+// started again. It never stops so many that a section is cut off, or a demand can't be met.
+import graph
+import ./laws { differ_only_in_stops }
+import ./network { Network }
+import ./newton { Run }
+import ./starts
+import ./tree { Tree }
+import ./zones { Passage, Zones }
+
+// A run on `network`, which says which pumps were stopped for it.
+pub data Trial { network: Network, tree: Tree, run: Run }
+
+pub spec fn Trial.is_of(self, network: Network, max_iterations: Size) -> Bool {
+  differ_only_in_stops(network, @network)
+    and @tree.fits(@network)
+    and @run.is_damped(@network, @tree, max_iterations)
+}
+
+// Each run aims at an error of `target`.
+pub data Search { demands: [F64], head_tolerance: F64, target: F64, max_iterations: Size }
+
+// A stopped pump is started if its lift is short by this share of the head tolerance. That's far
+// more than a run's own error, and leaves room for the shortfalls of many pumps.
+const restart_share = 1e-4
+
+// Returns the trial that it ends with. Whether that's good enough is for the caller to judge.
+pub fn Search.settle(self, network: Network, take first: Trial) -> Trial {
+  proved require first.is_of(network, @max_iterations)
+  claim result.is_of(network, @max_iterations)
+
+  zones = Zones.of(network)
+  var trial = first, seen = Set<List<Size>>(), forward = List<F64>()
+  var is_stopped = trial.network.links.map(link => link.is_stopped())
+  loop {
+    invariant trial.is_of(network, @max_iterations)
+
+    if seen.is_empty() { forward = @forward_flows(zones, trial) }
+    var changes = advance(edit forward, zones, trial)
+    if changes.is_empty() {
+      // A failed run's lifts mean nothing, and meeting the same stops again is going in circles.
+      if not trial.run.last_error() <= @head_tolerance { return trial }
+      if not seen.add(trial.network.stopped_pumps()) { return trial }
+      changes = @able_to_lift(trial)
+      if changes.is_empty() { return trial }
+    }
+
+    for at in changes { is_stopped[at] = not is_stopped[at] }
+    trial = @try_with(network, is_stopped)
+  }
+}
+
+fn Search.try_with(self, network: Network, is_stopped: [Bool]) -> Trial {
+  claim result.is_of(network, @max_iterations)
+
+  stopped = network.with_stops(is_stopped)
+  tree = Tree.span(stopped) catch _ { panic("no pump is stopped that would cut a section off") }
+  run = starts.find_flows(stopped, tree, @demands, @target, @max_iterations)
+  Trial { network: stopped, tree, run }
+}
+
+// Returns forward flows for the running pumps that meet the demands. They spare the pumps that ran
+// backward wherever they can, so that many of those can be stopped at once.
+fn Search.forward_flows(self, zones: Zones, trial: Trial) -> List<F64> {
+  var routing = zones.idle(trial.network, @demands)
+  var passages: List<Passage> =
+    trial.network.links.map(link => if link.is_open() { :one_way } else { :shut })
+  for passage in [Passage.shut, Passage.one_way] {
+    for at in trial.backward_pumps() { passages[at] = passage }
+    zones.route(edit routing, passages)
+  }
+
+  routing.flows
+}
+
+fn Trial.backward_pumps(self) -> List<Size> {
+  @network.links_where(at => @network.links[at].kind is :pump(_) and @run.flows[at] < 0.0)
+}
+
+// Moves the `forward` flows toward the trial's, until a pump would have to run backward. Returns
+// the pumps that are in the way. Both sets of flows meet the demands, so all those between them do,
+// and the demands can still be met with these pumps stopped.
+fn advance(edit forward: [F64], zones: Zones, trial: Trial) -> List<Size> {
+  flows = trial.run.flows
+  var backward = trial.backward_pumps().map(at => (at, forward[at] / (forward[at] - flows[at])))
+  backward.sort_by(((_, share)) => -share)
+
+  // A pump that's the only way to a zone has to stay, and is only backward by a rounding error.
+  var is_joining = trial.network.links.map(link => link.is_open())
+  for (at, _) in backward { is_joining[at] = false }
+  var groups = graph.UnionFind.new(), spare = List<(Size, F64)>()
+  for crossing in zones.crossings {
+    if is_joining[crossing.link] { _ = groups.union(crossing.from, crossing.to) }
+  }
+
+  for (at, share) in backward {
+    link = trial.network.links[at]
+    if not groups.union(zones.zone_of[link.from], zones.zone_of[link.to]) {
+      spare.push((at, share))
+    }
+  }
+
+  reach = spare.last()?.1 else 1.0
+  for at, flow in flows {
+    forward[at] = max(forward[at] + reach * (flow - forward[at]), 0.0)
+  }
+
+  in_the_way = spare.filter(((_, share)) => not share > reach).map(((at, _)) => at)
+  for at in in_the_way { forward[at] = 0.0 }
+  in_the_way
+}
+
+fn Search.able_to_lift(self, trial: Trial) -> List<Size> {
+  proved require trial.tree.fits(trial.network)
+
+  network = trial.network
+  heads = trial.tree.heads(network, network.head_losses(trial.run.flows))
+  network.links_where(at => {
+    link = network.links[at]
+    link.kind is :stopped_pump(pump)
+      and pump.shutoff_head() - (heads[link.to] - heads[link.from])
+        > @head_tolerance * restart_share
+  })
+}
