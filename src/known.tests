@@ -4,7 +4,8 @@ import random
 import ./network { PumpPoint }
 
 // `heads` has each junction's head, in the order of the file, which has them before the reservoirs.
-pub data Known { file: Text, heads: List<F64> }
+// `stopped` has the names of the pumps that can't make their lifts.
+pub data Known { file: Text, heads: List<F64>, stopped: List<Text> }
 
 // A humped table rises to a peak before it falls, and its pump works beyond the peak. A stepped one
 // is level in about half of its segments.
@@ -15,6 +16,7 @@ type Builder {
   heads: List<F64> = [],
   demands: List<F64> = [],
   lines: List<Text> = [],
+  stopped: List<Text> = [],
 }
 
 pub fn build(seed: Int, junction_count: Int, pumps: Pumps) -> Known {
@@ -23,9 +25,36 @@ pub fn build(seed: Int, junction_count: Int, pumps: Pumps) -> Known {
   for _ in 0..builder.rng.below(junction_count) { builder.add_loop() }
   for _ in 0..builder.rng.between(0, 2) { builder.add_tower() }
   for _ in 0..builder.rng.between(1, 4) { builder.add_station(pumps) }
+  builder.finish()
+}
 
-  junctions = List.filled_by(junction_count, at => "junction J{at} 0 {builder.demands[at]}")
-  Known { file: (junctions + builder.lines).join("\n"), heads: builder.heads }
+// Here most links are pumps, which point either way, and about half of those are stopped. Pumps
+// that run join all the junctions to a well, so their heads aren't left open.
+pub fn build_with_stops(seed: Int, junction_count: Int, pumps: Pumps) -> Known {
+  var builder = Builder { rng: random.new(seed) }
+  for at in 0..junction_count {
+    builder.heads.push(builder.random_head())
+    builder.demands.push(0.0)
+    if at > 0 {
+      builder.add_booster(at, builder.rng.below(at), pumps, is_stopped: false)
+    }
+  }
+
+  builder.add_station(pumps)
+  for _ in 0..builder.rng.below(3 * junction_count) {
+    (from, to) = (builder.rng.below(junction_count), builder.rng.below(junction_count))
+    if from != to {
+      builder.add_booster(from, to, pumps, is_stopped: builder.rng.chance(0.7))
+    }
+  }
+
+  for _ in 0..builder.rng.below(junction_count) { builder.add_loop() }
+  builder.finish()
+}
+
+fn Builder.finish(self) -> Known {
+  junctions = List.filled_by(@heads.size, at => "junction J{at} 0 {@demands[at]}")
+  Known { file: (junctions + @lines).join("\n"), heads: @heads, stopped: @stopped }
 }
 
 fn Builder.random_head(edit self) -> F64 { 50.0 + 20.0 * @rng.float() }
@@ -74,15 +103,44 @@ fn Builder.add_pipe(edit self, from: Str, from_head: F64, to: Int) -> F64 {
 // Adds a well, and up to three like pumps that lift from it side by side.
 fn Builder.add_station(edit self, pumps: Pumps) {
   points = @random_table(pumps)
-  curve = points.map(point => "{point.flow}:{point.head}").join(" ")
+  duty = @random_duty(points, pumps)
+  to = @rng.below(@heads.size)
+  well = @add_reservoir(@heads[to] - duty.head)
+  for _ in 0..@rng.between(1, 3) {
+    @lines.push("pump U{@lines.size} {well} J{to} {curve(points, 0.0)}")
+    @demands[to] += duty.flow
+  }
+}
+
+// Adds a pump between two junctions, either way around, and shifts its table to suit their heads.
+fn Builder.add_booster(edit self, a: Int, b: Int, pumps: Pumps, is_stopped: Bool) {
+  (from, to) = if @rng.chance(0.5) { (a, b) } else { (b, a) }
+  points = @random_table(pumps)
+  name = "U{@lines.size}"
+  var duty = @random_duty(points, pumps)
+  if is_stopped {
+    peak = points[if pumps == :humped { 2 } else { 0 }].head
+    duty = PumpPoint { flow: 0.0, head: peak + [0.01, 1.0, 30.0][@rng.below(3)] }
+    @stopped.push(name)
+  }
+
+  @lines.push("pump {name} J{from} J{to} {curve(points, @heads[to] - @heads[from] - duty.head)}")
+  @demands[from] -= duty.flow
+  @demands[to] += duty.flow
+}
+
+fn curve(points: [PumpPoint], shift: F64) -> Text {
+  points.map(point => "{point.flow}:{point.head + shift}").join(" ")
+}
+
+// Returns a point on the table for its pump to work at.
+fn Builder.random_duty(edit self, points: [PumpPoint], pumps: Pumps) -> PumpPoint {
   segment = @rng.between(if pumps == :humped { 2 } else { 0 }, points.size - 2)
   (left, right) = (points[segment], points[segment + 1])
   share = @rng.float()
-  to = @rng.below(@heads.size)
-  well = @add_reservoir(@heads[to] - (left.head + share * (right.head - left.head)))
-  for _ in 0..@rng.between(1, 3) {
-    @lines.push("pump U{@lines.size} {well} J{to} {curve}")
-    @demands[to] += left.flow + share * (right.flow - left.flow)
+  PumpPoint {
+    flow: left.flow + share * (right.flow - left.flow),
+    head: left.head + share * (right.head - left.head),
   }
 }
 

@@ -179,6 +179,33 @@ fn Link.without_hump(self) -> Link {
   Link { ..self, kind: :pump(Pump { points: pump.points[peak..] }) }
 }
 
+// Returns a stand-in for the network that shows which pumps stop. A table that begins level can't
+// hold back a higher lift at any flow, so in the stand-in its head rises below zero flow.
+pub fn Network.with_falling_tables(self) -> Network {
+  links = @links.map(link => {
+    :pump(pump) = link.kind else return link
+    if pump.points[0].head > pump.points[1].head or link.has_hump() { return link }
+    Link { ..link, kind: :pump(pump.falling()) }
+  })
+
+  Network { nodes: @nodes, links }
+}
+
+fn Pump.falling(self) -> Pump {
+  width = @points[@points.size - 1].flow - @points[0].flow
+  var points = @points.filter(point => point.flow > 0.0)
+  if points.is_empty() {
+    points.push(PumpPoint { flow: width, head: @head_gain(width) })
+  }
+
+  shutoff = @shutoff_head()
+  points.insert(0, PumpPoint { flow: 0.0, head: shutoff })
+
+  // Any slope would do that isn't far from those of real pumps.
+  points.insert(0, PumpPoint { flow: -width, head: shutoff + max(shutoff.abs(), 1.0) })
+  Pump { points }
+}
+
 pub fn Link.has_constant_loss(self) -> Bool {
   match @kind {
     :pipe(pipe) => pipe.coefficient == 0.0

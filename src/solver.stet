@@ -89,7 +89,7 @@ pub fn solve(network: Network, tree: Tree, demands: [F64], settings: Settings) -
   }
 
   search = Search { demands, head_tolerance: tolerances.head, target, max_iterations }
-  conclude(search.settle(network, all_running.trial), demands, tolerances)
+  conclude(search.choose_stops(network, all_running.trial), demands, tolerances)
 }
 
 // The verdict is true of the network that the trial ran, with its stopped pumps.

@@ -5,10 +5,18 @@ import ./offenders { Place }
 import ./samples
 import ./tree { Route }
 
-fn verdict(text: Str, flow: F64 = 1e-6, head: F64 = 1e-3, max_iterations: Size = 100) -> Verdict {
+fn solved(text: Str, flow: F64 = 1e-6, head: F64 = 1e-3, max_iterations: Size = 100) -> Outcome {
   parsed = input.parse(text)
   settings = Settings { tolerances: Tolerances { flow, head }, max_iterations }
-  solve(parsed.network, Tree.span(parsed.network), parsed.scenarios[0].demands, settings).verdict
+  solve(parsed.network, Tree.span(parsed.network), parsed.scenarios[0].demands, settings)
+}
+
+fn verdict(text: Str, flow: F64 = 1e-6, head: F64 = 1e-3, max_iterations: Size = 100) -> Verdict {
+  solved(text, flow, head, max_iterations).verdict
+}
+
+fn stopped_names(outcome: Outcome) -> List<Text> {
+  outcome.trial.network.links.filter(link => link.is_stopped()).map(link => link.name)
 }
 
 fn printed(verdict: Verdict) -> List<Text> {
@@ -184,4 +192,59 @@ test "pumps get past sharp corners in tables that have no level stretch" {
     """
   :converged(solution) = verdict(text, max_iterations: 200) else panic("it has a solution")
   expect solution.flows[4].is_near(41.074, 0.001) and solution.flows[7].is_near(41.078, 0.001)
+}
+
+test "a network that's built with stopped pumps gives those stops and those heads" (seed: u32) {
+  built = known.build_with_stops(seed, each(2, 4, 12), each(Pumps.falling, Pumps.stepped))
+  outcome = solved(built.file, max_iterations: 200)
+  :converged(solution) = outcome.verdict else panic("it has a solution")
+  for at, head in built.heads { expect solution.heads[at].is_near(head, 1e-3) }
+
+  // A pump at its shutoff head may be stopped too, if another takes over on a level stretch.
+  expect built.stopped.all(name => stopped_names(outcome).has(name))
+}
+
+test "a pump whose table begins level is stopped, alone or beside a stronger one" {
+  curve = each("0:50 10:50", "0:50 10:50 20:40", "5:50 10:50 20:40", "-9:50 -5:50")
+  expect printed(verdict("reservoir R 0\nreservoir S 60\npump U R S {curve}")) == ["0.0000000"]
+  pair = "reservoir R 0\njunction A 0 3\npump U R A {curve}\npump V R A 0:51 10:51"
+  expect printed(verdict(pair)) == ["0.0000000", "3.0000000"]
+}
+
+test "pumps in series that can't make the lift carry only what's drawn between them" {
+  demand = each(0, 4, -4)
+  outcome = solved("""
+    reservoir Well 0
+    reservoir Tower 150
+    junction A 0 {demand}
+    pump U Well A 0:50 10:40
+    pump V A Tower 0:50 10:40
+    """)
+  expect printed(outcome.verdict) == ["{max(demand, 0)}.0000000", "{max(-demand, 0)}.0000000"]
+  expect stopped_names(outcome) == [if demand < 0 { "U" } else { "V" }]
+}
+
+test "a pump isn't stopped for running backward by a rounding error, or within the tolerance" {
+  outcome = solved("""
+    reservoir R 0
+    junction A 0 0.3
+    junction B 0 -0.1
+    junction C 0 {each("-0.2", "-0.2000004")}
+    pump U R A 0:50 10:40
+    pipe P A B 1 2
+    pipe Q B C 1 2
+    """)
+  expect printed(outcome.verdict)[0] == "0.0000000" and stopped_names(outcome).is_empty()
+}
+
+test "stopped pumps leave the figures and the steps that closed valves would" (seed: u32) {
+  built = known.build_with_stops(seed, each(2, 6), :falling)
+  with_valves = built.file.lines().map(line => match line.words().list() {
+    ["pump", name, from, to, ..] if built.stopped.has(name) => "valve {name} {from} {to} closed"
+    else => "{line}"
+  })
+
+  (stopped, closed) = (solved(built.file), solved(with_valves.join("\n")))
+  expect stopped.verdict == closed.verdict and stopped.verdict is :converged(_)
+  expect stopped.trial.run.steps == closed.trial.run.steps
 }

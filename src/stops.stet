@@ -27,19 +27,34 @@ pub data Search { demands: [F64], head_tolerance: F64, target: F64, max_iteratio
 // more than a run's own error, and leaves room for the shortfalls of many pumps.
 const restart_share = 1e-4
 
-// Returns the trial that it ends with. Whether that's good enough is for the caller to judge.
-pub fn Search.settle(self, network: Network, take first: Trial) -> Trial {
+// Goes on from the trial with every pump running, and returns the one that it ends with. Whether
+// that's good enough is for the caller to judge.
+pub fn Search.choose_stops(self, network: Network, take all_running: Trial) -> Trial {
+  proved require all_running.is_of(network, @max_iterations)
+  claim result.is_of(network, @max_iterations)
+
+  falling = network.with_falling_tables()
+  if falling == network { return @settle(network, all_running) }
+  guide = @settle(falling, @try_with(falling, List.filled(network.links.size, false)))
+  guided = @try_with(network, guide.network.links.map(link => link.is_stopped()))
+  @settle(network, guided, network.without_backflow(guide.run.flows))
+}
+
+// `best` has the best flows so far that meet the demands with every pump forward. Each trial only
+// draws them toward its own, so they never get worse, and without humps they end at the answer.
+fn Search.settle(self, network: Network, take first: Trial, take best: List<F64>? = none) -> Trial {
   proved require first.is_of(network, @max_iterations)
   claim result.is_of(network, @max_iterations)
 
   zones = Zones.of(network)
-  var trial = first, seen = Set<List<Size>>(), forward = List<F64>()
+  var trial = first, seen = Set<List<Size>>()
   var is_stopped = trial.network.links.map(link => link.is_stopped())
   loop {
     invariant trial.is_of(network, @max_iterations)
 
-    if seen.is_empty() { forward = @forward_flows(zones, trial) }
+    var forward = best else @forward_flows(zones, trial)
     var changes = advance(edit forward, zones, trial)
+    if best is not none or changes.is_empty() { best = forward }
     if changes.is_empty() {
       // A failed run's lifts mean nothing, and meeting the same stops again is going in circles.
       if not trial.run.last_error() <= @head_tolerance { return trial }
