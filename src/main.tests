@@ -618,3 +618,35 @@ test "a pump that alone holds up a zone with no demand isn't stopped" with scena
     }
   })
 }
+
+test "a pump is stopped above its peak, while another works beyond its hump" with scenarios {
+  file = """
+    reservoir Well 10
+    reservoir Tower 85
+    reservoir Hill 90
+    pump Low Well Tower 0:73 4:77 8:78 12:76 16:71 20:63 28:40
+    pump High Well Hill 0:73 4:77 8:78 12:76 16:71 20:63 28:40
+    """
+  with_tool(() => {
+    expect run_command("solve -", input: file) == CommandResult {
+      stdout: """
+        Scenario base converged after 0 iterations. Recomputed from the flows as printed:
+          every junction balances to within 0 (tolerance 1e-06)
+          every loop and path between reservoirs closes to within 2.02e-13 (tolerance 0.001)
+        Warning: pump Low's head rises with its flow in places, so there may be several solutions, or none that can be found.
+        Warning: pump High's head rises with its flow in places, so there may be several solutions, or none that can be found.
+        Warning: pump High is stopped by a lift of 80.000.
+
+        kind  link  from  to           flow  head loss
+        pump  Low   Well  Tower  12.8000000    -75.000
+        pump  High  Well  Hill    0.0000000    stopped
+
+        kind       node   elevation  demand    head  pressure
+        reservoir  Well           -       -  10.000         -
+        reservoir  Tower          -       -  85.000         -
+        reservoir  Hill           -       -  90.000         -
+
+        """,
+    }
+  })
+}

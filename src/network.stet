@@ -179,30 +179,48 @@ fn Link.without_hump(self) -> Link {
   Link { ..self, kind: :pump(Pump { points: pump.points[peak..] }) }
 }
 
-// Returns a stand-in for the network that shows which pumps stop. A table that begins level can't
-// hold back a higher lift at any flow, so in the stand-in its head rises below zero flow.
-pub fn Network.with_falling_tables(self) -> Network {
-  links = @links.map(link => {
+// Whether the pump is at a flow from which its head might rise.
+pub fn Link.is_short_of_hump(self, flow: F64) -> Bool {
+  :pump(pump) = @kind else return false
+  peak = pump.last_rise() else return false
+  flow < pump.points[peak].flow or peak == pump.points.size - 1
+}
+
+// Returns a stand-in for the network that shows which pumps stop. Its tables never rise with the
+// flow, so it has only one answer. They do rise below zero flow, since a table that begins level
+// can't hold back a higher lift at any flow.
+pub fn Network.with_falling_tables(self, is_capped: [Bool]) -> Network {
+  links = List.filled_by(@links.size, at => {
+    link = @links[at]
     :pump(pump) = link.kind else return link
-    if pump.points[0].head > pump.points[1].head or link.has_hump() { return link }
-    Link { ..link, kind: :pump(pump.falling()) }
+    if pump.points[0].head > pump.points[1].head and not link.has_hump() { return link }
+    Link { ..link, kind: :pump(pump.falling(is_capped[at])) }
   })
 
   Network { nodes: @nodes, links }
 }
 
-fn Pump.falling(self) -> Pump {
+// Raises each point to the highest that follows it. So the pump is unchanged beyond its hump, and
+// only stops if its lift is above its peak. If it's capped, no point is above its shutoff head.
+fn Pump.falling(self, is_capped: Bool) -> Pump {
   width = @points[@points.size - 1].flow - @points[0].flow
   var points = @points.filter(point => point.flow > 0.0)
   if points.is_empty() {
     points.push(PumpPoint { flow: width, head: @head_gain(width) })
   }
 
-  shutoff = @shutoff_head()
-  points.insert(0, PumpPoint { flow: 0.0, head: shutoff })
+  points.insert(0, PumpPoint { flow: 0.0, head: @shutoff_head() })
+  for at in reverse 1..points.size {
+    points[at - 1].head = max(points[at - 1].head, points[at].head)
+  }
+
+  if is_capped {
+    for edit point in points { point.head = min(point.head, @shutoff_head()) }
+  }
 
   // Any slope would do that isn't far from those of real pumps.
-  points.insert(0, PumpPoint { flow: -width, head: shutoff + max(shutoff.abs(), 1.0) })
+  peak = points[0].head
+  points.insert(0, PumpPoint { flow: -width, head: peak + max(peak.abs(), 1.0) })
   Pump { points }
 }
 

@@ -78,7 +78,9 @@ pub fn solve(network: Network, tree: Tree, demands: [F64], settings: Settings) -
   target = tolerances.head * target_share
   run = starts.find_flows(network, tree, demands, target, max_iterations)
   all_running = conclude(Trial { network, tree, run }, demands, tolerances)
-  if all_running.verdict is :converged(_) { return all_running }
+  has_converged = all_running.verdict is :converged(_)
+  short_count = all_running.trial.count_short_of_humps()
+  if has_converged and short_count == 0 { return all_running }
 
   if backflow.find(network, demands, tolerances.flow) is some(found) {
     // No step could help, so the run that's reported takes none.
@@ -89,7 +91,12 @@ pub fn solve(network: Network, tree: Tree, demands: [F64], settings: Settings) -
   }
 
   search = Search { demands, head_tolerance: tolerances.head, target, max_iterations }
-  conclude(search.choose_stops(network, all_running.trial), demands, tolerances)
+
+  // An answer with every pump running only gives way to one with fewer short of their humps.
+  searched = conclude(search.choose_stops(network, all_running.trial), demands, tolerances)
+  is_better =
+    searched.verdict is :converged(_) and searched.trial.count_short_of_humps() < short_count
+  if is_better or not has_converged { searched } else { all_running }
 }
 
 // The verdict is true of the network that the trial ran, with its stopped pumps.

@@ -195,7 +195,7 @@ test "pumps get past sharp corners in tables that have no level stretch" {
 }
 
 test "a network that's built with stopped pumps gives those stops and those heads" (seed: u32) {
-  built = known.build_with_stops(seed, each(2, 4, 12), each(Pumps.falling, Pumps.stepped))
+  built = known.build_with_stops(seed, each(2, 4, 12), each(Pumps.all))
   outcome = solved(built.file, max_iterations: 200)
   :converged(solution) = outcome.verdict else panic("it has a solution")
   for at, head in built.heads { expect solution.heads[at].is_near(head, 1e-3) }
@@ -247,4 +247,36 @@ test "stopped pumps leave the figures and the steps that closed valves would" (s
   (stopped, closed) = (solved(built.file), solved(with_valves.join("\n")))
   expect stopped.verdict == closed.verdict and stopped.verdict is :converged(_)
   expect stopped.trial.run.steps == closed.trial.run.steps
+}
+
+// It shuts off at 73 and peaks at 78. Beyond its hump, it makes a lift of 75 at a flow of 12.8.
+const humped = "0:73 4:77 8:78 12:76 16:71 20:63 28:40"
+
+test "a pump is stopped above its peak, wherever in its table that is" {
+  curve = each(humped, "0:78 10:60 20:70 30:50", "0:70 10:78 20:78", "0:70 10:78", "5:77 9:78 20:9")
+  expect printed(verdict("reservoir R 0\nreservoir S 80\npump U R S {curve}")) == ["0.0000000"]
+}
+
+test "humped pumps that stop in series don't keep another from working beyond its hump" {
+  expect printed(verdict("""
+    reservoir Well 0
+    reservoir Tower 75
+    reservoir Hill 160
+    junction A 0 0
+    pump Low Well Tower {humped}
+    pump U Well A {humped}
+    pump V A Hill {humped}
+    """))
+    == ["12.8000000", "0.0000000", "0.0000000"]
+}
+
+test "a zone with no demand is held at the highest shutoff head, and not at a peak" {
+  outcome = solved("reservoir R 0\njunction A 0 0\npump U R A {humped}\npump V R A 0:75 1:76 9:60")
+  expect outcome.verdict is :converged(solution) and solution.heads[1] == 75.0
+  expect stopped_names(outcome) == ["U"]
+}
+
+test "a pump that has to work short of its hump does so beside a stopped one" {
+  outcome = solved("reservoir R 0\njunction A 0 2\npump U R A {humped}\npump V R A 0:60 9:50")
+  expect printed(outcome.verdict) == ["2.0000000", "0.0000000"] and stopped_names(outcome) == ["V"]
 }

@@ -20,6 +20,10 @@ pub spec fn Trial.is_of(self, network: Network, max_iterations: Size) -> Bool {
     and @run.is_damped(@network, @tree, max_iterations)
 }
 
+pub fn Trial.count_short_of_humps(self) -> Size {
+  @network.links_where(at => @network.links[at].is_short_of_hump(@run.flows[at])).size
+}
+
 // Each run aims at an error of `target`.
 pub data Search { demands: [F64], head_tolerance: F64, target: F64, max_iterations: Size }
 
@@ -33,12 +37,29 @@ pub fn Search.choose_stops(self, network: Network, take all_running: Trial) -> T
   proved require all_running.is_of(network, @max_iterations)
   claim result.is_of(network, @max_iterations)
 
-  falling = network.with_falling_tables()
-  if falling == network { return @settle(network, all_running) }
-  guide = @settle(falling, @try_with(falling, List.filled(network.links.size, false)))
-  guided = @try_with(network, guide.network.links.map(link => link.is_stopped()))
-  @settle(network, guided, network.without_backflow(guide.run.flows))
+  var is_capped = List.filled(network.links.size, false), is_stopped = copy is_capped
+  if network.with_falling_tables(is_capped) == network { return @settle(network, all_running) }
+
+  // A table that has a hump or begins level can mislead the search, so a stand-in goes first.
+  loop {
+    falling = network.with_falling_tables(is_capped)
+    guide = @settle(falling, @try_with(falling, is_stopped))
+    is_stopped = guide.network.links.map(link => link.is_stopped())
+    best = network.without_backflow(guide.run.flows)
+    trial = @settle(network, @try_with(network, is_stopped, best), best)
+    if @has_closed(trial) and @able_to_lift(trial).is_empty() { return trial }
+
+    // The stand-in let these pumps give their peak heads at flows where they can't.
+    short = network.links_where(at => {
+      not is_capped[at] and not is_stopped[at] and network.links[at].is_short_of_hump(best[at])
+    })
+
+    if short.is_empty() { return trial }
+    for at in short { is_capped[at] = true }
+  }
 }
+
+fn Search.has_closed(self, trial: Trial) -> Bool { trial.run.last_error() <= @head_tolerance }
 
 // `best` has the best flows so far that meet the demands with every pump forward. Each trial only
 // draws them toward its own, so they never get worse, and without humps they end at the answer.
@@ -57,24 +78,42 @@ fn Search.settle(self, network: Network, take first: Trial, take best: List<F64>
     if best is not none or changes.is_empty() { best = forward }
     if changes.is_empty() {
       // A failed run's lifts mean nothing, and meeting the same stops again is going in circles.
-      if not trial.run.last_error() <= @head_tolerance { return trial }
+      if not @has_closed(trial) { return trial }
       if not seen.add(trial.network.stopped_pumps()) { return trial }
       changes = @able_to_lift(trial)
       if changes.is_empty() { return trial }
     }
 
     for at in changes { is_stopped[at] = not is_stopped[at] }
-    trial = @try_with(network, is_stopped)
+    trial = @try_with(network, is_stopped, best)
   }
 }
 
-fn Search.try_with(self, network: Network, is_stopped: [Bool]) -> Trial {
+// Starts afresh, as if the stopped pumps were closed valves. If that fails, or a hump may have led
+// it astray, it also tries from the `best` flows.
+fn Search.try_with(self, network: Network, is_stopped: [Bool], best: List<F64>? = none) -> Trial {
   claim result.is_of(network, @max_iterations)
 
   stopped = network.with_stops(is_stopped)
   tree = Tree.span(stopped) catch _ { panic("no pump is stopped that would cut a section off") }
   run = starts.find_flows(stopped, tree, @demands, @target, @max_iterations)
-  Trial { network: stopped, tree, run }
+  fresh = Trial { network: stopped, tree, run }
+  var start = best else return fresh
+  if @has_closed(fresh) and fresh.count_short_of_humps() == 0 { return fresh }
+
+  // No step would change these, and the report says that they carry nothing.
+  for chord in tree.chords {
+    if stopped.links[chord].resistance() == 0.0 { start[chord] = 0.0 }
+  }
+
+  second = newton.iterate(stopped, tree, @demands, @target, @max_iterations, start)
+  resumed = Trial { network: stopped, tree, run: second }
+  if @faults(resumed) < @faults(fresh) { resumed } else { fresh }
+}
+
+// Ranks trials that have the same stops, with the best first.
+fn Search.faults(self, trial: Trial) -> (Bool, Size, Size) {
+  (not @has_closed(trial), trial.count_short_of_humps(), trial.backward_pumps().size)
 }
 
 // Returns forward flows for the running pumps that meet the demands. They spare the pumps that ran
@@ -98,7 +137,7 @@ fn Trial.backward_pumps(self) -> List<Size> {
 // Moves the `forward` flows toward the trial's, until a pump would have to run backward. Returns
 // the pumps that are in the way. Both sets of flows meet the demands, so all those between them do,
 // and the demands can still be met with these pumps stopped.
-fn advance(edit forward: [F64], zones: Zones, trial: Trial) -> List<Size> {
+fn advance(edit forward: List<F64>, zones: Zones, trial: Trial) -> List<Size> {
   flows = trial.run.flows
   var backward = trial.backward_pumps().map(at => (at, forward[at] / (forward[at] - flows[at])))
   backward.sort_by(((_, share)) => -share)
@@ -119,12 +158,10 @@ fn advance(edit forward: [F64], zones: Zones, trial: Trial) -> List<Size> {
   }
 
   reach = spare.last()?.1 else 1.0
-  for at, flow in flows {
-    forward[at] = max(forward[at] + reach * (flow - forward[at]), 0.0)
-  }
-
   in_the_way = spare.filter(((_, share)) => not share > reach).map(((at, _)) => at)
+  for at, flow in flows { forward[at] += reach * (flow - forward[at]) }
   for at in in_the_way { forward[at] = 0.0 }
+  forward = trial.network.without_backflow(forward)
   in_the_way
 }
 

@@ -20,8 +20,11 @@ test "a pump is only warned of outside its table" {
 }
 
 test "a table with a hump is warned of, whether or not the pump can make the lift" {
-  warnings = warnings_for("reservoir S {each(45, 60)}\npump U R S 0:50 10:52 20:40")
-  expect warnings.size == 1 and warnings[0].starts_with("pump U's head rises with its flow")
+  level = each(45, 60)
+  warnings = warnings_for("reservoir S {level}\npump U R S 0:50 10:52 20:40")
+  expect warnings[0].starts_with("pump U's head rises with its flow")
+  expect warnings[1..].join("")
+    == if level == 60 { "pump U is stopped by a lift of 60.000" } else { "" }
 }
 
 test "open valves side by side leave the split between them undecided" {
