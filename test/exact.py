@@ -2,13 +2,14 @@
 # Checks the allowance for rounding, which no proof covers. It solves networks with the built
 # program, $PROGRAM, at tolerances near the limit of its arithmetic. For each that converges, it
 # takes the file and the printed flows as exact decimals, and walks every loop and path in 60
-# digits. An argument sets the number of networks.
+# digits, and each stopped pump's lift. An argument sets the number of networks.
 import os
 import random
 import re
 import subprocess
 import sys
 from decimal import Decimal, getcontext
+from itertools import islice
 
 getcontext().prec = 60
 COUNT = int(sys.argv[1]) if len(sys.argv) > 1 else 600
@@ -59,7 +60,17 @@ def route_misses(levels, drops, path, lost):
             yield from route_misses(levels, drops, [*path, other], lost + loss)
 
 
-# Returns whether the program said that it converged.
+# Yields the head at a node, by every route that leads to it from a reservoir.
+def heads_at(levels, drops, path, lost):
+    if path[-1] in levels:
+        yield levels[path[-1]] + lost
+        return
+    for other, loss in drops[path[-1]]:
+        if other not in path:
+            yield from heads_at(levels, drops, [*path, other], lost + loss)
+
+
+# Returns whether the program said that it converged, or None if it said that no flows could.
 def check(seed):
     rng = random.Random(seed)
     levels, demands, links = random_network(rng)
@@ -75,13 +86,20 @@ def check(seed):
     story = "\n".join([f"seed {seed}", *lines, run.stdout])
     assert run.returncode == (1 if "FAILED" in run.stdout else 0), story
     if run.returncode == 1:
-        return False
+        return None if "run backward" in run.stdout else False
 
-    flows = re.findall(r"^(?:pipe|pump) +\S+ +\S+ +\S+ +(\S+)", run.stdout, re.MULTILINE)
-    assert len(flows) == len(links), story
+    rows = re.findall(r"^(?:pipe|pump) +\S+ +\S+ +\S+ +(\S+) +(\S+)", run.stdout, re.MULTILINE)
+    assert len(rows) == len(links), story
+    stops = []
     inflows = dict.fromkeys([*levels, *demands], 0)
     drops = {node: [] for node in inflows}
-    for (a, b, kind, law), flow in zip(links, map(Decimal, flows)):
+    for (a, b, kind, law), (printed, state) in zip(links, rows):
+        flow = Decimal(printed)
+        assert kind == "pipe" or not flow.is_signed(), story
+        if state == "stopped":
+            assert kind == "pump" and flow == 0, story
+            stops.append((a, b, -head_loss(kind, law, flow)))
+            continue
         inflows[a] -= flow
         inflows[b] += flow
         loss = head_loss(kind, law, flow)
@@ -90,8 +108,11 @@ def check(seed):
 
     imbalance = max((abs(inflows[node] - demands[node]) for node in demands), default=0)
     miss = max(miss for start in drops for miss in route_misses(levels, drops, [start], 0))
+    for a, b, shutoff in stops:
+        lift = min(heads_at(levels, drops, [b], 0)) - max(heads_at(levels, drops, [a], 0))
+        miss = max(miss, shutoff - lift)
     assert imbalance <= Decimal(flow_tolerance), f"a junction is out by {imbalance}\n{story}"
-    assert miss <= Decimal(head_tolerance), f"a route misses by {miss}\n{story}"
+    assert miss <= Decimal(head_tolerance), f"a route or a lift misses by {miss}\n{story}"
 
     # The report's own bounds have to hold too. They're rounded to three digits.
     bounds = re.findall(r"to within (\S+)", run.stdout)
@@ -100,6 +121,7 @@ def check(seed):
     return True
 
 
-converged = sum(check(seed) for seed in range(COUNT))
+verdicts = (verdict for verdict in map(check, range(3 * COUNT)) if verdict is not None)
+converged = sum(islice(verdicts, COUNT))
 print(f"{converged} of {COUNT} converged")
 assert converged >= COUNT // 3

@@ -34,6 +34,16 @@ def wheel():
             yield at - 1, at
 
 
+def solve(name, lines):
+    started = time.monotonic()
+    report = subprocess.run(
+        [os.environ["PROGRAM"], "solve", "-"],
+        input="\n".join(lines), text=True, stdout=subprocess.PIPE, check=True,
+    ).stdout
+    print(f"{name}: {time.monotonic() - started:.1f} s. {report.splitlines()[0]}")
+    return report
+
+
 def check(shape):
     rng = random.Random(1)
     ends = [(f"J{a}", f"J{b}") for a, b in shape()]
@@ -45,13 +55,7 @@ def check(shape):
     lines += [f"junction {node} 0 {demand}" for node, demand in demands.items()]
     lines += [f"pipe P{at} {a} {b} {k} 1.852" for at, (a, b, k) in enumerate(pipes)]
 
-    started = time.monotonic()
-    report = subprocess.run(
-        [os.environ["PROGRAM"], "solve", "-"],
-        input="\n".join(lines), text=True, stdout=subprocess.PIPE, check=True,
-    ).stdout
-    print(f"{shape.__name__}: {time.monotonic() - started:.1f} s. {report.splitlines()[0]}")
-
+    report = solve(shape.__name__, lines)
     flows = [Decimal(line.split()[4]) for line in report.splitlines() if line.startswith("pipe ")]
     assert len(flows) == len(pipes)
     inflows, drops = defaultdict(Decimal), defaultdict(list)
@@ -73,5 +77,22 @@ def check(shape):
             assert abs(heads[node] - heads[other] - loss) <= 0.001
 
 
+# Each junction has two pumps, and the weaker one stops unless the demand is over 35.
+def check_pumps():
+    demands = [at % 50 for at in range(COUNT) if at % 50 != 35]
+    lines = ["reservoir Well 0"]
+    for at, demand in enumerate(demands):
+        lines.append(f"junction J{at} 0 {demand}")
+        lines.append(f"pump Jockey{at} Well J{at} 0:47 5:43 10:38")
+        lines.append(f"pump Duty{at} Well J{at} 0:60 20:56 40:44 60:24")
+
+    report = solve("pumps", lines)
+    rows = [line.split() for line in report.splitlines() if line.startswith("pump ")]
+    for demand, jockey, duty in zip(demands, rows[::2], rows[1::2], strict=True):
+        assert (jockey[5] == "stopped") == (demand < 35) and Decimal(jockey[4]) >= 0
+        assert abs(Decimal(jockey[4]) + Decimal(duty[4]) - demand) <= Decimal("1e-6")
+
+
 for shape in grid, ring, wheel:
     check(shape)
+check_pumps()
