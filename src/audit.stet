@@ -126,6 +126,9 @@ fn link_mismatches(
     total_mismatch(network.links, flows, heads, flows.size) <= result.1
   }
 
+  claim if result.1 <= tolerance { stops_are_held(network.links, heads, tolerance) }
+  claim if not result.1 <= 0.0 { result.0.any(mismatch => not mismatch <= 0.0) }
+
   mismatches = List.filled_by(flows.size, at => {
     link = network.links[at]
     match link.kind {
@@ -141,6 +144,10 @@ fn link_mismatches(
     invariant identical(total, total_of(mismatches, at))
     invariant if total == total {
       0.0 <= total_mismatch(network.links, flows, heads, at) <= total
+    }
+
+    invariant if total == total {
+      every done in 0..at { mismatches[done] <= total }
     }
 
     spec link = network.links[at]
@@ -190,6 +197,10 @@ fn stop_mismatch(link: Link, pump: Pump, from_head: F64, to_head: F64) -> F64 {
 }
 
 fn are_shut_links_dry(network: Network, flows: [F64]) -> Bool {
+  require flows.size == network.links.size
+
+  claim result == stay_dry(network, flows)
+
   for at, link in network.links {
     if not link.is_open() and flows[at] != 0.0 { return false }
   }
@@ -198,6 +209,10 @@ fn are_shut_links_dry(network: Network, flows: [F64]) -> Bool {
 }
 
 fn are_pumps_forward(network: Network, flows: [F64]) -> Bool {
+  require flows.size == network.links.size
+
+  claim result == run_forward(network, flows)
+
   for at, link in network.links {
     if link.kind is :pump(_) and flows[at] < 0.0 { return false }
   }
@@ -206,6 +221,10 @@ fn are_pumps_forward(network: Network, flows: [F64]) -> Bool {
 }
 
 fn are_levels_kept(network: Network, heads: [F64]) -> Bool {
+  require heads.size == network.nodes.size
+
+  claim result == keep_levels(network, heads)
+
   for at, node in network.nodes {
     if node.kind is :reservoir(level) and heads[at] != level { return false }
   }
