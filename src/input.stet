@@ -43,7 +43,10 @@ pub fn parse(text: Str) -> Input {
 
   var scenarios: List<Scenario> = [Scenario { name: base_name, demands: reader.base_demands }]
   scenarios.append(reader.scenarios.values())
-  Input { network: Network { nodes: reader.nodes, links: reader.links }, scenarios }
+  Input {
+    network: Network { nodes: Frozen.of(reader.nodes), links: Frozen.of(reader.links) },
+    scenarios,
+  }
 }
 
 table Keyword | pass: Pass   | operands: Str {

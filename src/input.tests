@@ -17,9 +17,9 @@ test "reads each kind of line, in any order" {
     PumpPoint { flow: 10.0, head: 45.0 },
   ]
 
-  expect input.network.nodes
+  expect input.network.nodes.value
     == [Node { name: "A", kind: :junction(-3.0) }, Node { name: "R", kind: :reservoir(60.0) }]
-  expect input.network.links == [
+  expect input.network.links.value == [
     Link { name: "P", from: 1, to: 0, kind: :pipe(Pipe { coefficient: 0.5, exponent: 1.852 }) },
     Link { name: "U", from: 0, to: 1, kind: :pump(Pump { points }) },
     Link { name: "V1", from: 1, to: 0, kind: :open_valve },

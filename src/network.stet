@@ -18,7 +18,8 @@ pub data Pump { points: List<PumpPoint> }
 
 pub data PumpPoint { flow: F64, head: F64 }
 
-pub data Network { nodes: List<Node>, links: List<Link> }
+// Each scenario keeps the network that it ran, so the lists are shared between copies.
+pub data Network { nodes: Frozen<List<Node>>, links: Frozen<List<Link>> }
   where every link in links { link.from < nodes.size and link.to < nodes.size }
 
 // There's a demand for each node, and a reservoir's is 0.
@@ -56,7 +57,7 @@ pub fn Network.with_stops(self, is_stopped: [Bool]) -> Network {
     Link { ..link, kind: if is_stopped[at] { :stopped_pump(pump) } else { :pump(pump) } }
   })
 
-  Network { nodes: @nodes, links }
+  Network { nodes: @nodes, links: Frozen.of(links) }
 }
 
 // Returns the positions of the links that pass the test.
@@ -169,7 +170,7 @@ fn Pump.last_rise(self) -> Size? {
 
 // Returns the network with each pump's table beginning after its last rise, if it falls from there.
 pub fn Network.without_humps(self) -> Network {
-  Network { nodes: @nodes, links: @links.map(link => link.without_hump()) }
+  Network { nodes: @nodes, links: Frozen.of(@links.map(link => link.without_hump())) }
 }
 
 fn Link.without_hump(self) -> Link {
@@ -197,7 +198,7 @@ pub fn Network.with_falling_tables(self, is_capped: [Bool]) -> Network {
     Link { ..link, kind: :pump(pump.falling(is_capped[at])) }
   })
 
-  Network { nodes: @nodes, links }
+  Network { nodes: @nodes, links: Frozen.of(links) }
 }
 
 // Raises each point to the highest that follows it. So the pump is unchanged beyond its hump, and

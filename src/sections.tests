@@ -22,18 +22,13 @@ test "a section lists its junctions, and the closed valves on its edge" {
 type End = Int where 0 <= it < 6
 
 test "agrees with letting water spread" (is_reservoir: [Bool; 6], valves: List<(End, End, Bool)>) {
-  var network = Network { nodes: [], links: [] }, is_wet = is_reservoir
+  var nodes = List<Node>(), links = List<Link>(), is_wet = is_reservoir
   for flag in is_reservoir {
-    network.nodes.push(Node { name: "", kind: if flag { :reservoir(0.0) } else { :junction(0.0) } })
+    nodes.push(Node { name: "", kind: if flag { :reservoir(0.0) } else { :junction(0.0) } })
   }
 
   for (from, to, is_open) in valves {
-    network.links.push(Link {
-      name: "",
-      from,
-      to,
-      kind: if is_open { :open_valve } else { :closed_valve },
-    })
+    links.push(Link { name: "", from, to, kind: if is_open { :open_valve } else { :closed_valve } })
   }
 
   for _ in 0..6 {
@@ -45,6 +40,7 @@ test "agrees with letting water spread" (is_reservoir: [Bool; 6], valves: List<(
     }
   }
 
+  network = Network { nodes: Frozen.of(nodes), links: Frozen.of(links) }
   named = cut_off_sections(network).flat_map(section => section.junctions)
   for node in 0..6 {
     expect named.count(junction => junction == node) == if is_wet[node] { 0 } else { 1 }
