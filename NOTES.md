@@ -24,6 +24,11 @@ None.
   except that any shortfall of its lift below its shutoff head is one of the gaps.
 - A pump that alone holds up a zone with no demand is shown running at no flow. Elsewhere, one whose
   lift is within the head tolerance of its shutoff head may be shown either way.
+- A failure for backward flow names the pumps around the junctions that can't balance, and any in
+  series behind those, but none that leads to a dead end. It takes 0 iterations. What a zone lacks
+  is shared among its junctions by their demands, and it fails if that's over the flow tolerance in
+  all, even if no one share is.
+- Any other failure may name a stopped pump whose lift is too low.
 - Stopped pumps don't make a section cut off.
 - A scenario with no humps that has an answer converges, within the limits in README.md.
 - The head tolerance applies to the sum of all the links' gaps, so a run can fail although no one

@@ -36,9 +36,16 @@ units, with one for all flows and one for all heights. Pressure is given as a he
 - A flow is positive from FROM to TO. A negative demand feeds water in.
 - A pipe loses COEFFICIENT × |flow|^EXPONENT of head, in the direction of its flow.
 - A pump gains head from FROM to TO, along straight lines between its points, which go in order of
-  rising flow. Beyond its table, the end segment is continued, with a warning. It has no check valve.
+  rising flow. Beyond its table, the end segment is continued, with a warning.
+- Every pump has a check valve. It either runs on its table, at a flow of zero or more, or is
+  `stopped`, with a warning. A stopped pump carries nothing, and its lift, the head at TO less the
+  head at FROM, is at least its shutoff head, which is its head at zero flow. Each scenario has its
+  own stopped pumps.
+- Stopped pumps can leave heads open, as between two in series. Any heads that keep those rules will
+  do there, and it shows one choice, in which one of the pumps runs at no flow.
 - If a pump's head rises with its flow anywhere, there may be several answers, and it warns of that.
-  It prefers the one with every pump beyond its hump, where the table falls from its last rise.
+  It prefers the one with every pump beyond its hump, where the table falls from its last rise,
+  apart from those whose lifts are above their peaks, which stop.
 - An open valve loses no head, and a closed one carries no flow.
 - The scenario `base` has the junctions' own demands. Any other multiplies them by its FACTOR, apart
   from those that its `demand` lines set.
@@ -48,17 +55,22 @@ The flows are printed, read back and checked. They get as many decimal places as
 and to keep the rounding from moving any pressure by more than a tenth of the head tolerance.
 Every junction has to balance within the flow tolerance. Heads are then worked out from those flows,
 and the gaps between each open link's loss and the drop across it have to *add up* to no more than
-the head tolerance. That sum bounds the miss around every possible loop and along every path between
-reservoirs. Both tests allow for rounding, so a tolerance that's too tight for the arithmetic fails.
+the head tolerance. A stopped pump counts as a closed valve, but adds any shortfall in its lift.
+That sum bounds the miss around every possible loop and along every path between reservoirs, if it
+has no stopped pump. Both tests allow for rounding, so a tolerance that's too tight for the
+arithmetic fails.
 
 The tolerances don't say how accurate each flow is. In a loop that loses almost no head, flows that
 are well off can still close it, however many decimal places they're given.
 
-A failure names the worst junctions, loops and paths, and prints no flows.
+A failure names the worst junctions, loops and paths, and prints no flows. If junctions could only
+balance by running pumps backward, it names those pumps, and the junctions that go short or can't
+get rid of their water.
 
 If a table has a hump, or the iteration gets stuck, it also searches for better flows to start from.
-`--max-iterations` limits each search and each run. `--trace` and the count of iterations show only
-the run that gave the result.
+To find which pumps stop, it makes a run for each set of them that it tries. `--max-iterations`
+limits each search for a start and each run. `--trace` and the count of iterations show only the
+run that gave the result.
 
 ## How far you can trust it
 The proofs are in double-precision arithmetic, for networks of any size. They begin with the network
@@ -67,13 +79,16 @@ those of the rules in NOTES.md.
 
 **Proved:**
 - (1) A solution is accepted only if its flows, read back from their decimal text, balance every
-  junction within the flow tolerance, and leave every closed valve dry.
+  junction within the flow tolerance, and leave every closed valve and stopped pump dry.
 - (2) It's accepted only if reservoirs keep their levels, and the links' gaps add up to no more than
-  the head tolerance. Then every loop and path that repeats no link closes: take each loss off the
-  head at its start, and you're within the tolerance of the head at its end. That last step is
-  proved for head tolerances from 1e-15 to 1e6.
+  the head tolerance. Then every loop and path that repeats no link and has no stopped pump closes:
+  take each loss off the head at its start, and you're within the tolerance of the head at its end.
+  That last step is proved for head tolerances from 1e-15 to 1e6.
+- (8) It's accepted only if no pump's flow is negative, and no stopped pump's lift is below its
+  shutoff head by more than the head tolerance. The network that's checked is yours, with nothing
+  changed but which pumps are stopped.
 - Rounding the flows for print moves no head by more than a tenth of the head tolerance.
-- Those three hold because the answer is checked on every run. What's proved is that the check is
+- Those four hold because the answer is checked on every run. What's proved is that the check is
   enough and can't be skipped, and not that an answer is found. The answer is only given the status
   for exit code 0 if every scenario in it was accepted.
 - The losses follow the formulas above, which src/laws.stet states apart from the solver's code. A
@@ -82,13 +97,14 @@ those of the rules in NOTES.md.
   at least 1e-9 apart.
 - (3) A failure names at least one offender. It names the junctions and the links that the check
   found furthest out for the last flows, worst first, and leaves one that's out of tolerance unnamed
-  only for five that are at least as bad.
+  only for five that are at least as bad. If water would have to run backward, it names at least one
+  junction.
 - (4) The cut-off sections hold every junction that no route of open links joins to a reservoir, and
   no other, and each is one whole connected part. Nothing is solved if there's any.
 - (5) In the run that's reported, each Newton step leaves a smaller error than the last, and there
   are no more steps than you allowed. That error is worked out from the step's own flows, and the
-  last of those are the result. It's the sum of the gaps at the open links outside the solver's
-  tree, with heads from that tree.
+  last of those are the result, with any that's backward through a pump taken as zero. It's the sum
+  of the gaps at the open links outside the solver's tree, with heads from that tree.
 - (7) The flows, heads and verdict that either command has for a scenario are those of solving its
   demands alone.
 
@@ -100,7 +116,10 @@ those of the rules in NOTES.md.
   coefficients of 0 and exponents from 0.3 to 3. A separate model says which random networks have a
   solution, and walks every loop in the reports of the small ones.
 - That the heads are the right ones. Networks are built backward from known heads, with pump tables
-  that fall, have level stretches or have humps, and those heads have to come out.
+  that fall, have level stretches or have humps, and those heads have to come out. In some, most
+  links are pumps and many of them are stopped, and those have to be found.
+- That it says that water would have to run backward just when that's so, against a model that tries
+  every part of a network. Which pumps and junctions it then names is tested on examples.
 - (3) That a named link's loop or path is a real one, that its miss is the one that's printed, and
   that a failure prints no flows. (4) That each section is listed once, with its closed valves.
   (5) That each gap in the error equals the miss around a real loop or path.
@@ -108,10 +127,13 @@ those of the rules in NOTES.md.
   warnings and the layout of comparisons. (7) Random comparisons are checked cell by cell against
   each scenario's own report.
 - Size. A square grid of 40,000 junctions takes about 2 seconds, and one of 500,000 about 2 minutes.
+  With 200 pumps, most of which stop, the first takes about 12 seconds, or several minutes if their
+  tables begin level.
 
 **It can fail on a solvable network,** and then says so:
-- if a table has a hump, and there's no answer with every pump beyond its hump. It may then also
-  show a pump running backward, with a warning, when there's an answer in which it runs forward;
+- if a table has a hump, and there's no answer in which each such pump is either beyond its hump or
+  stopped above its peak. Of 10,000 solvable networks with many humped pumps, working anywhere on
+  their tables, 607 failed. Where it does converge, it may show a pump stopped that could also run;
 - if exponents are far below 1. Of 10,000 random networks of 40 junctions, with a third of their
   pipes at that exponent, none failed at 0.5 or 0.3, two at 0.25 and 74 at 0.1;
 - if rounding could hide a miss, as it can with flows over about 1e9 at the default tolerance, or
