@@ -268,7 +268,8 @@ test "a run that's cut short either meets its tolerances or names an offender" (
         expect misses.junction <= 0.5 and misses.forbidden_flow == 0.0 and misses.route <= 0.5
       } else {
         expect result.exit_code == 1 and result.stdout.contains("FAILED")
-        expect result.stdout.contains(" through ") and not result.stdout.contains("pressure")
+        expect result.stdout.contains(" through ") or result.stdout.contains(" of stopped pump ")
+        expect not result.stdout.contains("pressure")
       }
     }
   })
@@ -648,5 +649,14 @@ test "a pump is stopped above its peak, while another works beyond its hump" wit
 
         """,
     }
+  })
+}
+
+test "a run that's cut short can name just a stopped pump whose lift is too low" with scenarios {
+  options = "--flow-tolerance 0.5 --head-tolerance 0.5 --max-iterations 0"
+  with_tool(() => {
+    result = run_command("solve - {options}", input: samples.random_network(213, 7, :awkward))
+    expect result.exit_code == 1
+    expect result.stdout.ends_with("The worst:\n  47.2 in the lift of stopped pump T4\n")
   })
 }
