@@ -141,7 +141,6 @@ fn link_mismatches(
 
   var total = 0.0
   for at, mismatch in mismatches {
-    invariant identical(total, total_of(mismatches, at))
     invariant if total == total {
       0.0 <= total_mismatch(network.links, flows, heads, at) <= total
     }

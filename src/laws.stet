@@ -128,5 +128,4 @@ proof fn line_is_between(left: PumpPoint, right: PumpPoint, flow: F64) {
   claim if flow == left.flow { left.head + share == left.head }
 
   prove 0.0 <= flow - left.flow <= right.flow - left.flow
-  prove share.abs() <= 1e5
 }

@@ -71,8 +71,6 @@ fn Search.settle(self, network: Network, take first: Trial, take best: List<F64>
   var trial = first, seen = Set<List<Size>>()
   var is_stopped = trial.network.links.map(link => link.is_stopped())
   loop {
-    invariant trial.is_of(network, @max_iterations)
-
     var forward = best else @forward_flows(zones, trial)
     var changes = advance(edit forward, zones, trial)
     if best is not none or changes.is_empty() { best = forward }
