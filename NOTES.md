@@ -50,8 +50,8 @@ None.
 - A line ends with LF, CR LF or CR.
 - Names are single words, and their case matters. Junctions and reservoirs share one set of names,
   and pipes, pumps and valves share another.
-- Heads and pressures are printed to the head tolerance's decimal place. A comparison's total demand
-  is rounded to the flow tolerance's, and has no trailing zeros. Either place is from 0 to 20.
+- Heads and pressures are printed to the head tolerance's decimal place. A comparison's total
+  demand is rounded to the flow tolerance's, and has no trailing zeros. Either is from 0 to 20.
 - A comparison measures changes from its first scenario. One that fails shows "failed" in place of
   its numbers, and the others are still shown.
 

@@ -19,9 +19,8 @@ pub fn list(network: Network, outcome: Outcome, tolerances: Tolerances) -> List<
   for at, link in outcome.trial.network.links {
     if link.is_stopped() {
       lift = solution.heads[link.to] - solution.heads[link.from]
-      warnings.push(
-        "pump {link.name} is stopped by a lift of {fixed(lift, decimals.places_for(tolerances.head))}"
-      )
+      places = decimals.places_for(tolerances.head)
+      warnings.push("pump {link.name} is stopped by a lift of {fixed(lift, places)}")
     } else if pump_warning(link, solution.flows[at], tolerances) is some(text) {
       warnings.push(text)
     }
