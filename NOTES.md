@@ -4,20 +4,27 @@
 None.
 
 ## Rules that must always hold
-1. If it says "converged", the flows as printed balance at every junction, within the flow
-   tolerance, and a closed valve or a stopped pump carries nothing.
+1. If it says "converged", the flows as printed balance at every junction that isn't cut off, within
+   the flow tolerance, and a closed link or a stopped pump carries nothing.
 2. If it says "converged", the flows as printed make the head changes cancel around every loop, and
    match the level difference along every path between reservoirs, within the head tolerance. That
-   means every one with no stopped pump, and not only those that the solver chose to work with.
+   means every one that isn't cut off and has no stopped pump, and not only those that the solver
+   chose to work with.
 3. Otherwise it says that it failed, names the worst offenders, and prints no flows or pressures
    that I could mistake for an answer.
-4. If part of my network is cut off from every reservoir, I'm told which part, before any solving.
+4. If part of my network is cut off from every reservoir, I'm told which part. Just the junctions
+   with no open route to a reservoir are called cut off. They're found before that solve, and never
+   get a head or a pressure.
 5. No step of the iteration makes the error worse. The search for a place to start isn't a step.
 6. A pipe with no flow, or with flow against the way I drew it, doesn't stop it from converging.
    That holds for exponents from 0.3 to 3.
-7. A scenario's answer is the same whether I solve it alone or compare it with others.
+7. A scenario's answer is the same whether I solve it alone or compare it with others. No other
+   scenario or outage changes it, or an outage's.
 8. If it says "converged", no pump runs backward, and no stopped pump's lift is below its shutoff
    head by more than the head tolerance.
+9. A scenario's or outage's verdict, flows and pressures are exactly those of a file edited to match,
+   with closed links made closed valves, and cut-off sections deleted with every link that touches
+   them.
 
 ## Other rules
 - In the verdict's figures and its count of iterations, a stopped pump counts as a closed valve,
@@ -54,10 +61,20 @@ None.
   demand is rounded to the flow tolerance's, and has no trailing zeros. Either is from 0 to 20.
 - A comparison measures changes from its first scenario. One that fails shows "failed" in place of
   its numbers, and the others are still shown.
+- A bad option is reported ahead of a file that's cut off as written.
+- `base` has no `scenario` line, so no `close`, `open` or `level` line can change it. Setting a link
+  or a reservoir twice is an error even if both lines agree.
+- A closed link is shown closed even inside a cut-off section, with as many decimal places as the
+  other flows. A section with no demand, or that only feeds water in, still counts as cut off.
+- A stopped pump, and an open link in a cut-off section, count as open, so each has an outage.
+- Failed outages are ranked among themselves by unserved demand. Ties keep the file's order, whatever
+  order the links were named in. With no open links, the table has only its heading.
+- An outage that converges shows no warnings.
 
 The owner has settled these:
 - Flows need only meet the two tolerances, and needn't be accurate beyond that.
 - Pumps that share a level stretch can split their flow in many ways, and get no warning.
-- A cut-off section stops the whole solve, even if it has no demand.
+- A section that's cut off in the file as written stops the whole solve, even if it has no demand,
+  or the scenario opens a valve to it.
 - An open valve loses no head.
 - Any exponent above 0 is accepted.
