@@ -4,8 +4,9 @@ import unicode
 import ./audit { Tolerances }
 import ./decimals { Places, as_given, fixed }
 import ./network { Network }
-import ./report { Finding }
+import ./report
 import ./solver { Solution }
+import ./study { Finding }
 
 // Changes in pressure are measured from the first of the findings.
 pub fn describe(network: Network, findings: [Finding], tolerances: Tolerances) -> Text {

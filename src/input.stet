@@ -1,5 +1,7 @@
 // Reads a network file. README.md describes the format.
-import ./network { Link, LinkKind, Network, Node, NodeKind, Pipe, Pump, PumpPoint, Scenario }
+import ./network {
+  Link, LinkKind, LinkState, Network, Node, NodeKind, Pipe, Pump, PumpPoint, Scenario,
+}
 
 pub const base_name = "base"
 
@@ -16,7 +18,7 @@ type Reader {
   links: List<Link> = [],
   base_demands: List<F64> = [],
   node_positions: Map<Text, Size> = Map(),
-  link_names: Set<Text> = Set(),
+  link_positions: Map<Text, Size> = Map(),
   scenarios: Map<Text, Scenario> = Map(),  // All but the base one.
   overridden: Set<(Text, Size)> = Set(),
 }
@@ -57,6 +59,9 @@ table Keyword | pass: Pass   | operands: Str {
   valve       | :uses        | "NAME FROM TO open|closed"
   scenario    | :uses        | "NAME FACTOR"
   demand      | :overrides   | "SCENARIO JUNCTION DEMAND"
+  close       | :overrides   | "SCENARIO LINK"
+  open        | :overrides   | "SCENARIO VALVE"
+  level       | :overrides   | "SCENARIO RESERVOIR LEVEL"
 }
 
 fn Reader.read_line(edit self, pass: Pass, words: [Str]) {
@@ -79,6 +84,10 @@ fn Reader.read_line(edit self, pass: Pass, words: [Str]) {
     (:scenario, [name, factor]) => @add_scenario(name, number("factor", factor))
     (:demand, [scenario, junction, demand]) =>
       @override_demand(scenario, junction, number("demand", demand))
+    (:close, [scenario, link]) => @override_state(scenario, link, :closed)
+    (:open, [scenario, valve]) => @override_state(scenario, valve, :open)
+    (:level, [scenario, reservoir, level]) =>
+      @override_level(scenario, reservoir, number("level", level))
     else => fail BadLine { message: "expected: {keyword.name} {keyword.operands}" }
   }
 }
@@ -96,11 +105,12 @@ fn Reader.add_node(edit self, name: Str, kind: NodeKind, demand: F64) {
 
 fn Reader.add_link(edit self, name: Str, from: Str, to: Str, take kind: LinkKind) {
   check_name(name)
-  if not @link_names.add(name) {
+  if @link_positions.has(name) {
     fail BadLine { message: "there's already a pipe, pump or valve named {name}" }
   }
 
   if from == to { fail BadLine { message: "{name} joins {from} to itself" } }
+  @link_positions[name] = @links.size
   @links.push(Link { name, from: @find_node(from), to: @find_node(to), kind })
 }
 
@@ -129,9 +139,42 @@ fn Reader.override_demand(edit self, name: Str, junction: Str, demand: F64) {
     fail BadLine { message: "{junction} already has a demand in {name}" }
   }
 
-  edit scenario = @scenarios.get(name)
-    else fail BadLine { message: "no scenario line defines {name}" }
+  edit scenario = @scenarios.get(name) else fail undefined_scenario(name)
   scenario.demands[node] = demand
+}
+
+fn Reader.override_state(edit self, name: Str, link: Str, state: LinkState) {
+  at = @link_positions.get(link)
+    else fail BadLine { message: "there's no pipe, pump or valve named {link}" }
+  kind = @links[at].kind
+  if state == :open and kind is not :open_valve | :closed_valve {
+    fail BadLine { message: "{link} is a {kind.noun()}, and only a valve can be opened" }
+  }
+
+  edit scenario = @scenarios.get(name) else fail undefined_scenario(name)
+  if scenario.states.has(at) {
+    fail BadLine { message: "{link} is already opened or closed in {name}" }
+  }
+
+  scenario.states[at] = state
+}
+
+fn Reader.override_level(edit self, name: Str, reservoir: Str, level: F64) {
+  node = @find_node(reservoir)
+  if not @nodes[node].is_reservoir() {
+    fail BadLine { message: "{reservoir} is a junction, so it has no level" }
+  }
+
+  edit scenario = @scenarios.get(name) else fail undefined_scenario(name)
+  if scenario.levels.has(node) {
+    fail BadLine { message: "{reservoir} already has a level in {name}" }
+  }
+
+  scenario.levels[node] = level
+}
+
+fn undefined_scenario(name: Str) -> BadLine {
+  BadLine { message: "no scenario line defines {name}" }
 }
 
 fn Reader.find_node(self, name: Str) -> Size {

@@ -38,7 +38,7 @@ fn refusal(line: Str) -> Text {
 }
 
 test refusal {
-  "tank T 5"            => "a line can't begin with \"tank\", only with one of: junction, reservoir, pipe, pump, valve, scenario, demand"
+  "tank T 5"            => "a line can't begin with \"tank\", only with one of: junction, reservoir, pipe, pump, valve, scenario, demand, close, open, level"
   "junction B 1"        => "expected: junction NAME ELEVATION DEMAND"
   "reservoir S 1 2"     => "expected: reservoir NAME LEVEL"
   "junction B 1 nan"    => "the demand \"nan\" isn't a finite number"
@@ -60,6 +60,15 @@ test refusal {
   "scenario peak"       => "expected: scenario NAME FACTOR"
   "demand fire A 5"     => "no scenario line defines fire"
   "demand fire R 5"     => "R is a reservoir, so it has no demand"
+  "close fire"          => "expected: close SCENARIO LINK"
+  "close fire P"        => "no scenario line defines fire"
+  "close base P"        => "no scenario line defines base"
+  "close fire A"        => "there's no pipe, pump or valve named A"
+  "open fire P"         => "P is a pipe, and only a valve can be opened"
+  "level fire R 5"      => "no scenario line defines fire"
+  "level fire P 5"      => "there's no junction or reservoir named P"
+  "level fire A 5"      => "A is a junction, so it has no level"
+  "level fire R inf"    => "the level \"inf\" isn't a finite number"
 }
 
 test "an empty file is refused" {
@@ -87,6 +96,39 @@ test "a scenario can't be ambiguous, or overflow" {
     line_number: some(4),
     ..,
   }
+}
+
+// The reservoir R and the valve R have the same name, and the same position.
+const settable = """
+  reservoir R 60
+  junction A 0 1
+  valve R R A closed
+  pipe P R A 1 2
+  scenario s 1
+  scenario t 1
+  """
+
+test "a scenario closes links, opens valves and sets levels, in just its own network" {
+  Input { network, scenarios } =
+    parse("close s P\nopen s R\nlevel s R 5\nclose t R\nlevel t R 60\n{settable}")
+  by_hand = settable.replace("closed", "open").replace("R 60", "R 5")
+  expect network.as_set_by(scenarios[1])
+    == parse(by_hand.replace("pipe P R A 1 2", "valve P R A closed")).network
+  expect network.as_set_by(scenarios[0]) == network and network.as_set_by(scenarios[2]) == network
+}
+
+test "a scenario can't set a link or a reservoir twice, even to the same" {
+  (lines, message) = each(
+    ("close s P\nclose s P", "P is already opened or closed in s"),
+    ("open s R\nclose s R", "R is already opened or closed in s"),
+    ("level s R 5\nlevel s R 5", "R already has a level in s"),
+  )
+  _ = parse("{lines}\n{settable}") catch e {
+    expect e == InputError { line_number: 2, message }
+    return
+  }
+
+  panic("it was accepted")
 }
 
 test "a comment ends at a carriage return" {

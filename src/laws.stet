@@ -1,6 +1,6 @@
 // The head that each kind of link loses, as README.md states it. The claims are written in these
 // terms, so this mustn't call the solver's own formulas, or a slip in one would change both.
-import ./network { Link, Network, Pipe, Pump, PumpPoint }
+import ./network { Link, Network, Pipe, Pump, PumpPoint, Scenario }
 
 // The head at the link's `from` end, less the head at its `to` end.
 pub spec fn head_lost(link: Link, flow: F64) -> F64 {
@@ -29,6 +29,29 @@ spec fn is_same_link(link: Link, other: Link) -> Bool {
       other.kind is :pump(same) | :stopped_pump(same) and identical(pump, same)
     :pipe(_) | :open_valve | :closed_valve => identical(link.kind, other.kind)
   }
+}
+
+// `edited` has the scenario's levels, and its closed links are closed valves. Nothing else differs.
+pub spec fn is_edited_to_match(network: Network, scenario: Scenario, edited: Network) -> Bool {
+  edited.nodes.size == network.nodes.size
+    and edited.links.size == network.links.size
+    and (every at, node in edited.nodes {
+      node.name == network.nodes[at].name and match scenario.levels.get(at) {
+        some(level) => node.kind is :reservoir(same) and identical(same, level)
+        none => identical(node.kind, network.nodes[at].kind)
+      }
+    })
+    and every at, link in edited.links {
+      written = network.links[at]
+      link.name == written.name
+        and link.from == written.from
+        and link.to == written.to
+        and match scenario.states.get(at) {
+          some(:closed) => link.kind is :closed_valve
+          some(:open) => link.kind is :open_valve
+          none => identical(link.kind, written.kind)
+        }
+    }
 }
 
 pub spec fn are_losses(network: Network, flows: [F64], losses: [F64]) -> Bool {

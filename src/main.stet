@@ -6,12 +6,12 @@ import ./audit { Tolerances }
 import ./comparison
 import ./input { Input }
 import ./network { Network, Scenario }
-import ./report { Finding }
+import ./report
 import ./routes { is_supplied }
 import ./sections { are_cut_off_sections }
 import ./solver { Settings }
+import ./study { Finding, stands_alone }
 import ./tree { Tree }
-import ./warnings
 
 // Solves the flows and pressures in a looped pipe network.
 data Options {
@@ -28,7 +28,7 @@ type Command =
   | compare(file: cli.FileOrDash, scenarios: List<Text>)
 
 data SolveOptions {
-  scenario: Text = input.base_name,  // whose demands to use
+  scenario: Text = input.base_name,  // which scenario to solve
 }
 
 SolveOptions is cli.Cli { scenario as "--scenario NAME" }
@@ -116,7 +116,10 @@ fn run(options: Options) -> Answer {
     return Answer { status: :cut_off, text: report.describe_cut_off(network, e.sections) }
   }
 
-  findings = chosen.map(scenario => study(network, tree, scenario, settings))
+  findings = chosen.map(scenario => Finding.of(network, tree, scenario, settings)) catch e {
+    return Answer { status: :cut_off, text: report.describe_cut_off(network, e.sections) }
+  }
+
   has_converged = findings.all(finding => finding.outcome.verdict is :converged(_))
   var text = if options.trace { findings.map(report.describe_steps).join("") } else { "" }
   text.add(match options.command {
@@ -125,22 +128,6 @@ fn run(options: Options) -> Answer {
   })
 
   Answer { status: if has_converged { :converged } else { :not_converged }, text }
-}
-
-// Each scenario starts afresh, so that its answer doesn't depend on which others are solved.
-fn study(network: Network, tree: Tree, scenario: Scenario, settings: Settings) -> Finding {
-  proved require tree.fits(network)
-
-  outcome = solver.solve(network, tree, scenario.demands, settings)
-  Finding { scenario, warnings: warnings.list(network, outcome, settings.tolerances), outcome }
-}
-
-// The finding is what comes of solving its scenario with nothing else in hand.
-spec fn stands_alone(network: Network, finding: Finding, settings: Settings) -> Bool {
-  Tree.span(network) returns tree
-    and tree.fits(network)
-    and solver.solve(network, tree, finding.scenario.demands, settings) returns _
-    and identical(finding.outcome, solver.solve(network, tree, finding.scenario.demands, settings))
 }
 
 fn complain(status: Status, message: Str) -> u8 {

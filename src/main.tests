@@ -660,3 +660,88 @@ test "a run that's cut short can name just a stopped pump whose lift is too low"
     expect result.stdout.ends_with("The worst:\n  47.2 in the lift of stopped pump T4\n")
   })
 }
+
+test "a scenario closes a pump, opens a valve and lowers a tank" with scenarios {
+  file = """
+    close repair Old
+    open repair Bypass
+    level repair Tower 52
+    reservoir Well 10
+    reservoir Tower 60
+    junction Works 8 0
+    junction Town 20 10
+    junction Hill 30 5
+    pump Old Well Works 0:60 10:64 30:40
+    pipe Main Works Town 0.01 2
+    pipe Riser Tower Hill 0.02 2
+    valve Bypass Hill Town closed
+    scenario repair 1
+    """
+  with_tool(() => {
+    expect run_command("solve - --scenario repair", input: file) == CommandResult {
+      stdout: """
+        Scenario repair converged after 0 iterations. Recomputed from the flows as printed:
+          every junction balances to within 2.22e-14 (tolerance 1e-06)
+          every loop and path between reservoirs closes to within 1.34e-13 (tolerance 0.001)
+
+        kind   link    from   to           flow  head loss
+        pump   Old     Well   Works   0.0000000     closed
+        pipe   Main    Works  Town    0.0000000      0.000
+        pipe   Riser   Tower  Hill   15.0000000      4.500
+        valve  Bypass  Hill   Town   10.0000000      0.000
+
+        kind       node   elevation  demand    head  pressure
+        reservoir  Well           -       -  10.000         -
+        reservoir  Tower          -       -  52.000         -
+        junction   Works          8       0  47.500    39.500
+        junction   Town          20      10  47.500    27.500
+        junction   Hill          30       5  47.500    17.500
+
+        """,
+    }
+  })
+}
+
+// A town with one loop, and a farm at the end of a lane.
+const farm_town = """
+  reservoir Well 12
+  reservoir Tower 58
+  junction Works 10 0
+  junction Mill 18 12
+  junction Square 22 20
+  junction School 30 8
+  junction Farm 26 4
+  junction Barn 31 3
+  pump Lift Well Works 0:64 30:59 60:46 80:30
+  pipe Main Works Mill 0.0012 1.852
+  pipe High Mill Square 0.004 1.852
+  pipe Back School Mill 0.004 1.852
+  pipe Cross Square School 0.02 1.852
+  pipe Riser Tower School 0.03 1.852
+  pipe Lane Mill Farm 0.02 1.852
+  pipe Track Farm Barn 0.05 1.852
+  valve Bypass Works Square closed
+  """
+
+test "a scenario that sets a link twice is refused" with scenarios {
+  file = "{farm_town}\nscenario works 1\nclose works Bypass\nopen works Bypass"
+  with_tool(() => {
+    expect run_command("solve -", input: file)
+      == refused("-:20: Bypass is already opened or closed in works")
+  })
+}
+
+test "a file that's cut off as written is refused, even if the scenario opens a way in"
+    with scenarios {
+  file = "reservoir R 50\njunction A 0 1\nvalve V R A closed\nscenario s 1\nopen s V"
+  with_tool(() => {
+    expect run_command(each("solve - --scenario s", "compare - s"), input: file) == CommandResult {
+      exit_code: 3,
+      stdout: """
+        NOT SOLVED: 1 section is cut off from every reservoir.
+          1 junction: A (shut in by V)
+
+        """,
+    }
+  })
+}

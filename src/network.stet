@@ -22,8 +22,18 @@ pub data PumpPoint { flow: F64, head: F64 }
 pub data Network { nodes: Frozen<List<Node>>, links: Frozen<List<Link>> }
   where every link in links { link.from < nodes.size and link.to < nodes.size }
 
-// There's a demand for each node, and a reservoir's is 0.
-pub data Scenario { name: Text, demands: List<F64> }
+// There's a demand for each node, and a reservoir's is 0. The maps have just the links and the
+// reservoirs that the scenario sets, by their positions.
+pub data Scenario {
+  name: Text,
+  demands: List<F64>,
+  states: Map<Size, LinkState> = Map(),
+  levels: Map<Size, Level> = Map(),
+}
+
+pub type LinkState = open | closed
+
+pub fn Scenario.sets_only_demands(self) -> Bool { @states.is_empty() and @levels.is_empty() }
 
 pub fn Node.is_reservoir(self) -> Bool { @kind is :reservoir(_) }
 
@@ -45,6 +55,25 @@ pub fn Link.head_loss(self, flow: F64) -> F64 {
     :pump(pump) => -pump.head_gain(flow)
     :stopped_pump(_) | :open_valve | :closed_valve => 0.0
   }
+}
+
+// Returns the network as the scenario sets it. A link of any kind that it closes becomes a closed
+// valve, so the solver has only one kind of closed link to deal with.
+pub fn Network.as_set_by(self, scenario: Scenario) -> Network {
+  claim laws.is_edited_to_match(self, scenario, result)
+
+  if scenario.sets_only_demands() { return self }
+  nodes = List.filled_by(@nodes.size, at => {
+    level = scenario.levels.get(at) else return @nodes[at]
+    Node { ..@nodes[at], kind: :reservoir(level) }
+  })
+
+  links = List.filled_by(@links.size, at => {
+    state = scenario.states.get(at) else return @links[at]
+    Link { ..@links[at], kind: if state == :open { :open_valve } else { :closed_valve } }
+  })
+
+  Network { nodes: Frozen.of(nodes), links: Frozen.of(links) }
 }
 
 // Returns the network with the pumps that `is_stopped` marks stopped, and all its others running.

@@ -6,15 +6,13 @@ import ./network { Network, Scenario }
 import ./offenders { Offender, Offenders }
 import ./sections { Section }
 import ./solver { Outcome, Solution }
-
-// All that's known about one scenario.
-pub data Finding { scenario: Scenario, outcome: Outcome, warnings: List<Text> }
+import ./study { Finding }
 
 pub fn describe(network: Network, finding: Finding, tolerances: Tolerances) -> Text {
   var text = summary(finding, tolerances)
   if finding.outcome.verdict is :converged(solution) {
     places = decimals.places_for(tolerances.head)
-    text.add("\n" + link_table(finding.outcome.trial.network, solution, places))
+    text.add("\n" + link_table(network, finding, solution, places))
     text.add("\n" + node_table(network, finding.scenario, solution, places))
   }
 
@@ -95,11 +93,16 @@ fn offender_line(network: Network, offender: Offender) -> Text {
   "  {brief(offender.miss)} {place}\n"
 }
 
-fn link_table(network: Network, solution: Solution, places: decimals.Places) -> Text {
+fn link_table(
+  network: Network,
+  finding: Finding,
+  solution: Solution,
+  places: decimals.Places,
+) -> Text {
   var rows: List<List<Text>> = [["kind", "link", "from", "to", "flow", "head loss"]]
-  for at, link in network.links {
+  for at, link in finding.outcome.trial.network.links {
     rows.push([
-      link.kind.noun(),
+      network.links[at].kind.noun(),
       link.name,
       network.nodes[link.from].name,
       network.nodes[link.to].name,
