@@ -2,7 +2,7 @@
 import math
 import unicode
 import ./audit { Tolerances }
-import ./decimals { Places, as_given, fixed }
+import ./decimals { Places, fixed }
 import ./network { Network }
 import ./report
 import ./solver { Solution }
@@ -14,13 +14,13 @@ pub fn describe(network: Network, findings: [Finding], tolerances: Tolerances) -
 
   places = decimals.places_for(tolerances.head)
   var parts = findings.map(finding => report.summary(finding, tolerances))
-  parts.push(overview(network, findings, tolerances))
+  parts.push(overview(findings, tolerances))
   parts.push(flow_table(network, findings))
   parts.push(pressure_table(network, findings, places))
   parts.join("\n")
 }
 
-fn overview(network: Network, findings: [Finding], tolerances: Tolerances) -> Text {
+fn overview(findings: [Finding], tolerances: Tolerances) -> Text {
   places = decimals.places_for(tolerances.head)
   first = findings[0]
   var rows: List<List<Text>> = [
@@ -28,38 +28,51 @@ fn overview(network: Network, findings: [Finding], tolerances: Tolerances) -> Te
   ]
 
   for at, finding in findings {
-    total = math.exact_sum(finding.scenario.demands)
     rows.push([
       finding.scenario.name,
-      as_given(decimals.rounded(total, decimals.places_for(tolerances.flow))),
-      cell(finding, solution => lowest_pressure(network, solution, places)),
-      cell(finding, solution => {
-        :converged(reference) = first.outcome.verdict else return "-"
-        if at == 0 { "-" } else { largest_change(network, reference, solution, places) }
-      }),
+      report.total_demand(math.exact_sum(finding.scenario.demands), tolerances),
+      lowest_pressure(finding, places),
+      if at == 0 { cell(finding, _ => "-") } else { largest_change(first, finding, places) },
     ])
   }
 
   unicode.format_table(rows, [:left, :right])
 }
 
-fn lowest_pressure(network: Network, solution: Solution, places: Places) -> Text {
-  pressures = solution.pressures(network)
-  lowest = pressures.min_by(entry => entry.pressure) else return "-"
-  "{fixed(lowest.pressure, places)} at {network.nodes[lowest.node].name}"
+fn lowest_pressure(finding: Finding, places: Places) -> Text {
+  cell(finding, solution => {
+    rest = finding.remainder.network
+    pressures = solution.pressures(rest)
+    lowest = pressures.min_by(entry => entry.pressure) else return "-"
+    "{fixed(lowest.pressure, places)} at {rest.nodes[lowest.node].name}"
+  })
 }
 
-fn largest_change(network: Network, before: Solution, after: Solution, places: Places) -> Text {
-  changes = before.pressures(network)
-    .map(entry => (entry.node, after.heads[entry.node] - before.heads[entry.node]))
-  (node, change) = changes.max_by(entry => entry.1.abs()) else return "-"
-  "{fixed(change, places)} at {network.nodes[node].name}"
+// This leaves out the junctions that either finding has cut off.
+fn largest_change(before: Finding, after: Finding, places: Places) -> Text {
+  cell(after, solution => {
+    :converged(reference) = before.outcome.verdict else return "-"
+    nodes = after.remainder.whole.nodes
+    var changes = List<(Size, F64)>()
+    for at, node in nodes {
+      if node.is_reservoir() { continue }
+      (some(earlier), some(later)) =
+        (before.head_at(reference, at), after.head_at(solution, at)) else continue
+      changes.push((at, later - earlier))
+    }
+
+    (at, change) = changes.max_by(entry => entry.1.abs()) else return "-"
+    "{fixed(change, places)} at {nodes[at].name}"
+  })
 }
 
 fn flow_table(network: Network, findings: [Finding]) -> Text {
   var rows = List<(Text, List<Text>)>()
   for at, link in network.links {
-    rows.push((link.name, findings.map(finding => cell(finding, found => found.printed_flows[at]))))
+    cells = findings.map(
+      finding => cell(finding, found => finding.printed_flow(found, at) else "cut off")
+    )
+    rows.push((link.name, cells))
   }
 
   side_by_side("flow", findings, rows)
@@ -69,8 +82,10 @@ fn pressure_table(network: Network, findings: [Finding], places: Places) -> Text
   var rows = List<(Text, List<Text>)>()
   for at, node in network.nodes {
     :junction(elevation) = node.kind else continue
-    cells =
-      findings.map(finding => cell(finding, found => fixed(found.heads[at] - elevation, places)))
+    cells = findings.map(finding => {
+      cell(finding, found => report.pressure_cell(finding.head_at(found, at), elevation, places))
+    })
+
     rows.push((node.name, cells))
   }
 

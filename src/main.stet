@@ -57,6 +57,12 @@ table Status    | exit_code: u8 {
   output_lost   | 4
 }
 
+table Status.of(has_converged: Bool, cuts_off: Bool) -> Status {
+  false | _     => :not_converged
+  true  | true  => :cut_off
+  true  | false => :converged
+}
+
 type Answer { status: Status, text: Text }
 type BadInput { message: Text }
 
@@ -76,7 +82,7 @@ fn find_scenario(scenarios: [Scenario], name: Str) -> Scenario {
 }
 
 fn run(options: Options) -> Answer {
-  // Nothing is solved until the search for cut-off sections has found none.
+  // Nothing is solved until the search for cut-off sections has found none in the file as written.
   claim before solver.solve(_, _, _, _) { Tree.span returned _ }
 
   // No network with a junction that's cut off is ever solved, and the right sections are reported.
@@ -116,18 +122,16 @@ fn run(options: Options) -> Answer {
     return Answer { status: :cut_off, text: report.describe_cut_off(network, e.sections) }
   }
 
-  findings = chosen.map(scenario => Finding.of(network, tree, scenario, settings)) catch e {
-    return Answer { status: :cut_off, text: report.describe_cut_off(network, e.sections) }
-  }
-
-  has_converged = findings.all(finding => finding.outcome.verdict is :converged(_))
+  findings = chosen.map(scenario => Finding.of(network, tree, scenario, settings))
   var text = if options.trace { findings.map(report.describe_steps).join("") } else { "" }
   text.add(match options.command {
     :solve(_, _) => report.describe(network, findings[0], settings.tolerances)
     :compare(_, _) => comparison.describe(network, findings, settings.tolerances)
   })
 
-  Answer { status: if has_converged { :converged } else { :not_converged }, text }
+  has_converged = findings.all(finding => finding.has_converged())
+  cuts_off = findings.any(finding => finding.cut_off_count() > 0)
+  Answer { status: Status.of(has_converged, cuts_off), text }
 }
 
 fn complain(status: Status, message: Str) -> u8 {

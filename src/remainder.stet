@@ -48,6 +48,14 @@ pub fn Remainder.find_link(self, link: Size) -> Size? {
   search(@links, link)
 }
 
+// Picks the remainder's demands out of the whole network's.
+pub fn Remainder.share_of(self, demands: [F64]) -> List<F64> {
+  claim result.size == @nodes.size
+  claim every at, node in @nodes { node < demands.size and identical(result[at], demands[node]) }
+
+  @nodes.map(node => demands[node])
+}
+
 fn positions_of(is_kept: [Bool]) -> List<Size> {
   claim are_positions(result, is_kept.size)
   claim every at in 0..is_kept.size { result.has(at) == is_kept[at] }

@@ -2,7 +2,7 @@
 import unicode
 import ./audit { Tolerances }
 import ./decimals { as_given, brief, fixed }
-import ./network { Network, Scenario }
+import ./network { Network }
 import ./offenders { Offender, Offenders }
 import ./sections { Section }
 import ./solver { Outcome, Solution }
@@ -13,27 +13,41 @@ pub fn describe(network: Network, finding: Finding, tolerances: Tolerances) -> T
   if finding.outcome.verdict is :converged(solution) {
     places = decimals.places_for(tolerances.head)
     text.add("\n" + link_table(network, finding, solution, places))
-    text.add("\n" + node_table(network, finding.scenario, solution, places))
+    text.add("\n" + node_table(network, finding, solution, places))
   }
 
   text
 }
 
-// The verdict, and any warnings.
+// What's cut off, the verdict on the rest, and any warnings.
 pub fn summary(finding: Finding, tolerances: Tolerances) -> Text {
-  var text = verdict(finding.scenario, finding.outcome, tolerances)
+  name = finding.scenario.name
+  sections = finding.remainder.sections
+  var text = if sections.is_empty() {
+    verdict("Scenario {name}", finding.outcome, tolerances)
+  } else {
+    "Scenario {name} cuts off {sections.size.with_noun("section")}, "
+      + "and leaves a demand of {total_demand(finding.unserved_demand(), tolerances)} unserved.\n"
+      + section_lines(finding.remainder.whole, sections)
+      + verdict("The rest of scenario {name}", finding.outcome, tolerances)
+  }
+
   for warning in finding.warnings { text.add("Warning: {warning}.\n") }
   text
 }
 
-fn verdict(scenario: Scenario, outcome: Outcome, tolerances: Tolerances) -> Text {
+pub fn total_demand(total: F64, tolerances: Tolerances) -> Text {
+  as_given(decimals.rounded(total, decimals.places_for(tolerances.flow)))
+}
+
+fn verdict(subject: Str, outcome: Outcome, tolerances: Tolerances) -> Text {
   network = outcome.trial.network
   iterations = outcome.trial.run.steps.size.with_noun("iteration")
   match outcome.verdict {
     :converged(solution) => {
       imbalance = solution.audit.imbalances.max() else panic("a network has a node")
       """
-        Scenario {scenario.name} converged after {iterations}. Recomputed from the flows as printed:
+        {subject} converged after {iterations}. Recomputed from the flows as printed:
           every junction balances to within {brief(imbalance)} (tolerance {as_given(tolerances.flow)})
           every loop and path between reservoirs closes to within {brief(solution.audit.loop_error)} (tolerance {as_given(tolerances.head)})
 
@@ -48,10 +62,9 @@ fn verdict(scenario: Scenario, outcome: Outcome, tolerances: Tolerances) -> Text
         :out_of_iterations => "it reached --max-iterations"
       }
 
-      "Scenario {scenario.name} FAILED after {iterations}: {reason}.\n"
-        + blame(network, offenders, tolerances)
+      "{subject} FAILED after {iterations}: {reason}.\n" + blame(network, offenders, tolerances)
     }
-    :blocked(pumps, offenders) => "Scenario {scenario.name} FAILED after {iterations}: "
+    :blocked(pumps, offenders) => "{subject} FAILED after {iterations}: "
       + "water would have to run backward through {link_names(network, pumps)}.\n"
       + blame(network, offenders, tolerances)
   }
@@ -100,47 +113,61 @@ fn link_table(
   places: decimals.Places,
 ) -> Text {
   var rows: List<List<Text>> = [["kind", "link", "from", "to", "flow", "head loss"]]
-  for at, link in finding.outcome.trial.network.links {
+  for at, link in network.links {
     rows.push([
-      network.links[at].kind.noun(),
+      link.kind.noun(),
       link.name,
       network.nodes[link.from].name,
       network.nodes[link.to].name,
-      solution.printed_flows[at],
-      match link.kind {
-        :closed_valve => "closed"
-        :stopped_pump(_) => "stopped"
-        :pipe(_) | :pump(_) | :open_valve => fixed(link.head_loss(solution.flows[at]), places)
-      },
+      finding.printed_flow(solution, at) else "-",
+      loss_cell(finding, solution, at, places),
     ])
   }
 
   unicode.format_table(rows, [:left, :left, :left, :left, :right, :right])
 }
 
+fn loss_cell(finding: Finding, solution: Solution, link: Size, places: decimals.Places) -> Text {
+  at = finding.remainder.find_link(link) else {
+    return if finding.remainder.whole.links[link].is_open() { "cut off" } else { "closed" }
+  }
+
+  solved = finding.outcome.trial.network.links[at]
+  match solved.kind {
+    :closed_valve => "closed"
+    :stopped_pump(_) => "stopped"
+    :pipe(_) | :pump(_) | :open_valve => fixed(solved.head_loss(solution.flows[at]), places)
+  }
+}
+
 fn node_table(
   network: Network,
-  scenario: Scenario,
+  finding: Finding,
   solution: Solution,
   places: decimals.Places,
 ) -> Text {
   var rows: List<List<Text>> = [["kind", "node", "elevation", "demand", "head", "pressure"]]
   for at, node in network.nodes {
-    head = solution.heads[at]
+    head = finding.head_at(solution, at)
+    head_cell = if head is some(found) { fixed(found, places) } else { "-" }
     rows.push(match node.kind {
       :junction(elevation) => [
         "junction",
         node.name,
         as_given(elevation),
-        as_given(scenario.demands[at]),
-        fixed(head, places),
-        fixed(head - elevation, places),
+        as_given(finding.scenario.demands[at]),
+        head_cell,
+        pressure_cell(head, elevation, places),
       ]
-      :reservoir(_) => ["reservoir", node.name, "-", "-", fixed(head, places), "-"]
+      :reservoir(_) => ["reservoir", node.name, "-", "-", head_cell, "-"]
     })
   }
 
   unicode.format_table(rows, [:left, :left, :right, :right, :right, :right])
+}
+
+pub fn pressure_cell(head: F64?, elevation: F64, places: decimals.Places) -> Text {
+  if head is some(found) { fixed(found - elevation, places) } else { "cut off" }
 }
 
 pub fn describe_steps(finding: Finding) -> Text {
@@ -157,7 +184,11 @@ pub fn describe_steps(finding: Finding) -> Text {
 
 pub fn describe_cut_off(network: Network, sections: [Section]) -> Text {
   count = sections.size.with_noun("section is", "sections are")
-  var text = "NOT SOLVED: {count} cut off from every reservoir.\n"
+  "NOT SOLVED: {count} cut off from every reservoir.\n" + section_lines(network, sections)
+}
+
+fn section_lines(network: Network, sections: [Section]) -> Text {
+  var text = ""
   for section in sections {
     names = section.junctions.map(node => network.nodes[node].name).join(", ")
     cause = if section.closed_valves.is_empty() {

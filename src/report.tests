@@ -1,4 +1,5 @@
 import ./input
+import ./remainder { Remainder }
 import ./samples { Mix }
 import ./solver { Settings }
 import ./stops { Trial }
@@ -59,7 +60,8 @@ test "a failure's report has the worst loops, with their real misses, and no flo
   too_large = misses.count(miss => miss > 0.01)
   if too_large == 0 { return }
 
-  finding = Finding { scenario: parsed.scenarios[0], outcome, warnings: [] }
+  remainder = Remainder.of(parsed.network)
+  finding = Finding { scenario: parsed.scenarios[0], remainder, outcome, warnings: [] }
   report = describe(network, finding, settings.tolerances)
   lines = report.lines()
   expect lines.size == 2 + min(too_large, 5)

@@ -23,6 +23,7 @@ pub type Verdict =
 // Only `solve` can make one of these.
 pub type Solution {
   pub readonly printed_flows: List<Text>,
+  pub readonly printed_zero: Text,  // No flow, to the same decimal place as those.
   pub readonly flows: List<F64>,
   pub readonly heads: List<F64>,
   pub readonly audit: Audit,
@@ -142,12 +143,13 @@ fn conclude(take trial: Trial, demands: [F64], tolerances: Tolerances) -> Outcom
   heads = tree.heads(network, network.head_losses(flows))
   for places in decimals.places_for(tolerances.flow) + 1..=decimals.max_places {
     printed = flows.map(flow => decimals.fixed(flow, places))
-    if judge(network, tree, demands, printed, heads, tolerances) is some(solution) {
+    zero = decimals.fixed(0.0, places)
+    if judge(network, tree, demands, printed, zero, heads, tolerances) is some(solution) {
       return Outcome { trial, verdict: :converged(solution) }
     }
   }
 
-  solution = judge(network, tree, demands, flows.map(flow => "{flow}"), heads, tolerances)
+  solution = judge(network, tree, demands, flows.map(flow => "{flow}"), "0", heads, tolerances)
     else panic("a flow that's printed in full reads back the same")
   Outcome { trial, verdict: :converged(solution) }
 }
@@ -171,6 +173,7 @@ fn judge(
   tree: Tree,
   demands: [F64],
   take printed_flows: List<Text>,
+  printed_zero: Str,
   unrounded_heads: [F64],
   tolerances: Tolerances,
 ) -> Solution? {
@@ -192,5 +195,5 @@ fn judge(
 
   audit = Audit.of(network, demands, flows, heads, tolerances)
   if not audit.has_passed { return none }
-  Solution { printed_flows, flows, heads, audit }
+  Solution { printed_flows, printed_zero, flows, heads, audit }
 }

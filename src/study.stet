@@ -1,37 +1,86 @@
-// Works out one scenario: sets its links and levels, and solves the network that results.
+// Works out one scenario: sets its links and levels, leaves out what that cuts off, and solves the
+// rest.
+import math
+import ./laws { is_edited_to_match }
 import ./network { Network, Scenario }
-import ./solver { Outcome, Settings }
+import ./remainder { Remainder }
+import ./routes { is_supplied }
+import ./solver { Outcome, Settings, Solution }
 import ./tree { Tree }
 import ./warnings
 
-// All that's known about one scenario.
-pub data Finding { scenario: Scenario, outcome: Outcome, warnings: List<Text> }
+// All that's known about one scenario. The outcome's nodes and links are those of the remainder.
+pub data Finding {
+  scenario: Scenario,
+  remainder: Remainder,
+  outcome: Outcome,
+  warnings: List<Text>,
+}
 
 // Each scenario starts afresh, so that its answer doesn't depend on which others are solved. `tree`
 // is that of the network as written, and saves those that only set demands from finding it again.
 pub fn Finding.of(network: Network, tree: Tree, scenario: Scenario, settings: Settings) -> Finding {
-  proved require tree.fits(network)
+  proved require is_tree_of(network, tree)
+  claim identical(result.scenario, scenario) and stands_alone(network, result, settings)
 
-  edited = network.as_set_by(scenario)
+  remainder = Remainder.of(network.as_set_by(scenario))
+  rest = remainder.network
+  demands = remainder.share_of(scenario.demands)
   outcome = if scenario.sets_only_demands() {
-    solver.solve(edited, tree, scenario.demands, settings)
+    solver.solve(rest, tree, demands, settings)
   } else {
-    solver.solve(edited, Tree.span(edited), scenario.demands, settings)
+    own_tree = Tree.span(rest) catch _ { panic("the remainder has no section cut off") }
+    solver.solve(rest, own_tree, demands, settings)
   }
 
-  Finding { scenario, warnings: warnings.list(edited, outcome, settings.tolerances), outcome }
+  Finding {
+    warnings: warnings.list(rest, outcome, settings.tolerances),
+    scenario,
+    remainder,
+    outcome,
+  }
 }
 
-// The finding is what comes of solving its scenario with nothing else in hand.
+pub fn Finding.has_converged(self) -> Bool { @outcome.verdict is :converged(_) }
+
+pub fn Finding.cut_off_count(self) -> Int {
+  @remainder.whole.nodes.size - @remainder.network.nodes.size
+}
+
+// Water that's fed into a cut-off section isn't counted as serving it.
+pub fn Finding.unserved_demand(self) -> F64 {
+  junctions = @remainder.sections.flat_map(section => section.junctions)
+  math.exact_sum(junctions.map(node => max(@scenario.demands[node], 0.0)))
+}
+
+// Returns the head at one of the file's nodes, or none if it's cut off.
+pub fn Finding.head_at(self, solution: Solution, node: Size) -> F64? {
+  claim if node < @remainder.whole.nodes.size {
+    (result is none) != is_supplied(@remainder.whole, node)
+  }
+
+  solution.heads[try @remainder.find_node(node)]
+}
+
+// Returns the flow in one of the file's links, or none if it's open but cut off.
+pub fn Finding.printed_flow(self, solution: Solution, link: Size) -> Text? {
+  if @remainder.find_link(link) is some(at) { return solution.printed_flows[at] }
+  if @remainder.whole.links[link].is_open() { none } else { solution.printed_zero }
+}
+
+pub spec fn is_tree_of(network: Network, tree: Tree) -> Bool {
+  Tree.span(network) returns spanned and identical(tree, spanned)
+}
+
+// The finding is what comes of editing the network to match its scenario, deleting what's cut off,
+// and solving the rest with nothing else in hand.
 pub spec fn stands_alone(network: Network, finding: Finding, settings: Settings) -> Bool {
-  if network.as_set_by(finding.scenario) returns edited {
-    is_solved_alone(edited, finding, settings)
-  }
-}
-
-spec fn is_solved_alone(edited: Network, finding: Finding, settings: Settings) -> Bool {
-  Tree.span(edited) returns tree
-    and tree.fits(edited)
-    and solver.solve(edited, tree, finding.scenario.demands, settings) returns _
-    and identical(finding.outcome, solver.solve(edited, tree, finding.scenario.demands, settings))
+  Finding { scenario, remainder, outcome, .. } = finding
+  rest = remainder.network
+  is_edited_to_match(network, scenario, remainder.whole)
+    and Tree.span(rest) returns tree
+    and tree.fits(rest)
+    and remainder.share_of(scenario.demands) returns _
+    and solver.solve(rest, tree, remainder.share_of(scenario.demands), settings) returns _
+    and identical(outcome, solver.solve(rest, tree, remainder.share_of(scenario.demands), settings))
 }
