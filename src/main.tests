@@ -936,3 +936,114 @@ test "a link that's closed or cut off gets no warning" with scenarios {
     expect result.exit_code == 3 and not result.stdout.contains("Warning")
   })
 }
+
+fn file_with_settings(seed: Int, size: Int, mix: Mix) -> Text {
+  samples.with_settings(
+    samples.with_scenarios(samples.random_network(seed, size, mix), seed, size),
+    seed,
+  )
+}
+
+// The verdict and the warnings come before the first blank line.
+fn summary_of(report: Str) -> Str { report.cut_text("\n\n").0.trim_end() }
+
+// Returns the summary that a scenario should have, given the file that's edited to match it.
+fn expected_summary(name: Str, edited: Str, options: Str) -> Text {
+  by_hand = run_command("solve - {options}", input: model.without_cut_off(edited)).stdout
+  verdict = summary_of(by_hand).trim_prefix("Scenario base ")
+  sections = model.cut_off_lines(edited)
+  if sections.is_empty() { return "Scenario {name} {verdict}" }
+  "Scenario {name} cuts off {sections.size.with_noun("section")}, "
+    + "and leaves a demand of {unserved_in(edited)} unserved.\n"
+    + "{sections.join("\n")}\nThe rest of scenario {name} {verdict}"
+}
+
+fn unserved_in(edited: Str) -> Text {
+  var total = 0.0
+  for _, demand in model.cut_off_junctions(edited) {
+    if demand > 0.0 { total += demand }
+  }
+
+  total.to_fixed(6).without_trailing_zeros()
+}
+
+// Returns the last two cells of each row of a single scenario's report, by the name on the row.
+fn results_of(report: Str) -> Map<Text, Text> {
+  var results = Map<Text, Text>()
+  for line in report.lines() {
+    words = line.words().list()
+    if words is ["pipe" | "pump" | "valve" | "junction" | "reservoir", name, _, _, ..] {
+      results[name] = words[4..].join(" ")
+    }
+  }
+
+  results
+}
+
+test "a random scenario has just the report of a file that's edited to match" (
+  seed: u32,
+  size: JunctionCount,
+) with scenarios {
+  file = file_with_settings(seed, size, each(Mix.all))
+  options = "--max-iterations {each(2, 200)}"
+  with_tool(() => {
+    for name in samples.scenario_names[1..] {
+      edited = model.edited_to_match(file, name)
+      result = run_command("solve - --scenario {name} {options}", input: file)
+      expect summary_of(result.stdout) == expected_summary(name, edited, options)
+
+      by_hand = run_command("solve - {options}", input: model.without_cut_off(edited))
+      cut_off = model.cut_off_junctions(edited)
+      var results = results_of(result.stdout)
+      if by_hand.exit_code != 0 {
+        expect by_hand.exit_code == 1 and result.exit_code == 1 and results.is_empty()
+        continue
+      }
+
+      expect result.exit_code == if cut_off.is_empty() { 0 } else { 3 }
+      for label, cells in results_of(by_hand.stdout) { expect results.swap_remove(label) == cells }
+
+      // What's left was deleted from the edited file.
+      expect cut_off.keys().all(junction => results.has(junction))
+      for label, cells in results {
+        if cut_off.has(label) or model.open_links(edited).has(label) {
+          expect cells == "- cut off"
+        } else {
+          expect cells.strip_suffix(" closed") is some(flow) and flow.to_float() == 0.0
+        }
+      }
+    }
+  })
+}
+
+test "random scenarios that cut sections off are the same alone as in any lineup" (
+  seed: u32,
+  size: JunctionCount,
+  lineup: Lineup,
+) with scenarios {
+  file = file_with_settings(seed, size, :ordinary)
+  names = lineup.map(at => samples.scenario_names[at])
+  with_tool(() => {
+    together = run_command("compare - {names.join(" ")}", input: file)
+    report = together.stdout.replace("cut off", "cut_off")
+    flows = table_rows(report, "flow")
+    pressures = table_rows(report, "pressure")
+    var exit_codes = List<Int>()
+    for at, name in names {
+      alone = run_command("solve - --scenario {name}", input: file)
+      exit_codes.push(alone.exit_code)
+      expect together.stdout.contains(summary_of(alone.stdout))
+      if alone.exit_code == 1 {
+        expect (flows + pressures).all(row => row[at + 1] == "failed")
+        continue
+      }
+
+      own = alone.stdout.replace("cut off", "cut_off")
+      expect flows.map(row => (row[0], row[at + 1].replace("cut_off", "-")))
+        == named_cells(own, ["pipe", "pump", "valve"], 4).map(((link, flow)) => (link, "{flow}"))
+      expect pressures.map(row => (row[0], row[at + 1])) == named_cells(own, ["junction"], 5)
+    }
+
+    expect together.exit_code == if exit_codes.has(1) { 1 } else { exit_codes.max() else 0 }
+  })
+}

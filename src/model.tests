@@ -200,6 +200,76 @@ pub fn cut_off_lines(file: Str) -> List<Text> {
   lines
 }
 
+// Returns the file as an engineer would edit it to match the scenario, with no scenarios of its
+// own.
+pub fn edited_to_match(file: Str, scenario: Str) -> Text {
+  lines = rows(file)
+  var text = ""
+  for row in lines {
+    line = match row {
+      ["junction", name, elevation, _] =>
+        "junction {name} {elevation} {demand_in(file, scenario, name)}"
+      ["reservoir", name, level] => {
+        setting = lines.first_where(other => is_setting(other, "level", scenario, name))
+        "reservoir {name} {if setting is some(found) { found[3] } else { level }}"
+      }
+      ["pipe" | "pump" | "valve", name, from, to, ..] => if lines.any(
+        other => is_setting(other, "close", scenario, name)
+      ) {
+        "valve {name} {from} {to} closed"
+      } else if lines.any(other => is_setting(other, "open", scenario, name)) {
+        "valve {name} {from} {to} open"
+      } else {
+        row.join(" ")
+      }
+      else => continue
+    }
+
+    text.add("{line}\n")
+  }
+
+  text
+}
+
+fn is_setting(row: [Str], keyword: Str, scenario: Str, name: Str) -> Bool {
+  row[0] == keyword and row[1] == scenario and row[2] == name
+}
+
+// Returns the links that aren't closed valves, in the file's order.
+pub fn open_links(file: Str) -> List<Text> {
+  rows(file).filter(row => is_open_link(row)).map(row => "{row[1]}")
+}
+
+fn is_open_link(row: [Str]) -> Bool { row[0] is "pipe" | "pump" | "valve" and row[4] != "closed" }
+
+// Returns the junctions that no open route joins to a reservoir, with their demands.
+pub fn cut_off_junctions(file: Str) -> Map<Text, F64> {
+  lines = rows(file)
+  open = lines.filter(row => is_open_link(row))
+  var supplied = Set<Text>(), junctions = Map<Text, F64>()
+  for row in lines {
+    if row[0] == "reservoir" { supplied.add_all(spread(row[1], open)) }
+  }
+
+  for row in lines {
+    if row[0] == "junction" and not supplied.has(row[1]) { junctions[row[1]] = number(row[3]) }
+  }
+
+  junctions
+}
+
+// Deletes those junctions, and every link that touches them.
+pub fn without_cut_off(file: Str) -> Text {
+  gone = cut_off_junctions(file)
+  kept = rows(file).filter(row => match row[0] {
+    "junction" => not gone.has(row[1])
+    "reservoir" => true
+    else => not gone.has(row[2]) and not gone.has(row[3])
+  })
+
+  kept.map(row => row.join(" ")).join("\n")
+}
+
 // Returns the nodes that these links join to `start`.
 fn spread(start: Str, links: [List<Str>]) -> Set<Text> {
   var reached = Set<Text>(), count = 0

@@ -60,6 +60,27 @@ pub fn with_scenarios(file: Str, seed: Int, junction_count: Int) -> Text {
   text
 }
 
+// Has those scenarios close links, open valves and set levels. Some set nothing, and some close
+// half of the links.
+pub fn with_settings(file: Str, seed: Int) -> Text {
+  var rng = random.new(seed + 3), text = "{file}"
+  for scenario in scenario_names[1..] {
+    share = [0.0, 0.15, 0.3, 0.5][rng.below(4)]
+    for line in file.lines() {
+      match line.words().list() {
+        ["reservoir", name, _] if rng.chance(share) =>
+          text.add("level {scenario} {name} {20 * rng.below(6)}\n")
+        ["valve", name, ..] if rng.chance(share) => text.add("open {scenario} {name}\n")
+        ["pipe" | "pump" | "valve", name, ..] if rng.chance(share) =>
+          text.add("close {scenario} {name}\n")
+        else => {}
+      }
+    }
+  }
+
+  text
+}
+
 // Turns about a third of the links into closed valves, and removes a few others.
 pub fn with_closures(file: Str, seed: Int) -> Text {
   var rng = random.new(seed + 1), text = ""
