@@ -39,17 +39,15 @@ fn overview(findings: [Finding], tolerances: Tolerances) -> Text {
   unicode.format_table(rows, [:left, :right])
 }
 
-fn lowest_pressure(finding: Finding, places: Places) -> Text {
-  cell(finding, solution => {
-    rest = finding.remainder.network
-    pressures = solution.pressures(rest)
-    lowest = pressures.min_by(entry => entry.pressure) else return "-"
-    "{fixed(lowest.pressure, places)} at {rest.nodes[lowest.node].name}"
+pub fn lowest_pressure(finding: Finding, places: Places) -> Text {
+  cell(finding, _ => {
+    lowest = finding.lowest_pressure() else return "-"
+    "{fixed(lowest.pressure, places)} at {finding.remainder.network.nodes[lowest.node].name}"
   })
 }
 
 // This leaves out the junctions that either finding has cut off.
-fn largest_change(before: Finding, after: Finding, places: Places) -> Text {
+pub fn largest_change(before: Finding, after: Finding, places: Places) -> Text {
   cell(after, solution => {
     :converged(reference) = before.outcome.verdict else return "-"
     nodes = after.remainder.whole.nodes

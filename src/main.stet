@@ -6,6 +6,7 @@ import ./audit { Tolerances }
 import ./comparison
 import ./input { Input }
 import ./network { Network, Scenario }
+import ./outages { Outage }
 import ./report
 import ./routes { is_supplied }
 import ./sections { are_cut_off_sections }
@@ -26,6 +27,8 @@ type Command =
   | solve(file: cli.FileOrDash, SolveOptions)  // print every flow and pressure
   // set these scenarios, or all, side by side
   | compare(file: cli.FileOrDash, scenarios: List<Text>)
+  // close these links, or all, one at a time, and rank the harm
+  | outages(file: cli.FileOrDash, links: List<Text>, SolveOptions)
 
 data SolveOptions {
   scenario: Text = input.base_name,  // which scenario to solve
@@ -81,6 +84,24 @@ fn find_scenario(scenarios: [Scenario], name: Str) -> Scenario {
   fail BadInput { message: "there's no scenario named {name}. The file has: {known}" }
 }
 
+// Returns the links with these names, or with no names, all that the scenario leaves open.
+fn find_open_links(network: Network, scenario: Scenario, names: [Text]) -> List<Size> {
+  edited = network.as_set_by(scenario)
+  if names.is_empty() { return edited.links_where(at => edited.links[at].is_open()) }
+  var found = Set<Size>()
+  for name in names {
+    at = edited.links.find_where(link => link.name == name)
+      else fail BadInput { message: "there's no pipe, pump or valve named {name}" }
+    if not edited.links[at].is_open() {
+      fail BadInput { message: "{name} is already closed in scenario {scenario.name}" }
+    }
+
+    if not found.add(at) { fail BadInput { message: "{name} is named twice" } }
+  }
+
+  found.keys()
+}
+
 fn run(options: Options) -> Answer {
   // Nothing is solved until the search for cut-off sections has found none in the file as written.
   claim before solver.solve(_, _, _, _) { Tree.span returned _ }
@@ -101,6 +122,10 @@ fn run(options: Options) -> Answer {
     every finding in compared { stands_alone(described, finding, options.settings()) }
   }
 
+  claim before outages.rank(described, _, finding, _, _) {
+    stands_alone(described, finding, options.settings())
+  }
+
   // The exit code is 0 only if every scenario that was solved converged.
   claim if succeeds and result.status is :converged {
     every solver.solve(_, _, _, _) returned outcome { outcome.verdict is :converged(_) }
@@ -108,14 +133,20 @@ fn run(options: Options) -> Answer {
 
   settings = options.settings()
   file = match options.command {
-    :solve(named, _) | :compare(named, _) => named
+    :solve(named, _) | :compare(named, _) | :outages(named, _, _) => named
   }
 
   Input { network, scenarios } = read_input(file)
   chosen = match options.command {
-    :solve(_, solve) => [solve.scenario].map(name => find_scenario(scenarios, name))
+    :solve(_, solve) | :outages(_, _, solve) =>
+      [solve.scenario].map(name => find_scenario(scenarios, name))
     :compare(_, []) => scenarios
     :compare(_, names) => names.map(name => find_scenario(scenarios, name))
+  }
+
+  links_to_close: List<Size> = match options.command {
+    :solve(_, _) | :compare(_, _) => []
+    :outages(_, names, _) => find_open_links(network, chosen[0], names)
   }
 
   tree = Tree.span(network) catch e {
@@ -123,14 +154,23 @@ fn run(options: Options) -> Answer {
   }
 
   findings = chosen.map(scenario => Finding.of(network, tree, scenario, settings))
+  ranked: List<Outage> = if findings[0].has_converged() {
+    outages.rank(network, tree, findings[0], links_to_close, settings)
+  } else {
+    []
+  }
+
   var text = if options.trace { findings.map(report.describe_steps).join("") } else { "" }
   text.add(match options.command {
     :solve(_, _) => report.describe(network, findings[0], settings.tolerances)
     :compare(_, _) => comparison.describe(network, findings, settings.tolerances)
+    :outages(_, _, _) => outages.describe(findings[0], ranked, settings.tolerances)
   })
 
   has_converged = findings.all(finding => finding.has_converged())
+    and ranked.all(outage => outage.failure is none)
   cuts_off = findings.any(finding => finding.cut_off_count() > 0)
+    or ranked.any(outage => outage.cut_off_count > 0)
   Answer { status: Status.of(has_converged, cuts_off), text }
 }
 

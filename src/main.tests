@@ -735,7 +735,8 @@ test "a file that's cut off as written is refused, even if the scenario opens a 
     with scenarios {
   file = "reservoir R 50\njunction A 0 1\nvalve V R A closed\nscenario s 1\nopen s V"
   with_tool(() => {
-    expect run_command(each("solve - --scenario s", "compare - s"), input: file) == CommandResult {
+    command = each("solve - --scenario s", "compare - s", "outages - V --scenario s")
+    expect run_command(command, input: file) == CommandResult {
       exit_code: 3,
       stdout: """
         NOT SOLVED: 1 section is cut off from every reservoir.
@@ -1045,5 +1046,146 @@ test "random scenarios that cut sections off are the same alone as in any lineup
     }
 
     expect together.exit_code == if exit_codes.has(1) { 1 } else { exit_codes.max() else 0 }
+  })
+}
+
+test "every open link's outage is ranked, and ties keep the file's order" with scenarios {
+  file = """
+    reservoir Well 12
+    reservoir River 8
+    junction East 10 0
+    junction West 9 0
+    junction Square 22 20
+    junction Farm 26 4
+    junction Barn 31 3
+    pipe Main East Square 0.004 1.852
+    pump Lift Well East 0:86 15:65 40:48
+    pump Intake River West 0:92 12:70 40:45
+    pipe Trunk West Square 0.006 1.852
+    pipe Track Farm Barn 0.05 1.852
+    pipe Lane Square Farm 0.02 1.852
+    valve Bypass East West closed
+    """
+  with_tool(() => {
+    expect run_command("outages -", input: file) == CommandResult {
+      exit_code: 3,
+      stdout: """
+        Scenario base converged after 2 iterations. Recomputed from the flows as printed:
+          every junction balances to within 5.13e-14 (tolerance 1e-06)
+          every loop and path between reservoirs closes to within 1.11e-07 (tolerance 0.001)
+
+        outage  junctions cut off  unserved demand  lowest pressure   largest change from base
+        Lane                    2                7  60.645 at Square  5.646 at Square
+        Track                   1                3  53.071 at Farm    2.807 at Farm
+        Main                    0                0  29.804 at Barn    20.428 at East
+        Lift                    0                0  29.804 at Barn    -15.650 at East
+        Intake                  0                0  34.932 at Barn    -10.586 at West
+        Trunk                   0                0  34.932 at Barn    22.365 at West
+
+        """,
+    }
+  })
+}
+
+test "named outages are on top of the scenario, and count what it cuts off" with scenarios {
+  file = """
+    {farm_town}
+    scenario fire 1.5
+    demand fire School 41
+    close fire Track
+    open fire Bypass
+    close fire Riser
+    """
+  with_tool(() => {
+    expect run_command("outages - Bypass Lift Cross Lane --scenario fire", input: file)
+      == CommandResult {
+        exit_code: 3,
+        stdout: """
+          Scenario fire cuts off 1 section, and leaves a demand of 4.5 unserved.
+            1 junction: Barn (shut in by Track)
+          The rest of scenario fire converged after 4 iterations. Recomputed from the flows as printed:
+            every junction balances to within 1.54e-13 (tolerance 1e-06)
+            every loop and path between reservoirs closes to within 2.6e-09 (tolerance 0.001)
+          Warning: pump Lift runs outside its table (0 to 80), so its head is extrapolated.
+          Warning: the pressure is negative at 1 junction, and lowest at School (-2.610).
+
+          outage  junctions cut off  unserved demand  lowest pressure   largest change from fire
+          Lift                    6             99.5  -                 -
+          Lane                    2             10.5  2.306 at School   4.957 at Mill
+          Bypass                  1              4.5  -8.654 at School  -8.334 at Square
+          Cross                   1              4.5  -5.137 at School  -2.526 at School
+
+          """,
+      }
+  })
+}
+
+test "failed outages come first, and their verdicts follow the table" with scenarios {
+  with_tool(() => {
+    expect run_command("outages -", input: hill_town) == CommandResult {
+      exit_code: 1,
+      stdout: """
+        Scenario base converged after 4 iterations. Recomputed from the flows as printed:
+          every junction balances to within 3.94e-14 (tolerance 1e-06)
+          every loop and path between reservoirs closes to within 3.91e-08 (tolerance 0.001)
+
+        outage   junctions cut off  unserved demand  lowest pressure  largest change from base
+        Feed                     0                0  failed           failed
+        Suction                  0                0  failed           failed
+        Riser                    0                0  18.522 at Foot   8.502 at Top
+        Boost                    0                0  19.728 at Foot   4.299 at Foot
+
+        Scenario base without Feed FAILED after 0 iterations: water would have to run backward through Boost.
+        Junctions are out of balance (tolerance 1e-06). The worst:
+          6 at junction Foot
+          2 at junction Gate
+
+        Scenario base without Suction FAILED after 0 iterations: water would have to run backward through Boost.
+        Junctions are out of balance (tolerance 1e-06). The worst:
+          6 at junction Foot
+
+        """,
+    }
+  })
+}
+
+test "an outage of a link that's unknown, repeated or already closed is refused" with scenarios {
+  (arguments, message) = each(
+    ("Main Mill", "there's no pipe, pump or valve named Mill"),
+    ("Main Lane Main", "Main is named twice"),
+    ("Bypass", "Bypass is already closed in scenario base"),
+    ("Main Lane --scenario burst", "Lane is already closed in scenario burst"),
+    ("--scenario fire", "there's no scenario named fire. The file has: base, burst"),
+  )
+  with_tool(() => {
+    file = "{farm_town}\nscenario burst 1\nclose burst Lane"
+    expect run_command("outages - {arguments}", input: file) == refused(message)
+  })
+}
+
+test "outages stop at a scenario that fails, or a file that's cut off" with scenarios {
+  (file, exit_code) = each(("{farm_town}", 1), ("{farm_town}\njunction Lone 0 0", 3))
+  with_tool(() => {
+    result = run_command("outages - --max-iterations 1 --trace", input: file)
+    expect result == run_command("solve - --max-iterations 1 --trace", input: file)
+    expect result.exit_code == exit_code
+  })
+}
+
+test "the trace of outages has only the scenario's own run" with scenarios {
+  with_tool(() => {
+    alone = run_command("solve - --trace", input: farm_town).stdout
+    (steps, _) = alone.cut_text("Scenario base")
+    expect run_command("outages - --trace", input: farm_town).stdout
+      == steps + run_command("outages -", input: farm_town).stdout
+  })
+}
+
+test "outages that cut nothing off and converge exit with 0, even if there are none"
+    with scenarios {
+  (file, row_count) = each(("{pair}", 2), ("reservoir R 1", 0))
+  with_tool(() => {
+    result = run_command("outages -", input: file)
+    expect result.exit_code == 0 and table_rows(result.stdout, "outage").size == row_count
   })
 }

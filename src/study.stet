@@ -5,7 +5,7 @@ import ./laws { is_edited_to_match }
 import ./network { Network, Scenario }
 import ./remainder { Remainder }
 import ./routes { is_supplied }
-import ./solver { Outcome, Settings, Solution }
+import ./solver { JunctionPressure, Outcome, Settings, Solution }
 import ./tree { Tree }
 import ./warnings
 
@@ -51,6 +51,13 @@ pub fn Finding.cut_off_count(self) -> Int {
 pub fn Finding.unserved_demand(self) -> F64 {
   junctions = @remainder.sections.flat_map(section => section.junctions)
   math.exact_sum(junctions.map(node => max(@scenario.demands[node], 0.0)))
+}
+
+// Returns none if it failed or has no junction left. The node is one of the remainder's.
+pub fn Finding.lowest_pressure(self) -> JunctionPressure? {
+  :converged(solution) = @outcome.verdict else return none
+  pressures = solution.pressures(@remainder.network)
+  pressures.min_by(entry => entry.pressure)
 }
 
 // Returns the head at one of the file's nodes, or none if it's cut off.

@@ -1,0 +1,119 @@
+// Closes links one at a time, on top of a scenario, and ranks the harm that each closure does.
+import unicode
+import ./audit { Tolerances }
+import ./comparison
+import ./decimals
+import ./network { Network, Scenario }
+import ./report
+import ./solver { Settings }
+import ./study { Finding, is_tree_of, stands_alone }
+import ./tree { Tree }
+
+// Only this much is kept of each finding, so that many outages take little more memory than one.
+pub data Outage {
+  link: Size,
+  cut_off_count: Int,
+  harm: Harm,
+  cells: List<Text>,
+  failure: Text?,  // The verdict and the warnings, if it failed.
+}
+
+// The numbers that outages are ranked by, as they're printed.
+pub data Harm { unserved_demand: F64, lowest_pressure: F64? }
+
+// Returns an outage for each of the links, worst first. `reference` is the scenario's own finding.
+pub fn rank(
+  network: Network,
+  tree: Tree,
+  reference: Finding,
+  links: [Size],
+  settings: Settings,
+) -> List<Outage> {
+  proved require is_tree_of(network, tree)
+
+  // Each row comes from solving the scenario with that one link closed, and nothing else in hand.
+  claim before Outage.of(_, closed, _, finding, _) {
+    closes_one_more(reference.scenario, closed, finding.scenario)
+      and stands_alone(network, finding, settings)
+  }
+
+  var outages = List<Outage>()
+  for link in links {
+    name = network.links[link].name
+    finding = Finding.of(network, tree, without(reference.scenario, link, name), settings)
+    outages.push(Outage.of(name, link, reference, finding, settings.tolerances))
+  }
+
+  outages.sort_by(
+    outage => (
+      outage.failure is none,
+      -outage.harm.unserved_demand,
+      outage.harm.lowest_pressure is not none,
+      outage.harm.lowest_pressure else 0.0,
+      outage.link,
+    )
+  )
+
+  outages
+}
+
+fn without(scenario: Scenario, link: Size, link_name: Str) -> Scenario {
+  var outage = Scenario { ..scenario, name: "{scenario.name} without {link_name}" }
+  outage.states[link] = :closed
+  outage
+}
+
+fn Outage.of(
+  name: Str,
+  link: Size,
+  reference: Finding,
+  finding: Finding,
+  tolerances: Tolerances,
+) -> Outage {
+  places = decimals.places_for(tolerances.head)
+  cut_off_count = finding.cut_off_count()
+  unserved = report.total_demand(finding.unserved_demand(), tolerances)
+  harm = Harm {
+    // Only a total that overflowed doesn't read back.
+    unserved_demand: unserved.to_float() else F64.infinity(),
+    lowest_pressure: finding.lowest_pressure()
+      .map(lowest => decimals.rounded(lowest.pressure, places)),
+  }
+
+  cells: List<Text> = [
+    name,
+    "{cut_off_count}",
+    unserved,
+    comparison.lowest_pressure(finding, places),
+    comparison.largest_change(reference, finding, places),
+  ]
+
+  failure = if finding.has_converged() { none } else { report.summary(finding, tolerances) }
+  Outage { link, cut_off_count, harm, cells, failure }
+}
+
+pub fn describe(reference: Finding, outages: [Outage], tolerances: Tolerances) -> Text {
+  var text = report.summary(reference, tolerances)
+  if not reference.has_converged() { return text }
+  change = "largest change from {reference.scenario.name}"
+  var rows: List<List<Text>> = [
+    ["outage", "junctions cut off", "unserved demand", "lowest pressure", change],
+  ]
+  for outage in outages { rows.push(outage.cells) }
+  text.add("\n" + unicode.format_table(rows, [:left, :right, :right]))
+  for outage in outages {
+    if outage.failure is some(summary) { text.add("\n{summary}") }
+  }
+
+  text
+}
+
+// `outage` sets all that `scenario` does, but closes this link too.
+spec fn closes_one_more(scenario: Scenario, link: Size, outage: Scenario) -> Bool {
+  identical(outage.demands, scenario.demands)
+    and identical(outage.levels, scenario.levels)
+    and outage.states.get(link) is some(:closed)
+    and every other: Size {
+      other == link or outage.states.get(other) == scenario.states.get(other)
+    }
+}
