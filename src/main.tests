@@ -1189,3 +1189,158 @@ test "outages that cut nothing off and converge exit with 0, even if there are n
     expect result.exit_code == 0 and table_rows(result.stdout, "outage").size == row_count
   })
 }
+
+fn outage_order(arguments: Str, file: Str) -> Text {
+  report = run_command("outages - {arguments}", input: file).stdout
+  table_rows(report, "outage").map(row => row[0]).join(" ")
+}
+
+test "outages are ranked by their numbers as printed, and not by the order they're named in"
+    with scenarios {
+  // Closing P leaves a pressure of 0.0003, and closing Q leaves -0.0003.
+  pressures = "reservoir R 1\njunction A 0 1\npipe P R A 1.0003 2\npipe Q R A 0.9997 2"
+  demands =
+    "reservoir R 1\njunction A 0 1\njunction B 0 1.0000004\nvalve P R A open\nvalve Q R B open"
+  with_tool(() => {
+    expect outage_order("Q P", pressures) == "P Q"
+    expect outage_order("--head-tolerance 1e-4", pressures) == "Q P"
+    expect outage_order("Q P", demands) == "P Q"
+    expect outage_order("--flow-tolerance 1e-7", demands) == "Q P"
+  })
+}
+
+test "an outage that leaves no junction ranks below any pressure" with scenarios {
+  file = "reservoir R 1\njunction A 99 0\njunction B 99 0\npipe Q A B 1 2\npipe P R A 1 2"
+  with_tool(() => { expect outage_order("", file) == "P Q" })
+}
+
+test "failed outages are ranked by unserved demand, and say what they cut off" with scenarios {
+  // Without Q, what Spring fed in is lost, and Town could only be fed backward through U.
+  file = """
+    reservoir R 50
+    junction Town 0 1
+    junction Farm 0 2
+    junction Spring 0 -5
+    junction Mill 0 9
+    pipe M R Mill 0.1 2
+    pipe P Spring Farm 1 2
+    pipe Q Farm Town 1 2
+    pump U Town R 0:60 9:50
+    """
+  with_tool(() => {
+    expect outage_order("", file) == "Q P M U"
+    expect run_command("outages -", input: file).stdout.ends_with("""
+
+      Scenario base without Q cuts off 1 section, and leaves a demand of 2 unserved.
+        2 junctions: Farm, Spring (shut in by Q)
+      The rest of scenario base without Q FAILED after 0 iterations: water would have to run backward through U.
+      Junctions are out of balance (tolerance 1e-06). The worst:
+        1 at junction Town
+
+      Scenario base without P cuts off 1 section, and leaves a demand of 0 unserved.
+        1 junction: Spring (shut in by P)
+      The rest of scenario base without P FAILED after 0 iterations: water would have to run backward through U.
+      Junctions are out of balance (tolerance 1e-06). The worst:
+        2 at junction Farm
+        1 at junction Town
+
+      """)
+  })
+}
+
+// Returns the pressures in the report of a file with its cut-off sections deleted, or none if it
+// fails.
+fn pressures_by_hand(edited: Str) -> Map<Text, F64>? {
+  result = run_command("solve -", input: model.without_cut_off(edited))
+  if result.exit_code != 0 { return none }
+  Map.of(named_cells(result.stdout, ["junction"], 5), ((junction, pressure)) => {
+    ("{junction}", pressure.to_float() else panic("a pressure is a number"))
+  })
+}
+
+// Whether the cell names a junction with the least `rank`, and shows its value, to within `slack`.
+fn shows_least(cell: Str, values: Map<Text, F64>, slack: F64, rank: fn(F64) -> F64) -> Bool {
+  [number, "at", junction] = cell.words().list() else return cell == "-" and values.is_empty()
+  (some(shown), some(own)) = (number.to_float(), values.get(junction)) else return false
+  (shown - own).abs() <= slack and values.all((_, other) => rank(shown) <= rank(other) + slack)
+}
+
+test "each outage of a random scenario is that of a file that's edited to match, worst first" (
+  seed: u32,
+  size: JunctionCount,
+) with scenarios {
+  file = file_with_settings(seed, size, each(Mix.all))
+  fire = model.edited_to_match(file, "fire")
+  links = model.open_links(fire)
+  with_tool(() => {
+    result = run_command("outages - --scenario fire", input: file)
+    parts = result.stdout.trim_end().split_text("\n\n").list()
+    expect parts[0] == expected_summary("fire", fire, "")
+    before = pressures_by_hand(fire) else {
+      expect result.exit_code == 1 and parts.size == 1
+      return
+    }
+
+    var failures = List<Text>(), ranks = List<(Bool, F64, F64, Size)>()
+    var cuts_off = not model.cut_off_junctions(fire).is_empty()
+    for line in parts[1].lines()[1..] {
+      [link, count, unserved, lowest, change] = line.split_text("  ")
+          .map(cell => cell.trim())
+          .filter(cell => not cell.is_empty())
+        else panic("a row has five cells")
+      edited = model.edited_to_match("{fire}close s {link}", "s")
+      expect count.to_int() == model.cut_off_junctions(edited).size
+      expect unserved == unserved_in(edited)
+      if count != "0" { cuts_off = true }
+      if pressures_by_hand(edited) is some(after) {
+        var changes = Map<Text, F64>()
+        for junction, pressure in after { changes[junction] = pressure - before[junction] }
+        expect shows_least(lowest, after, 0.0, pressure => pressure)
+
+        // The change and both of the pressures are each rounded by up to half of the last place.
+        expect shows_least(change, changes, 0.0015, rise => -rise.abs())
+      } else {
+        expect lowest == "failed" and change == "failed"
+        failures.push(expected_summary("fire without {link}", edited, ""))
+      }
+
+      ranks.push(
+        (
+          lowest != "failed",
+          -(unserved.to_float() else panic("a demand is a number")),
+          lowest.cut(' ').0.to_float() else -F64.infinity(),
+          links.find_where(name => name == link) else panic("that link isn't open"),
+        )
+      )
+    }
+
+    expect ranks.is_sorted()
+    expect ranks.map(rank => rank.3).sorted() == List.filled_by(links.size, at => at)
+    expect parts[2..].map(part => "{part}") == failures
+    expect result.exit_code == if not failures.is_empty() { 1 } else if cuts_off { 3 } else { 0 }
+  })
+}
+
+test "a comparison leaves out the junctions that either scenario cuts off" with scenarios {
+  file = """
+    reservoir R 50
+    junction A 0 1
+    junction B 0 2
+    pipe P R A 1 2
+    pipe Q R B 1 2
+    scenario west 1
+    scenario east 1
+    scenario busy 2
+    close west P
+    close east Q
+    """
+  with_tool(() => {
+    expect run_command("compare - east west busy", input: file).stdout.contains("""
+      scenario  total demand  lowest pressure  largest change from east
+      east                 3  49.000 at A      -
+      west                 3  46.000 at B      -
+      busy                 6  34.000 at B      -3.000 at A
+
+      """)
+  })
+}
