@@ -66,7 +66,7 @@ table Status.of(has_converged: Bool, cuts_off: Bool) -> Status {
   true  | false => :converged
 }
 
-type Answer { status: Status, text: Text }
+type Answer { status: Status, parts: List<Text> }
 type BadInput { message: Text }
 
 fn read_input(file: cli.FileOrDash) -> Input {
@@ -150,7 +150,7 @@ fn run(options: Options) -> Answer {
   }
 
   tree = Tree.span(network) catch e {
-    return Answer { status: :cut_off, text: report.describe_cut_off(network, e.sections) }
+    return Answer { status: :cut_off, parts: [report.describe_cut_off(network, e.sections)] }
   }
 
   findings = chosen.map(scenario => Finding.of(network, tree, scenario, settings))
@@ -160,18 +160,18 @@ fn run(options: Options) -> Answer {
     []
   }
 
-  var text = if options.trace { findings.map(report.describe_steps).join("") } else { "" }
-  text.add(match options.command {
-    :solve(_, _) => report.describe(network, findings[0], settings.tolerances)
-    :compare(_, _) => comparison.describe(network, findings, settings.tolerances)
-    :outages(_, _, _) => outages.describe(findings[0], ranked, settings.tolerances)
-  })
-
   has_converged = findings.all(finding => finding.has_converged())
     and ranked.all(outage => outage.failure is none)
   cuts_off = findings.any(finding => finding.cut_off_count() > 0)
     or ranked.any(outage => outage.cut_off_count > 0)
-  Answer { status: Status.of(has_converged, cuts_off), text }
+  var parts: List<Text> = if options.trace { findings.map(report.describe_steps) } else { [] }
+  match options.command {
+    :solve(_, _) => parts.push(report.describe(network, findings[0], settings.tolerances))
+    :compare(_, _) => parts.push(comparison.describe(network, findings, settings.tolerances))
+    :outages(_, _, _) => parts.append(outages.describe(findings[0], ranked, settings.tolerances))
+  }
+
+  Answer { status: Status.of(has_converged, cuts_off), parts }
 }
 
 fn complain(status: Status, message: Str) -> u8 {
@@ -181,7 +181,9 @@ fn complain(status: Status, message: Str) -> u8 {
 fn main() -> u8 {
   options = cli.read<Options>("loopflow") catch e { return cli.report(e) }
   answer = run(options) catch e { return complain(:bad_input, e.message) }
-  io.with_stdout(add => add(answer.text)) catch e {
+  io.with_stdout(add => {
+    for part in answer.parts { add(part) }
+  }) catch e {
     return complain(:output_lost, "the output is incomplete: {e}")
   }
 

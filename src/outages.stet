@@ -92,20 +92,28 @@ fn Outage.of(
   Outage { link, cut_off_count, harm, cells, failure }
 }
 
-pub fn describe(reference: Finding, outages: [Outage], tolerances: Tolerances) -> Text {
-  var text = report.summary(reference, tolerances)
-  if not reference.has_converged() { return text }
+// Returns the report in parts, since joining them would copy every failure's list of junctions.
+pub fn describe(
+  reference: Finding,
+  take outages: List<Outage>,
+  tolerances: Tolerances,
+) -> List<Text> {
+  var parts: List<Text> = [report.summary(reference, tolerances)]
+  if not reference.has_converged() { return parts }
   change = "largest change from {reference.scenario.name}"
   var rows: List<List<Text>> = [
     ["outage", "junctions cut off", "unserved demand", "lowest pressure", change],
   ]
+
   for outage in outages { rows.push(outage.cells) }
-  text.add("\n" + unicode.format_table(rows, [:left, :right, :right]))
-  for outage in outages {
-    if outage.failure is some(summary) { text.add("\n{summary}") }
+  parts.push("\n" + unicode.format_table(rows, [:left, :right, :right]))
+  for outage in take outages {
+    summary = take outage.failure else continue
+    parts.push("\n")
+    parts.push(summary)
   }
 
-  text
+  parts
 }
 
 // `outage` sets all that `scenario` does, but closes this link too.

@@ -1,6 +1,6 @@
 #!/usr/bin/env python3
 # Solves large networks with the built program, $PROGRAM, and checks what it prints.
-# An argument sets the number of junctions.
+# An argument sets the number of junctions, which has to be even.
 import math
 import os
 import random
@@ -15,12 +15,12 @@ SIDE = math.isqrt(COUNT)
 LEVELS = {"R": 120, "S": 110}
 
 
-def grid():
-    for at in range(SIDE * SIDE):
-        if at % SIDE:
+def grid(side=SIDE):
+    for at in range(side * side):
+        if at % side:
             yield at - 1, at
-        if at >= SIDE:
-            yield at - SIDE, at
+        if at >= side:
+            yield at - side, at
 
 
 def ring():
@@ -93,6 +93,59 @@ def check_pumps():
         assert abs(Decimal(jockey[4]) + Decimal(duty[4]) - demand) <= Decimal("1e-6")
 
 
+# Returns a run's exit code and report, and the seconds that it took.
+def run(arguments, lines):
+    started = time.monotonic()
+    result = subprocess.run(
+        [os.environ["PROGRAM"], *arguments],
+        input="\n".join(lines), text=True, stdout=subprocess.PIPE,
+    )
+    return result.returncode, result.stdout, time.monotonic() - started
+
+
+# The town has 1,000 links: a grid with a reservoir at two corners, and a lane of 74 junctions.
+def check_outages():
+    rng = random.Random(1)
+    ends = [(f"J{a}", f"J{b}") for a, b in grid(22)] + [("R", "J0"), ("S", "J483")]
+    ends += [(f"J{at - 1}", f"J{at}") for at in range(484, 558)]
+    lines = [f"reservoir {name} {level}" for name, level in LEVELS.items()]
+    lines += [f"junction J{at} {rng.randrange(30)} 0.25" for at in range(558)]
+    lines += [
+        f"pipe P{at} {a} {b} {10 ** rng.uniform(-5, -2)} 1.852" for at, (a, b) in enumerate(ends)
+    ]
+
+    code, report, seconds = run(["outages", "-"], lines)
+    print(f"outages: {seconds:.1f} s")
+    rows = [line.split() for line in report.split("\n\n")[1].splitlines()[1:]]
+    assert code == 3 and len(rows) == len(ends) == 1000
+    lane = [[f"P{1000 - count}", str(count), f"{count / 4:g}"] for count in range(74, 0, -1)]
+    assert [row[:3] for row in rows[:74]] == lane
+    assert all(row[1:3] == ["0", "0"] for row in rows[74:])
+    lowest = [Decimal(row[3]) for row in rows[74:]]
+    assert lowest == sorted(lowest)
+
+    for row in rows[::111]:
+        _, report, _ = run(["compare", "-"], lines + ["scenario s 1", f"close s {row[0]}"])
+        assert report.split("\n\n")[2].splitlines()[2].split()[2:] == row[3:]
+
+
+# Closing every other link of a ring makes a section of each pair of junctions.
+def check_sections():
+    lines = ["reservoir R 9", "pipe Feed R J0 1 2", "scenario s 1"]
+    for a, b in ring():
+        lines += [f"junction J{a} 0 1", f"pipe P{a} J{a} J{b} 1 2"]
+    lines += [f"close s P{at}" for at in range(1, COUNT, 2)]
+
+    code, report, seconds = run(["solve", "-", "--scenario", "s"], lines)
+    print(f"sections: {seconds:.1f} s")
+    assert code == 3 and report.startswith(
+        f"Scenario s cuts off {COUNT // 2 - 1:,} sections, "
+        f"and leaves a demand of {COUNT - 2} unserved.\n"
+    )
+
+
 for shape in grid, ring, wheel:
     check(shape)
 check_pumps()
+check_outages()
+check_sections()
