@@ -126,8 +126,8 @@ fn run(options: Options) -> Answer {
     stands_alone(described, finding, options.settings())
   }
 
-  // The exit code is 0 only if every scenario that was solved converged.
-  claim if succeeds and result.status is :converged {
+  // The exit code is 0 or 3 only if every scenario and outage that was solved converged.
+  claim if succeeds and result.status is :converged | :cut_off {
     every solver.solve(_, _, _, _) returned outcome { outcome.verdict is :converged(_) }
   }
 
@@ -154,6 +154,10 @@ fn run(options: Options) -> Answer {
   }
 
   findings = chosen.map(scenario => Finding.of(network, tree, scenario, settings))
+  prove if findings.all(finding => finding.has_converged()) {
+    every solver.solve(_, _, _, _) returned outcome { outcome.verdict is :converged(_) }
+  }
+
   ranked: List<Outage> = if findings[0].has_converged() {
     outages.rank(network, tree, findings[0], links_to_close, settings)
   } else {

@@ -61,6 +61,7 @@ pub fn Link.head_loss(self, flow: F64) -> F64 {
 // valve, so the solver has only one kind of closed link to deal with.
 pub fn Network.as_set_by(self, scenario: Scenario) -> Network {
   claim laws.is_edited_to_match(self, scenario, result)
+  claim if scenario.sets_only_demands() { identical(result, self) }
 
   if scenario.sets_only_demands() { return self }
   nodes = List.filled_by(@nodes.size, at => {

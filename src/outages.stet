@@ -5,6 +5,7 @@ import ./comparison
 import ./decimals
 import ./network { Network, Scenario }
 import ./report
+import ./routes { is_supplied }
 import ./solver { Settings }
 import ./study { Finding, is_tree_of, stands_alone }
 import ./tree { Tree }
@@ -35,6 +36,16 @@ pub fn rank(
   claim before Outage.of(_, closed, _, finding, _) {
     closes_one_more(reference.scenario, closed, finding.scenario)
       and stands_alone(network, finding, settings)
+  }
+
+  claim before solver.solve(solved, _, _, _) {
+    every node in 0..solved.nodes.size { is_supplied(solved, node) }
+  }
+
+  claim result.size == links.size
+    and every link in links { result.any(outage => outage.link == link) }
+  claim if result.all(outage => outage.failure is none) {
+    every solver.solve(_, _, _, _) returned outcome { outcome.verdict is :converged(_) }
   }
 
   var outages = List<Outage>()
@@ -70,6 +81,8 @@ fn Outage.of(
   finding: Finding,
   tolerances: Tolerances,
 ) -> Outage {
+  claim result.link == link and (result.failure is none) == finding.has_converged()
+
   places = decimals.places_for(tolerances.head)
   cut_off_count = finding.cut_off_count()
   unserved = report.total_demand(finding.unserved_demand(), tolerances)

@@ -18,16 +18,20 @@ pub type Remainder {
 
 pub fn Remainder.of(whole: Network) -> Remainder {
   claim identical(result.whole, whole)
-  claim if result.sections.is_empty() { identical(result.network, whole) }
-
-  sections = cut_off_sections(whole)
-  var is_kept = List.filled(whole.nodes.size, true)
-  for section in sections {
-    for node in section.junctions { is_kept[node] = false }
+  claim if every node in 0..whole.nodes.size { is_supplied(whole, node) } {
+    identical(result.network, whole)
   }
 
+  sections = cut_off_sections(whole)
+  prove if sections.size > 0 { not is_supplied(whole, sections[0].junctions[0]) }
+  is_kept = mark_outside(sections, whole.nodes.size)
   nodes = positions_of(is_kept)
+  prove are_supplied_nodes(whole, nodes)
   links = positions_of(whole.links.map(link => is_kept[link.from] and is_kept[link.to]))
+  prove if sections.is_empty() {
+    are_all(nodes, whole.nodes.size) and are_all(links, whole.links.size)
+  }
+
   network = if sections.is_empty() { whole } else { part_of(whole, nodes, links) }
   Remainder { whole, sections, network, nodes, links }
 }
@@ -56,12 +60,42 @@ pub fn Remainder.share_of(self, demands: [F64]) -> List<F64> {
   @nodes.map(node => demands[node])
 }
 
+// Says of each node whether it's outside all the sections.
+fn mark_outside(sections: [Section], node_count: Size) -> List<Bool> {
+  claim result.size == node_count
+  claim every node in 0..node_count {
+    result[node] != sections.any(section => section.junctions.has(node))
+  }
+
+  var is_outside = List.filled(node_count, true)
+  for done, section in sections {
+    invariant every node in 0..node_count {
+      is_outside[node] != sections[..done].any(earlier => earlier.junctions.has(node))
+    }
+
+    for at, junction in section.junctions {
+      invariant every node in 0..node_count {
+        is_outside[node]
+          != (sections[..done].any(earlier => earlier.junctions.has(node))
+            or section.junctions[..at].has(node))
+      }
+
+      is_outside[junction] = false
+    }
+  }
+
+  is_outside
+}
+
 fn positions_of(is_kept: [Bool]) -> List<Size> {
   claim are_positions(result, is_kept.size)
   claim every at in 0..is_kept.size { result.has(at) == is_kept[at] }
+  claim if is_kept.all(flag => flag) { are_all(result, is_kept.size) }
 
   var positions = List<Size>()
   for at, flag in is_kept {
+    invariant if is_kept.all(other => other) { are_all(positions, at) }
+
     if flag { positions.push(at) }
   }
 
@@ -103,6 +137,10 @@ spec fn is_rising(positions: [Size]) -> Bool {
 
 spec fn are_positions(positions: [Size], count: Int) -> Bool {
   is_rising(positions) and every at in positions { at < count }
+}
+
+spec fn are_all(positions: [Size], count: Int) -> Bool {
+  positions.size == count and every at in 0..count { positions[at] == at }
 }
 
 spec fn are_supplied_nodes(whole: Network, nodes: [Size]) -> Bool {

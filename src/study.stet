@@ -22,11 +22,17 @@ pub data Finding {
 pub fn Finding.of(network: Network, tree: Tree, scenario: Scenario, settings: Settings) -> Finding {
   proved require is_tree_of(network, tree)
   claim identical(result.scenario, scenario) and stands_alone(network, result, settings)
+  claim before solver.solve(solved, _, _, _) {
+    every node in 0..solved.nodes.size { is_supplied(solved, node) }
+  }
+
+  claim every solver.solve(_, _, _, _) returned solved { identical(solved, result.outcome) }
 
   remainder = Remainder.of(network.as_set_by(scenario))
   rest = remainder.network
   demands = remainder.share_of(scenario.demands)
   outcome = if scenario.sets_only_demands() {
+    prove identical(rest, network)
     solver.solve(rest, tree, demands, settings)
   } else {
     own_tree = Tree.span(rest) catch _ { panic("the remainder has no section cut off") }
@@ -76,7 +82,10 @@ pub fn Finding.printed_flow(self, solution: Solution, link: Size) -> Text? {
 }
 
 pub spec fn is_tree_of(network: Network, tree: Tree) -> Bool {
-  Tree.span(network) returns spanned and identical(tree, spanned)
+  tree.fits(network)
+    and (every node in 0..network.nodes.size { is_supplied(network, node) })
+    and Tree.span(network) returns spanned
+    and identical(tree, spanned)
 }
 
 // The finding is what comes of editing the network to match its scenario, deleting what's cut off,
