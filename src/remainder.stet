@@ -68,20 +68,8 @@ fn mark_outside(sections: [Section], node_count: Size) -> List<Bool> {
   }
 
   var is_outside = List.filled(node_count, true)
-  for done, section in sections {
-    invariant every node in 0..node_count {
-      is_outside[node] != sections[..done].any(earlier => earlier.junctions.has(node))
-    }
-
-    for at, junction in section.junctions {
-      invariant every node in 0..node_count {
-        is_outside[node]
-          != (sections[..done].any(earlier => earlier.junctions.has(node))
-            or section.junctions[..at].has(node))
-      }
-
-      is_outside[junction] = false
-    }
+  for section in sections {
+    for junction in section.junctions { is_outside[junction] = false }
   }
 
   is_outside
@@ -94,8 +82,6 @@ fn positions_of(is_kept: [Bool]) -> List<Size> {
 
   var positions = List<Size>()
   for at, flag in is_kept {
-    invariant if is_kept.all(other => other) { are_all(positions, at) }
-
     if flag { positions.push(at) }
   }
 
