@@ -22,9 +22,9 @@ None.
    scenario or outage changes it, or an outage's.
 8. If it says "converged", no pump runs backward, and no stopped pump's lift is below its shutoff
    head by more than the head tolerance.
-9. A scenario's or outage's verdict, flows and pressures are exactly those of a file edited to match,
-   with closed links made closed valves, and cut-off sections deleted with every link that touches
-   them.
+9. A scenario's or outage's verdict, flows and pressures are exactly those of a file edited to
+   match, with closed links made closed valves, and cut-off sections deleted with every link that
+   touches them.
 
 ## Other rules
 - In the verdict's figures and its count of iterations, a stopped pump counts as a closed valve,
@@ -50,7 +50,8 @@ None.
 - A warning doesn't change the exit code. There's one for a stopped pump, a running pump outside its
   table, a pump whose head rises with its flow, a negative pressure, and a route with no resistance.
 - If open valves, pipes with a coefficient of 0 or pumps with a level table form a loop, or a path
-  between reservoirs, one of them is given no flow. If the heads along it don't match, the run fails.
+  between reservoirs, one of them is given no flow. If the heads along it don't match, the run
+  fails.
 - A coefficient can't be negative, an exponent has to be above 0, a pump needs two points or more,
   a factor can't be negative, and a link can't join a node to itself.
 - A scenario's factor also scales negative demands.
@@ -67,8 +68,8 @@ None.
 - A closed link is shown closed even inside a cut-off section, with as many decimal places as the
   other flows. A section with no demand, or that only feeds water in, still counts as cut off.
 - A stopped pump, and an open link in a cut-off section, count as open, so each has an outage.
-- Failed outages are ranked among themselves by unserved demand. Ties keep the file's order, whatever
-  order the links were named in. With no open links, the table has only its heading.
+- Failed outages are ranked among themselves by unserved demand. Ties keep the file's order,
+  whatever order the links were named in. With no open links, the table has only its heading.
 - An outage that converges shows no warnings.
 
 The owner has settled these:

@@ -9,6 +9,8 @@ Build it with `stet release -o out/loopflow`, and then:
     out/loopflow solve examples/town.net --scenario fire    # with other demands
     out/loopflow compare examples/town.net                  # all scenarios, side by side
     out/loopflow compare examples/town.net night fire       # just these
+    out/loopflow outages examples/town.net                  # close each link in turn, worst first
+    out/loopflow outages examples/town.net Main Lift --scenario fire   # just these, in a fire
     out/loopflow solve examples/town.net --trace --max-iterations 1    # its steps, and a failure
 
 | Option | Default | |
@@ -18,8 +20,9 @@ Build it with `stet release -o out/loopflow`, and then:
 | `--max-iterations` | 200 | how many Newton steps it may take |
 | `--trace` | | list each step's length and the error that it left |
 
-It exits with 0 if every scenario converged, 1 if one failed, 2 for a bad file or option, 3 if a
-section is cut off from every reservoir, and 4 if the output couldn't be written.
+It exits with 1 if a scenario or an outage failed, or else 3 if anything is cut off from every
+reservoir, or else 0. It exits with 2 for a bad file or option, and 4 if the output couldn't be
+written.
 
 ## The file
 Lines may come in any order, `#` begins a comment, and `-` as the file reads standard input. Use any
@@ -32,6 +35,9 @@ units, with one for all flows and one for all heights. Pressure is given as a he
     valve     NAME FROM TO open|closed
     scenario  NAME FACTOR
     demand    SCENARIO JUNCTION DEMAND
+    close     SCENARIO LINK
+    open      SCENARIO VALVE
+    level     SCENARIO RESERVOIR LEVEL
 
 - A flow is positive from FROM to TO. A negative demand feeds water in.
 - A pipe loses COEFFICIENT × |flow|^EXPONENT of head, in the direction of its flow.
@@ -49,6 +55,33 @@ units, with one for all flows and one for all heights. Pressure is given as a he
 - An open valve loses no head, and a closed one carries no flow.
 - The scenario `base` has the junctions' own demands. Any other multiplies them by its FACTOR, apart
   from those that its `demand` lines set.
+- `close` shuts a pipe, pump or valve in that scenario, `open` opens a valve, and `level` sets a
+  reservoir's level. A closed link keeps its kind in the report, but is otherwise a closed valve. A
+  scenario can set each link and each reservoir once.
+
+## Sections that are cut off
+If the file as written has junctions with no open route to a reservoir, they're listed, and nothing
+is solved. If only a scenario cuts them off, they're left out, and the rest is solved:
+
+    Scenario burst cuts off 1 section, and leaves a demand of 7 unserved.
+      2 junctions: Farm, Barn (shut in by Lane)
+    The rest of scenario burst converged after ...
+
+The unserved demand is the sum of their positive demands. They and the open links between them show
+`cut off`, and get no flows, heads or warnings. A comparison's total demand still counts them. Its
+lowest pressure leaves them out, and its largest change leaves out any that either scenario cuts
+off.
+
+## Outages
+`outages FILE [LINK...] [--scenario NAME]` closes each named link in turn, on top of that scenario.
+With no names, it takes every link that the scenario leaves open. A link that's unknown, repeated or
+already closed is a bad option.
+
+It prints the scenario's own verdict, and stops if that failed. `--trace` shows only that run. A
+table follows, with each outage's junctions cut off, unserved demand, lowest pressure and largest
+change. The first two include what the scenario itself cuts off. Failed outages come first, then
+larger unserved demand, then lower lowest pressure, with `-` lowest. Numbers are compared as
+printed, and ties keep the file's order. Each failed outage's verdict comes after the table.
 
 ## What "converged" means
 The flows are printed, read back and checked. They get as many decimal places as it takes to pass,
@@ -74,7 +107,7 @@ run that gave the result.
 
 ## How far you can trust it
 The proofs are in double-precision arithmetic, for networks of any size. They begin with the network
-and demands as they were read, and end with the values that the report is made from. The numbers are
+and scenarios as they were read, and end with the solution for what isn't cut off. The numbers are
 those of the rules in NOTES.md.
 
 **Proved:**
@@ -85,12 +118,12 @@ those of the rules in NOTES.md.
   take each loss off the head at its start, and you're within the tolerance of the head at its end.
   That last step is proved for head tolerances from 1e-15 to 1e6.
 - (8) It's accepted only if no pump's flow is negative, and no stopped pump's lift is below its
-  shutoff head by more than the head tolerance. The network that's checked is yours, with nothing
-  changed but which pumps are stopped.
+  shutoff head by more than the head tolerance. The network that's checked is the one in (9), with
+  nothing changed but which pumps are stopped.
 - Rounding the flows for print moves no head by more than a tenth of the head tolerance.
 - Those four hold because the answer is checked on every run. What's proved is that the check is
   enough and can't be skipped, and not that an answer is found. The answer is only given the status
-  for exit code 0 if every scenario in it was accepted.
+  for exit code 0 or 3 if every scenario and outage that was solved was accepted.
 - The losses follow the formulas above, which src/laws.stet states apart from the solver's code. A
   pipe's loss reverses with its flow. Between two points of its table, a pump's gain stays between
   their heads, to within 1e-9, if the heads are up to 1e4 in size, and the flows are up to 1e9 and
@@ -100,13 +133,19 @@ those of the rules in NOTES.md.
   only for five that are at least as bad. If water would have to run backward, it names at least one
   junction.
 - (4) The cut-off sections hold every junction that no route of open links joins to a reservoir, and
-  no other, and each is one whole connected part. Nothing is solved if there's any.
+  no other, and each is one whole connected part. That holds for the file as written, and for each
+  scenario and outage. No network that has such a junction is ever solved, which is checked before
+  each solve. Looking up a junction's head gives none just when it's cut off.
 - (5) In the run that's reported, each Newton step leaves a smaller error than the last, and there
   are no more steps than you allowed. That error is worked out from the step's own flows, and the
   last of those are the result, with any that's backward through a pump taken as zero. It's the sum
   of the gaps at the open links outside the solver's tree, with heads from that tree.
-- (7) The flows, heads and verdict that either command has for a scenario are those of solving its
-  demands alone.
+- (7, 9) The flows, heads and verdict that any command has for a scenario are those of solving one
+  network alone. That's yours, with the scenario's demands, levels and open valves, and its closed
+  links made closed valves. The cut-off junctions and every link that touches them are deleted, and
+  the rest keeps its order.
+- Each link that's chosen for an outage gets one entry in the ranking, made from such a solve of the
+  scenario with that link closed too.
 
 **Only tested:**
 - That a converged report also holds in exact arithmetic, with the file's numbers and the printed
@@ -121,14 +160,20 @@ those of the rules in NOTES.md.
 - That it says that water would have to run backward just when that's so, against a model that tries
   every part of a network. Which pumps and junctions it then names is tested on examples.
 - (3) That a named link's loop or path is a real one, that its miss is the one that's printed, and
-  that a failure prints no flows. (4) That each section is listed once, with its closed valves.
+  that a failure prints no flows. (4) That each section is listed once, with its closed links.
   (5) That each gap in the error equals the miss around a real loop or path.
+- (9) That the reports put each number on the right row. Random scenarios and outages are checked
+  against the reports of files that a separate model edits to match. So are the unserved demands,
+  which links get outages, and the outages' order.
 - Reading the file and the options, working out a scenario's demands, the tables and exit codes, the
   warnings and the layout of comparisons. (7) Random comparisons are checked cell by cell against
   each scenario's own report.
 - Size. A square grid of 40,000 junctions takes about 2 seconds, and one of 500,000 about 2 minutes.
   With 200 pumps, most of which stop, the first takes about 12 seconds, or several minutes if their
   tables begin level.
+- The outages of a grid of 1,000 links take about 5 seconds. Each is a whole solve, so with ten
+  pumps, many of them stopped, they take 15, or up to 50 if their tables have humps or begin level.
+  Measured by hand, they need under 3 MB where one solve needs 2, plus the text of any failures.
 
 **It can fail on a solvable network,** and then says so:
 - if a table has a hump, and there's no answer in which each such pump is either beyond its hump or
