@@ -1,7 +1,11 @@
 # Notes
 
 ## Open questions
-None.
+- Should `--flow-places N` ever print flows that miss the tolerances? Its ticket asks for N places
+  and the same verdict, but rules 1, 2 and 8 are about the flows as printed: three equal pipes that
+  share a demand of 10 would show 3.33 each, and leave 0.01 missing. The rules are kept, so such a
+  scenario gets more than N places. At the default tolerances, that's most looped networks at 2
+  places. To always get N, the rules would have to speak of flows that aren't printed.
 
 ## Rules that must always hold
 1. If it says "converged", the flows as printed balance at every junction that isn't cut off, within
@@ -25,6 +29,8 @@ None.
 9. A scenario's or outage's verdict, flows and pressures are exactly those of a file edited to
    match, with closed links made closed valves, and cut-off sections deleted with every link that
    touches them.
+10. `--flow-places` never changes whether a scenario or an outage converges, which pumps stop, or
+    the exit code.
 
 ## Other rules
 - In the verdict's figures and its count of iterations, a stopped pump counts as a closed valve,
@@ -58,6 +64,13 @@ None.
 - A line ends with LF, CR LF or CR.
 - Names are single words, and their case matters. Junctions and reservoirs share one set of names,
   and pipes, pumps and valves share another.
+- A scenario's flows get the fewest decimal places, from `--flow-places` up, at which they meet the
+  tolerances and move no head by more than a tenth of the head tolerance. There's no warning if
+  that's more than was asked for. Each scenario has its own number, even in a comparison. If 20
+  aren't enough, the flows are printed in full.
+- The verdict's figures, losses, heads and warnings come from the flows as rounded, in `outages`
+  too. So `--flow-places` can change the figures, a pressure's last digit, a warning that's on the
+  edge, and the order of outages that all but tie.
 - Heads and pressures are printed to the head tolerance's decimal place. A comparison's total
   demand is rounded to the flow tolerance's, and has no trailing zeros. Either is from 0 to 20.
 - A comparison measures changes from its first scenario. One that fails shows "failed" in place of
