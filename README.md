@@ -17,6 +17,7 @@ Build it with `stet release -o out/loopflow`, and then:
 |-|-|-|
 | `--flow-tolerance` | 1e-6 | how far a junction may be out of balance |
 | `--head-tolerance` | 0.001 | how far a loop, or a path between reservoirs, may miss |
+| `--flow-places` | 7, at that flow tolerance | decimal places for flows, from 0 to 20, or more if the tolerances need it |
 | `--max-iterations` | 200 | how many Newton steps it may take |
 | `--trace` | | list each step's length and the error that it left |
 
@@ -92,6 +93,12 @@ the head tolerance. A stopped pump counts as a closed valve, but adds any shortf
 That sum bounds the miss around every possible loop and along every path between reservoirs, if it
 has no stopped pump. Both tests allow for rounding, so a tolerance that's too tight for the
 arithmetic fails.
+
+`--flow-places N` sets the number of places that's tried first, which is otherwise one more than the
+flow tolerance's. You get N if the flows pass at N, and otherwise the fewest above N that pass, so
+short flows often need looser tolerances too. With `--flow-places 2`, the town's pump shows 51.618,
+and with `--head-tolerance 0.1` as well, 51.62. Each scenario gets its own number of places. The
+option never changes what converges, which pumps stop or the exit code.
 
 The tolerances don't say how accurate each flow is. In a loop that loses almost no head, flows that
 are well off can still close it, however many decimal places they're given.

@@ -4,6 +4,7 @@ import io
 import system
 import ./audit { Tolerances }
 import ./comparison
+import ./decimals { Places }
 import ./input { Input }
 import ./network { Network, Scenario }
 import ./outages { Outage }
@@ -18,6 +19,7 @@ import ./tree { Tree }
 data Options {
   flow_tolerance: Tolerance = 1e-6,   // how far a junction may be out of balance
   head_tolerance: Tolerance = 0.001,  // how far a loop or a path between reservoirs may miss
+  flow_places: Places?,               // decimal places for flows, or more if the tolerances need it
   max_iterations: Size = 200,         // give up after this many Newton steps
   trace: Bool,                        // list each Newton step's length and the error that it left
   command: Command,
@@ -41,6 +43,7 @@ type Tolerance = F64 where 0.0 < it <= F64.max_value(), "has to be above 0"
 Options is cli.Cli {
   flow_tolerance as "--flow-tolerance FLOW",
   head_tolerance as "--head-tolerance HEAD",
+  flow_places as "--flow-places N",
   max_iterations as "--max-iterations N",
   command as "COMMAND"
 }
@@ -49,6 +52,7 @@ fn Options.settings(self) -> Settings {
   Settings {
     tolerances: Tolerances { flow: @flow_tolerance, head: @head_tolerance },
     max_iterations: @max_iterations,
+    flow_places: @flow_places,
   }
 }
 

@@ -3,7 +3,7 @@ import ./audit {
   Audit, Tolerances, gaps_sum_within, is_practical, junctions_balance, routes_close, stops_are_held,
 }
 import ./backflow
-import ./decimals
+import ./decimals { Places }
 import ./laws { run_forward, stay_dry }
 import ./network { Network }
 import ./newton
@@ -12,7 +12,7 @@ import ./starts
 import ./stops { Search, Trial }
 import ./tree { Tree }
 
-pub data Settings { tolerances: Tolerances, max_iterations: Size }
+pub data Settings { tolerances: Tolerances, max_iterations: Size, flow_places: Places? = none }
 pub data Outcome { trial: Trial, verdict: Verdict }
 
 pub type Verdict =
@@ -75,10 +75,11 @@ pub fn solve(network: Network, tree: Tree, demands: [F64], settings: Settings) -
   claim result.trial.is_of(network, settings.max_iterations)
   claim result.is_fair(demands, settings.tolerances)
 
-  Settings { tolerances, max_iterations } = settings
+  Settings { tolerances, max_iterations, flow_places } = settings
+  min_places = flow_places else (decimals.places_for(tolerances.flow) + 1)
   target = tolerances.head * target_share
   run = starts.find_flows(network, tree, demands, target, max_iterations)
-  all_running = conclude(Trial { network, tree, run }, demands, tolerances)
+  all_running = conclude(Trial { network, tree, run }, demands, tolerances, min_places)
   has_converged = all_running.verdict is :converged(_)
   short_count = all_running.trial.count_short_of_humps()
   if has_converged and short_count == 0 { return all_running }
@@ -94,7 +95,8 @@ pub fn solve(network: Network, tree: Tree, demands: [F64], settings: Settings) -
   search = Search { demands, head_tolerance: tolerances.head, target, max_iterations }
 
   // An answer with every pump running only gives way to one with fewer short of their humps.
-  searched = conclude(search.choose_stops(network, all_running.trial), demands, tolerances)
+  searched =
+    conclude(search.choose_stops(network, all_running.trial), demands, tolerances, min_places)
   is_better =
     searched.verdict is :converged(_) and searched.trial.count_short_of_humps() < short_count
   if is_better or not has_converged { searched } else { all_running }
@@ -124,7 +126,12 @@ spec fn Outcome.is_fair(self, demands: [F64], tolerances: Tolerances) -> Bool {
   }
 }
 
-fn conclude(take trial: Trial, demands: [F64], tolerances: Tolerances) -> Outcome {
+fn conclude(
+  take trial: Trial,
+  demands: [F64],
+  tolerances: Tolerances,
+  min_places: Size,
+) -> Outcome {
   proved require trial.tree.fits(trial.network), stay_dry(trial.network, trial.run.flows)
   claim identical(result.trial, old trial) and result.is_fair(demands, tolerances)
 
@@ -139,9 +146,9 @@ fn conclude(take trial: Trial, demands: [F64], tolerances: Tolerances) -> Outcom
   }
 
   // Rounding can undo convergence or move the heads, so flows get as many decimal places as it
-  // takes.
+  // takes, even if fewer were asked for.
   heads = tree.heads(network, network.head_losses(flows))
-  for places in decimals.places_for(tolerances.flow) + 1..=decimals.max_places {
+  for places in min_places..=decimals.max_places {
     printed = flows.map(flow => decimals.fixed(flow, places))
     zero = decimals.fixed(0.0, places)
     if judge(network, tree, demands, printed, zero, heads, tolerances) is some(solution) {
