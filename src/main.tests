@@ -1657,3 +1657,47 @@ test "each scenario of a comparison gets just the places that it needs" with sce
       """)
   })
 }
+
+// Returns the lines that say what converged or failed, and the names of the pumps that stopped.
+fn verdicts_in(report: Str) -> List<Text> {
+  report.lines().filter_map(line => match line.words().list() {
+    ["Scenario", ..] | ["The", "rest", ..] => "{line}"
+    ["Warning:", "pump", name, "is", "stopped", ..] => "{name}"
+    else => none
+  })
+}
+
+test "places for flows change no verdict, stopped pump or exit code" (
+  seed: u32,
+  size: JunctionCount,
+  places: Places,
+) with scenarios {
+  file = file_with_settings(seed, size, :awkward)
+  command = "{each("compare -", "outages - --scenario fire")} --max-iterations {each(3, 200)}"
+  with_tool(() => {
+    usual = run_command(command, input: file)
+    result = run_command("{command} --flow-places {places}", input: file)
+    expect result.exit_code == usual.exit_code
+    expect verdicts_in(result.stdout) == verdicts_in(usual.stdout)
+  })
+}
+
+test "at any places, random flows meet the tolerances as printed, alone or compared" (
+  seed: u32,
+  size: JunctionCount,
+  places: Places,
+) with scenarios {
+  file = samples.with_scenarios(samples.random_network(seed, size, each(Mix.all)), seed, size)
+  (flow, head) = each((1e-6, 0.001), (0.5, 0.5))
+  options = "--flow-places {places} --flow-tolerance {flow} --head-tolerance {head}"
+  if not model.has_solution(file) { return }
+  with_tool(() => {
+    result = run_command("solve - {options}", input: file)
+    expect result.exit_code == 0
+    misses = model.misses(file, result.stdout)
+    expect misses.junction <= flow and misses.forbidden_flow == 0.0 and misses.route <= head
+
+    together = run_command("compare - fire base {options}", input: file).stdout
+    expect table_rows(together, "flow").map(row => "{row[2]}") == flows_in(result.stdout)
+  })
+}

@@ -71,7 +71,7 @@ def heads_at(levels, drops, path, lost):
 
 
 # Returns whether the program said that it converged, or None if it said that no flows could.
-def check(seed):
+def check(seed, *extra_options):
     rng = random.Random(seed)
     levels, demands, links = random_network(rng)
     lines = [f"reservoir {name} {level}" for name, level in levels.items()]
@@ -80,10 +80,10 @@ def check(seed):
     flow_tolerance, head_tolerance = f"1e-{rng.randint(6, 13)}", f"1e-{rng.randint(3, 13)}"
     options = ["--flow-tolerance", flow_tolerance, "--head-tolerance", head_tolerance]
     run = subprocess.run(
-        [os.environ["PROGRAM"], "solve", "-", *options],
+        [os.environ["PROGRAM"], "solve", "-", *options, *extra_options],
         input="\n".join(lines), text=True, stdout=subprocess.PIPE,
     )
-    story = "\n".join([f"seed {seed}", *lines, run.stdout])
+    story = "\n".join([f"seed {seed}", *extra_options, *lines, run.stdout])
     assert run.returncode == (1 if "FAILED" in run.stdout else 0), story
     if run.returncode == 1:
         return None if "run backward" in run.stdout else False
@@ -121,7 +121,13 @@ def check(seed):
     return True
 
 
-verdicts = (verdict for verdict in map(check, range(3 * COUNT)) if verdict is not None)
+def check_with_places(seed):
+    verdict = check(seed)
+    assert check(seed, "--flow-places", str(seed % 21)) == verdict, f"seed {seed}"
+    return verdict
+
+
+verdicts = (verdict for verdict in map(check_with_places, range(3 * COUNT)) if verdict is not None)
 converged = sum(islice(verdicts, COUNT))
 print(f"{converged} of {COUNT} converged")
 assert converged >= COUNT // 3

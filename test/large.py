@@ -34,17 +34,17 @@ def wheel():
             yield at - 1, at
 
 
-def solve(name, lines):
+def solve(name, lines, *options):
     started = time.monotonic()
     report = subprocess.run(
-        [os.environ["PROGRAM"], "solve", "-"],
+        [os.environ["PROGRAM"], "solve", "-", *options],
         input="\n".join(lines), text=True, stdout=subprocess.PIPE, check=True,
     ).stdout
     print(f"{name}: {time.monotonic() - started:.1f} s. {report.splitlines()[0]}")
     return report
 
 
-def check(shape):
+def check(shape, *options):
     rng = random.Random(1)
     ends = [(f"J{a}", f"J{b}") for a, b in shape()]
     junctions = sorted({node for pair in ends for node in pair})
@@ -55,7 +55,7 @@ def check(shape):
     lines += [f"junction {node} 0 {demand}" for node, demand in demands.items()]
     lines += [f"pipe P{at} {a} {b} {k} 1.852" for at, (a, b, k) in enumerate(pipes)]
 
-    report = solve(shape.__name__, lines)
+    report = solve(" ".join([shape.__name__, *options]), lines, *options)
     flows = [Decimal(line.split()[4]) for line in report.splitlines() if line.startswith("pipe ")]
     assert len(flows) == len(pipes)
     inflows, drops = defaultdict(Decimal), defaultdict(list)
@@ -146,6 +146,7 @@ def check_sections():
 
 for shape in grid, ring, wheel:
     check(shape)
+check(grid, "--flow-places", "0")
 check_pumps()
 check_outages()
 check_sections()
