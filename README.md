@@ -153,6 +153,8 @@ those of the rules in NOTES.md.
   the rest keeps its order.
 - Each link that's chosen for an outage gets one entry in the ranking, made from such a solve of the
   scenario with that link closed too.
+- (10) A solve with `--flow-places` has the same unrounded flows and stopped pumps as one without,
+  and converges just when that does.
 
 **Only tested:**
 - That a converged report also holds in exact arithmetic, with the file's numbers and the printed

@@ -102,6 +102,23 @@ pub fn solve(network: Network, tree: Tree, demands: [F64], settings: Settings) -
   if is_better or not has_converged { searched } else { all_running }
 }
 
+// Whatever places are asked for, it's the same run, with the same stopped pumps, and it converges
+// just as it would have.
+pub proof fn places_change_no_verdict(
+  network: Network,
+  tree: Tree,
+  demands: [F64],
+  settings: Settings,
+) {
+  require tree.fits(network)
+
+  claim if solve(network, tree, demands, settings) returns asked
+      and solve(network, tree, demands, Settings { ..settings, flow_places: none }) returns usual {
+    identical(asked.trial, usual.trial)
+      and (asked.verdict is :converged(_)) == (usual.verdict is :converged(_))
+  }
+}
+
 // The verdict is true of the network that the trial ran, with its stopped pumps.
 spec fn Outcome.is_fair(self, demands: [F64], tolerances: Tolerances) -> Bool {
   Trial { network, tree, run } = @trial
@@ -134,6 +151,12 @@ fn conclude(
 ) -> Outcome {
   proved require trial.tree.fits(trial.network), stay_dry(trial.network, trial.run.flows)
   claim identical(result.trial, old trial) and result.is_fair(demands, tolerances)
+
+  // The unrounded flows alone decide whether it converges.
+  spec own = result.trial
+  spec forward = own.network.without_backflow(own.run.flows)
+  claim (result.verdict is :converged(_))
+    == audit_flows(own.network, own.tree, demands, forward, tolerances).has_passed
 
   // A pump with no flow can be left running backward by a rounding error. If it's by more than
   // that, this leaves its ends out of balance.
