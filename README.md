@@ -174,6 +174,8 @@ those of the rules in NOTES.md.
 - (9) That the reports put each number on the right row. Random scenarios and outages are checked
   against the reports of files that a separate model edits to match. So are the unserved demands,
   which links get outages, and the outages' order.
+- That flows get the places that `--flow-places` asks for when those are enough, and otherwise the
+  fewest that are. (10) That the exit code is the same with it as without.
 - Reading the file and the options, working out a scenario's demands, the tables and exit codes, the
   warnings and the layout of comparisons. (7) Random comparisons are checked cell by cell against
   each scenario's own report.

@@ -1701,3 +1701,41 @@ test "at any places, random flows meet the tolerances as printed, alone or compa
     expect table_rows(together, "flow").map(row => "{row[2]}") == flows_in(result.stdout)
   })
 }
+
+// Returns a report's rows of links, with their flows rounded.
+fn rounded_links(report: Str, places: Places) -> Text {
+  var text = ""
+  for line in report.lines() {
+    [kind, name, from, to, printed, loss] = line.words().list() else continue
+    if kind is not "pipe" | "pump" | "valve" { continue }
+    flow = printed.to_float() else panic("a flow is a number")
+    size = flow.abs().to_fixed(places)
+    sign = if flow < 0.0 and size.to_float() != 0.0 { "-" } else { "" }
+    text.add("{kind} {name} {from} {to} {sign}{size} {loss}\n")
+  }
+
+  text
+}
+
+test "random flows get just the places that were asked for, if the model finds those ample" (
+  seed: u32,
+  size: JunctionCount,
+) with scenarios {
+  file = samples.random_network(seed, size)
+  if not model.has_solution(file) { return }
+  options = "--flow-tolerance 0.5 --head-tolerance 0.5 --flow-places"
+  with_tool(() => {
+    full = run_command("solve - {options} 20", input: file).stdout
+    usual = run_command("solve -", input: file).stdout
+    pressures = usual.lines().filter(line => line.starts_with("junction ")).join("\n")
+    for places in 0..10 {
+      links = rounded_links(full, places)
+      misses = model.misses(file, links + pressures)
+
+      // Even seven such gaps in a row move a head by less than a tenth of the tolerance.
+      if misses.junction <= 0.49 and misses.pressure <= 0.002 {
+        expect solved_flows("{options} {places}", file) == flows_in(links)
+      }
+    }
+  })
+}
