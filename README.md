@@ -113,44 +113,44 @@ limits each search for a start and each run. `--trace` and the count of iteratio
 run that gave the result.
 
 ## How far you can trust it
-The proofs are in double-precision arithmetic, for networks of any size. They begin with the network
-and scenarios as they were read, and end with the solution for what isn't cut off. The numbers are
-those of the rules in NOTES.md.
+The proofs are in double-precision arithmetic, for networks of any size. They begin with the
+network, scenarios and options as they were read, and end with the flows, heads and verdict for what
+isn't cut off. Turning heads into pressures, rounding both for print and writing the report are only
+tested. The numbers in parentheses are those of the rules in NOTES.md.
+
+**Checked on every run.** It's proved that no answer is called converged unless it keeps these
+rules, but not that an answer is found.
+- (1) The flows, read back from their decimal text, balance every junction within the flow
+  tolerance. Closed links and stopped pumps carry nothing.
+- (2) Reservoirs keep their levels, and the links' gaps add up to no more than the head tolerance.
+  So the head changes cancel around every loop, and match the difference in level along every path
+  between reservoirs, within that tolerance. That last step is proved for head tolerances from 1e-15
+  to 1e6, and for loops and paths with no closed link, stopped pump or repeated link.
+- (8) No pump runs backward, and no stopped pump's lift is below its shutoff head by more than the
+  head tolerance.
+- Rounding the flows for print moves no head by more than a tenth of the head tolerance.
 
 **Proved:**
-- (1) A solution is accepted only if its flows, read back from their decimal text, balance every
-  junction within the flow tolerance, and leave every closed valve and stopped pump dry.
-- (2) It's accepted only if reservoirs keep their levels, and the links' gaps add up to no more than
-  the head tolerance. Then every loop and path that repeats no link and has no stopped pump closes:
-  take each loss off the head at its start, and you're within the tolerance of the head at its end.
-  That last step is proved for head tolerances from 1e-15 to 1e6.
-- (8) It's accepted only if no pump's flow is negative, and no stopped pump's lift is below its
-  shutoff head by more than the head tolerance. The network that's checked is the one in (9), with
-  nothing changed but which pumps are stopped.
-- Rounding the flows for print moves no head by more than a tenth of the head tolerance.
-- Those four hold because the answer is checked on every run. What's proved is that the check is
-  enough and can't be skipped, and not that an answer is found. The answer is only given the status
-  for exit code 0 or 3 if every scenario and outage that was solved was accepted.
-- The losses follow the formulas above, which src/laws.stet states apart from the solver's code. A
-  pipe's loss reverses with its flow. Between two points of its table, a pump's gain stays between
-  their heads, to within 1e-9, if the heads are up to 1e4 in size, and the flows are up to 1e9 and
-  at least 1e-9 apart.
-- (3) A failure names at least one offender. It names the junctions and the links that the check
-  found furthest out for the last flows, worst first, and leaves one that's out of tolerance unnamed
-  only for five that are at least as bad. If water would have to run backward, it names at least one
-  junction.
-- (4) The cut-off sections hold every junction that no route of open links joins to a reservoir, and
-  no other, and each is one whole connected part. That holds for the file as written, and for each
-  scenario and outage. No network that has such a junction is ever solved, which is checked before
-  each solve. Looking up a junction's head gives none just when it's cut off.
+- The losses follow the formulas above. A pipe's loss reverses with its flow. Between two points of
+  its table, a pump's gain stays between their heads, to within 1e-9, if the heads are up to 1e4 in
+  size, and the flows are up to 1e9 and at least 1e-9 apart.
+- (3) A failure names at least one offender. It names up to five junctions and five links, worst
+  first, and they're the ones that were furthest out for the flows that it ended with. If water
+  would have to run backward, it's only proved that a junction is named.
+- If any scenario or outage that's solved fails, the whole run counts as failed. Turning that into
+  exit code 1 is only tested.
+- (4) A junction is called cut off, and gets no head, just when no route of open links joins it to a
+  reservoir. A pump counts as a route in both directions, so a junction that isn't cut off may still
+  get no water. Each section is one whole connected part, and is found before the solve. That
+  holds for the file as written, and for each scenario and outage.
 - (5) In the run that's reported, each Newton step leaves a smaller error than the last, and there
-  are no more steps than you allowed. That error is worked out from the step's own flows, and the
-  last of those are the result, with any that's backward through a pump taken as zero. It's the sum
-  of the gaps at the open links outside the solver's tree, with heads from that tree.
-- (7, 9) The flows, heads and verdict that any command has for a scenario are those of solving one
-  network alone. That's yours, with the scenario's demands, levels and open valves, and its closed
-  links made closed valves. The cut-off junctions and every link that touches them are deleted, and
-  the rest keeps its order.
+  are no more steps than you allowed. The error is the sum of the gaps at the links that close the
+  solver's own loops. The last step's flows are the result, with any backward flow through a pump
+  taken as zero.
+- (7, 9) In every command, a scenario's flows, heads and verdict are those of solving one network
+  alone. That network is yours, with the scenario's demands, levels, open valves and closed links,
+  and without the cut-off junctions or any link that touches them. The rules above are checked on
+  that same network.
 - Each link that's chosen for an outage gets one entry in the ranking, made from such a solve of the
   scenario with that link closed too.
 - (10) A solve with `--flow-places` has the same unrounded flows and stopped pumps as one without,
@@ -173,7 +173,7 @@ those of the rules in NOTES.md.
   (5) That each gap in the error equals the miss around a real loop or path.
 - (9) That the reports put each number on the right row. Random scenarios and outages are checked
   against the reports of files that a separate model edits to match. So are the unserved demands,
-  which links get outages, and the outages' order.
+  lowest pressures and largest changes, which links get outages, and the outages' order.
 - That flows get the places that `--flow-places` asks for when those are enough, and otherwise the
   fewest that are. (10) That the exit code is the same with it as without.
 - Reading the file and the options, working out a scenario's demands, the tables and exit codes, the
