@@ -1739,3 +1739,29 @@ test "random flows get just the places that were asked for, if the model finds t
     }
   })
 }
+
+test "an outage warns of a pump that it drives outside its table" with scenarios {
+  file = """
+    reservoir W 0
+    junction J 10 40
+    pump A W J 0:60 20:55
+    pump B W J 0:60 20:55
+    """
+  with_tool(() => {
+    expect run_command("outages -", input: file) == CommandResult {
+      stdout: """
+        Scenario base converged after 0 iterations. Recomputed from the flows as printed:
+          every junction balances to within 6.22e-14 (tolerance 1e-06)
+          every loop and path between reservoirs closes to within 4.09e-13 (tolerance 0.001)
+
+        outage  junctions cut off  unserved demand  lowest pressure  largest change from base
+        A                       0                0  40.000 at J      -5.000 at J
+        B                       0                0  40.000 at J      -5.000 at J
+
+        Warning: without A, pump B runs outside its table (0 to 20), so its head is extrapolated.
+        Warning: without B, pump A runs outside its table (0 to 20), so its head is extrapolated.
+
+        """,
+    }
+  })
+}
