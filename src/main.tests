@@ -1258,6 +1258,11 @@ fn pressures_by_hand(edited: Str) -> Map<Text, F64>? {
   })
 }
 
+fn overloads_by_hand(edited: Str) -> List<(Text, Text)> {
+  rest = model.without_cut_off(edited)
+  model.pumps_outside_tables(rest, run_command("solve -", input: rest).stdout)
+}
+
 // Whether the cell names a junction with the least `rank`, and shows its value, to within `slack`.
 fn shows_least(cell: Str, values: Map<Text, F64>, slack: F64, rank: fn(F64) -> F64) -> Bool {
   [number, "at", junction] = cell.words().list() else return cell == "-" and values.is_empty()
@@ -1281,7 +1286,13 @@ test "each outage of a random scenario is that of a file that's edited to match,
       return
     }
 
-    var failures = List<Text>(), ranks = List<(Bool, F64, F64, Size)>()
+    // No pressure rests on a pump outside its table, unless the summary or a later line says so.
+    overloaded = overloads_by_hand(fire)
+    for (pump, _) in overloaded {
+      expect parts[0].contains("Warning: pump {pump} runs outside")
+    }
+
+    var warnings = List<Text>(), failures = List<Text>(), ranks = List<(Bool, F64, F64, Size)>()
     var cuts_off = not model.cut_off_junctions(fire).is_empty()
     for line in parts[1].lines()[1..] {
       [link, count, unserved, lowest, change] = line.split_text("  ")
@@ -1299,6 +1310,13 @@ test "each outage of a random scenario is that of a file that's edited to match,
 
         // The change and both of the pressures are each rounded by up to half of the last place.
         expect shows_least(change, changes, 0.0015, rise => -rise.abs())
+        for (pump, range) in overloads_by_hand(edited) {
+          if overloaded.has((pump, range)) { continue }
+          warnings.push(
+            "Warning: without {link}, pump {pump} runs outside its table ({range}), "
+              + "so its head is extrapolated."
+          )
+        }
       } else {
         expect lowest == "failed" and change == "failed"
         failures.push(expected_summary("fire without {link}", edited, ""))
@@ -1316,7 +1334,8 @@ test "each outage of a random scenario is that of a file that's edited to match,
 
     expect ranks.is_sorted()
     expect ranks.map(rank => rank.3).sorted() == List.filled_by(links.size, at => at)
-    expect parts[2..].map(part => "{part}") == failures
+    below: List<Text> = if warnings.is_empty() { [] } else { [warnings.join("\n")] }
+    expect parts[2..].map(part => "{part}") == below + failures
     expect result.exit_code == if not failures.is_empty() { 1 } else if cuts_off { 3 } else { 0 }
   })
 }

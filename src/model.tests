@@ -107,6 +107,18 @@ pub fn misses(file: Str, report: Str, scenario: Str = "base") -> Misses {
   worst
 }
 
+// Returns the pumps that run at a flow outside their tables, in the file's order, each with its
+// table's range.
+pub fn pumps_outside_tables(file: Str, report: Str) -> List<(Text, Text)> {
+  rows(file).filter_map(row => {
+    if row[0] != "pump" or cell(report, "pump", row[1], 5) == "stopped" { return none }
+    (low, high) = (row[4].cut(':').0, row[row.size - 1].cut(':').0)
+    flow = printed(report, "pump", row[1], 4)
+    if number(low) - 1e-6 <= flow <= number(high) + 1e-6 { return none }
+    ("{row[1]}", "{low} to {high}")
+  })
+}
+
 // Returns the largest miss among the loops and the paths that begin with `path`.
 fn Survey.worst_route(self, path: List<Text>, lost: F64) -> F64 {
   start = path[0]
