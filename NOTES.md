@@ -31,6 +31,8 @@
    touches them.
 10. `--flow-places` never changes whether a scenario or an outage converges, which pumps stop, or
     the exit code.
+11. An outage never shows pressures that rest on a pump outside its table, unless the report warns
+    of that pump.
 
 ## Other rules
 - In the verdict's figures and its count of iterations, a stopped pump counts as a closed valve,
@@ -83,7 +85,7 @@
 - A stopped pump, and an open link in a cut-off section, count as open, so each has an outage.
 - Failed outages are ranked among themselves by unserved demand. Ties keep the file's order,
   whatever order the links were named in. With no open links, the table has only its heading.
-- An outage that converges shows no warnings.
+- An outage that converges shows no warnings but those of pumps outside their tables.
 
 The owner has settled these:
 - Flows need only meet the two tolerances, and needn't be accurate beyond that.

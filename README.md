@@ -82,7 +82,12 @@ It prints the scenario's own verdict, and stops if that failed. `--trace` shows 
 table follows, with each outage's junctions cut off, unserved demand, lowest pressure and largest
 change. The first two include what the scenario itself cuts off. Failed outages come first, then
 larger unserved demand, then lower lowest pressure, with `-` lowest. Numbers are compared as
-printed, and ties keep the file's order. Each failed outage's verdict comes after the table.
+printed, and ties keep the file's order.
+
+After the table comes a warning for each pump that an outage drives outside its table, unless the
+scenario's own verdict has that warning already. Last comes each failed outage's verdict.
+
+    Warning: without A, pump B runs outside its table (0 to 20), so its head is extrapolated.
 
 ## What "converged" means
 The flows are printed, read back and checked. They get as many decimal places as it takes to pass,
@@ -174,6 +179,7 @@ rules, but not that an answer is found.
 - (9) That the reports put each number on the right row. Random scenarios and outages are checked
   against the reports of files that a separate model edits to match. So are the unserved demands,
   lowest pressures and largest changes, which links get outages, and the outages' order.
+  (11) So are the outages' warnings of pumps outside their tables.
 - That flows get the places that `--flow-places` asks for when those are enough, and otherwise the
   fewest that are. (10) That the exit code is the same with it as without.
 - Reading the file and the options, working out a scenario's demands, the tables and exit codes, the

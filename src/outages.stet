@@ -9,6 +9,7 @@ import ./routes { is_supplied }
 import ./solver { Settings }
 import ./study { Finding, is_tree_of, stands_alone }
 import ./tree { Tree }
+import ./warnings
 
 // Only this much is kept of each finding, so that many outages take little more memory than one.
 pub data Outage {
@@ -16,6 +17,8 @@ pub data Outage {
   cut_off_count: Int,
   harm: Harm,
   cells: List<Text>,
+  // Of the pumps outside their tables, unless the scenario has warned of them.
+  warnings: List<Text>,
   failure: Text?,  // The verdict and the warnings, if it failed.
 }
 
@@ -101,8 +104,12 @@ fn Outage.of(
     comparison.largest_change(reference, finding, places),
   ]
 
+  known = Set.of(reference.warnings)
+  overloads = warnings.outside_tables(finding.outcome, tolerances)
+    .filter(warning => not known.has(warning))
+    .map(warning => "Warning: without {name}, {warning}.\n")
   failure = if finding.has_converged() { none } else { report.summary(finding, tolerances) }
-  Outage { link, cut_off_count, harm, cells, failure }
+  Outage { link, cut_off_count, harm, cells, warnings: overloads, failure }
 }
 
 // Returns the report in parts, since joining them would copy every failure's list of junctions.
@@ -120,6 +127,8 @@ pub fn describe(
 
   for outage in outages { rows.push(outage.cells) }
   parts.push("\n" + unicode.format_table(rows, [:left, :right, :right]))
+  overloads = outages.flat_map(outage => outage.warnings)
+  if not overloads.is_empty() { parts.push("\n" + overloads.join("")) }
   for outage in take outages {
     summary = take outage.failure else continue
     parts.push("\n")

@@ -39,6 +39,17 @@ pub fn list(network: Network, outcome: Outcome, tolerances: Tolerances) -> List<
   warnings
 }
 
+// Returns just the warnings of pumps that run outside their tables.
+pub fn outside_tables(outcome: Outcome, tolerances: Tolerances) -> List<Text> {
+  :converged(solution) = outcome.verdict else return []
+  var warnings = List<Text>()
+  for at, link in outcome.trial.network.links {
+    if pump_warning(link, solution.flows[at], tolerances) is some(text) { warnings.push(text) }
+  }
+
+  warnings
+}
+
 fn pump_warning(link: Link, flow: F64, tolerances: Tolerances) -> Text? {
   :pump(pump) = link.kind else return none
   low = pump.points[0].flow
