@@ -1130,8 +1130,8 @@ test "failed outages come first, and their verdicts follow the table" with scena
           every loop and path between reservoirs closes to within 3.91e-08 (tolerance 0.001)
 
         outage   junctions cut off  unserved demand  lowest pressure  largest change from base
-        Feed                     0                0  failed           failed
-        Suction                  0                0  failed           failed
+        Feed                     0                8  failed           failed
+        Suction                  0                6  failed           failed
         Riser                    0                0  18.522 at Foot   8.502 at Top
         Boost                    0                0  19.728 at Foot   4.299 at Foot
 
@@ -1779,6 +1779,111 @@ test "an outage warns of a pump that it drives outside its table" with scenarios
 
         Warning: without A, pump B runs outside its table (0 to 20), so its head is extrapolated.
         Warning: without B, pump A runs outside its table (0 to 20), so its head is extrapolated.
+
+        """,
+    }
+  })
+}
+
+test "the outages' warnings come between the table and the failures, and don't repeat the scenario's"
+    with scenarios {
+  file = """
+    reservoir Well 0
+    reservoir Tank 30
+    reservoir Tower 90
+    junction Works 20 48
+    junction Hill 30 12
+    junction Foot 2 3
+    pump Duty Well Works 0:60 20:50
+    pump Assist Well Works 0:60 30:50
+    pump Boost Tank Hill 0:40 10:30
+    pipe Drop Tank Foot 0.1 2
+    pump Up Foot Tower 0:40 10:30
+    """
+  with_tool(() => {
+    expect run_command("outages - Duty Assist Drop", input: file) == CommandResult {
+      exit_code: 1,
+      stdout: """
+        Scenario base converged after 0 iterations. Recomputed from the flows as printed:
+          every junction balances to within 7.25e-14 (tolerance 1e-06)
+          every loop and path between reservoirs closes to within 5.73e-13 (tolerance 0.001)
+        Warning: pump Boost runs outside its table (0 to 10), so its head is extrapolated.
+        Warning: pump Up is stopped by a lift of 60.900.
+
+        outage  junctions cut off  unserved demand  lowest pressure  largest change from base
+        Drop                    0                3  failed           failed
+        Assist                  0                0  16.000 at Works  -14.400 at Works
+        Duty                    0                0  24.000 at Works  -6.400 at Works
+
+        Warning: without Assist, pump Duty runs outside its table (0 to 20), so its head is extrapolated.
+        Warning: without Duty, pump Assist runs outside its table (0 to 30), so its head is extrapolated.
+
+        Scenario base without Drop FAILED after 0 iterations: water would have to run backward through Up.
+        Junctions are out of balance (tolerance 1e-06). The worst:
+          3 at junction Foot
+
+        """,
+    }
+  })
+}
+
+test "what goes short behind a pump counts as unserved, but not what can't be got rid of"
+    with scenarios {
+  file = """
+    reservoir R 60
+    reservoir T 200
+    reservoir Low 0
+    junction Pond 0 -4
+    junction A 0 7
+    junction B 0 20
+    junction Spring 5 -5
+    junction Far 3 1.5
+    pipe Drain Pond R 0.01 2
+    pump Fill Low Pond 0:20 10:10
+    pipe FeedA R A 0.01 2
+    pump UpA A T 0:60 20:30
+    pipe FeedB R B 0.01 2
+    pipe Brook Spring B 0.01 2
+    pump UpB B T 0:60 20:30
+    pipe Lane R Far 0.01 2
+    scenario s 1
+    close s Lane
+    """
+  with_tool(() => {
+    expect run_command("outages - Drain FeedA FeedB --scenario s", input: file) == CommandResult {
+      exit_code: 1,
+      stdout: """
+        Scenario s cuts off 1 section, and leaves a demand of 1.5 unserved.
+          1 junction: Far (shut in by Lane)
+        The rest of scenario s converged after 0 iterations. Recomputed from the flows as printed:
+          every junction balances to within 4.22e-14 (tolerance 1e-06)
+          every loop and path between reservoirs closes to within 2.19e-13 (tolerance 0.001)
+        Warning: pump Fill is stopped by a lift of 60.160.
+        Warning: pump UpA is stopped by a lift of 140.490.
+        Warning: pump UpB is stopped by a lift of 142.250.
+
+        outage  junctions cut off  unserved demand  lowest pressure  largest change from s
+        FeedB                   1             16.5  failed           failed
+        FeedA                   1              8.5  failed           failed
+        Drain                   1              1.5  failed           failed
+
+        Scenario s without FeedB cuts off 1 section, and leaves a demand of 1.5 unserved.
+          1 junction: Far (shut in by Lane)
+        The rest of scenario s without FeedB FAILED after 0 iterations: water would have to run backward through UpB.
+        Junctions are out of balance (tolerance 1e-06). The worst:
+          15 at junction B
+
+        Scenario s without FeedA cuts off 1 section, and leaves a demand of 1.5 unserved.
+          1 junction: Far (shut in by Lane)
+        The rest of scenario s without FeedA FAILED after 0 iterations: water would have to run backward through UpA.
+        Junctions are out of balance (tolerance 1e-06). The worst:
+          7 at junction A
+
+        Scenario s without Drain cuts off 1 section, and leaves a demand of 1.5 unserved.
+          1 junction: Far (shut in by Lane)
+        The rest of scenario s without Drain FAILED after 0 iterations: water would have to run backward through Fill.
+        Junctions are out of balance (tolerance 1e-06). The worst:
+          4 at junction Pond
 
         """,
     }
