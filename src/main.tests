@@ -1,5 +1,6 @@
 // These tests run the real main on a simulated machine.
 import server/scenarios { CommandResult, run_command, start_command }
+import ./known
 import ./model
 import ./samples { Mix }
 
@@ -959,8 +960,8 @@ fn expected_summary(name: Str, edited: Str, options: Str) -> Text {
     + "{sections.join("\n")}\nThe rest of scenario {name} {verdict}"
 }
 
-fn unserved_in(edited: Str) -> Text {
-  var total = 0.0
+fn unserved_in(edited: Str, shortfall: F64 = 0.0) -> Text {
+  var total = shortfall
   for _, demand in model.cut_off_junctions(edited) {
     if demand > 0.0 { total += demand }
   }
@@ -1301,7 +1302,8 @@ test "each outage of a random scenario is that of a file that's edited to match,
         else panic("a row has five cells")
       edited = model.edited_to_match("{fire}close s {link}", "s")
       expect count.to_int() == model.cut_off_junctions(edited).size
-      expect unserved == unserved_in(edited)
+      shortfall = model.trapped_by_pumps(model.without_cut_off(edited)).shortfall
+      expect unserved == unserved_in(edited, shortfall)
       if count != "0" { cuts_off = true }
       if pressures_by_hand(edited) is some(after) {
         var changes = Map<Text, F64>()
@@ -1886,6 +1888,19 @@ test "what goes short behind a pump counts as unserved, but not what can't be go
           4 at junction Pond
 
         """,
+    }
+  })
+}
+
+// Most of these networks' links are pumps, so zones compete for the water that springs feed in.
+test "an outage's unserved demand is the least that must be cut off or go short" (seed: u32)
+    with scenarios {
+  file = known.build_with_stops(seed, each(3, 7), :falling).file
+  with_tool(() => {
+    for row in table_rows(run_command("outages -", input: file).stdout, "outage") {
+      edited = model.edited_to_match("{file}\nclose s {row[0]}", "s")
+      shortfall = model.trapped_by_pumps(model.without_cut_off(edited)).shortfall
+      expect row[2] == unserved_in(edited, shortfall)
     }
   })
 }

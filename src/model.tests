@@ -157,9 +157,18 @@ pub fn has_solution(file: Str, scenario: Str = "base") -> Bool {
   })
 }
 
+pub fn needs_backflow(file: Str, scenario: Str = "base") -> Bool {
+  Trapped { shortfall, surplus } = trapped_by_pumps(file, scenario)
+  shortfall > 1e-6 or surplus > 1e-6
+}
+
+// The least demand that must go short with every pump forward, and the least water that's left
+// over.
+pub data Trapped { shortfall: F64, surplus: F64 }
+
 // Tries every part of the network that only pumps join to the rest, and that has no reservoir. It
 // can't balance if it draws water and no pump leads in, or feeds water in and no pump leads out.
-pub fn needs_backflow(file: Str, scenario: Str = "base") -> Bool {
+pub fn trapped_by_pumps(file: Str, scenario: Str = "base") -> Trapped {
   lines = rows(file)
   plain = lines.filter(row => row is ["pipe", ..] | ["valve", _, _, _, "open"])
   var zone_of = Map<Text, Int>(), demands = List<F64>()
@@ -180,6 +189,7 @@ pub fn needs_backflow(file: Str, scenario: Str = "base") -> Bool {
   pumps = lines
     .filter(row => row[0] == "pump")
     .map(row => (zone_of.get(row[2]) else 0, zone_of.get(row[3]) else 0))
+  var most = Trapped { shortfall: 0.0, surplus: 0.0 }
   for part in 1..(1 << demands.size) {
     var demand = 0.0
     for zone, own in demands {
@@ -188,10 +198,11 @@ pub fn needs_backflow(file: Str, scenario: Str = "base") -> Bool {
 
     has_way_in = pumps.any(((from, to)) => (from & part) == 0 and (to & part) != 0)
     has_way_out = pumps.any(((from, to)) => (from & part) != 0 and (to & part) == 0)
-    if (demand > 1e-6 and not has_way_in) or (demand < -1e-6 and not has_way_out) { return true }
+    if not has_way_in { most.shortfall = max(most.shortfall, demand) }
+    if not has_way_out { most.surplus = max(most.surplus, -demand) }
   }
 
-  false
+  most
 }
 
 // Returns the report's line for each section that's cut off from every reservoir.
