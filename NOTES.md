@@ -83,8 +83,10 @@
 - A closed link is shown closed even inside a cut-off section, with as many decimal places as the
   other flows. A section with no demand, or that only feeds water in, still counts as cut off.
 - A stopped pump, and an open link in a cut-off section, count as open, so each has an outage.
-- Failed outages are ranked among themselves by unserved demand. Ties keep the file's order,
-  whatever order the links were named in. With no open links, the table has only its heading.
+- Failed outages are ranked among themselves by unserved demand, with what goes short behind pumps.
+  A failure of any other kind counts only what's cut off, and so does every verdict. Ties keep the
+  file's order, whatever order the links were named in.
+- With no open links, the table of outages has only its heading.
 - An outage that converges shows no warnings but those of pumps outside their tables.
 
 The owner has settled these:

@@ -80,9 +80,12 @@ already closed is a bad option.
 
 It prints the scenario's own verdict, and stops if that failed. `--trace` shows only that run. A
 table follows, with each outage's junctions cut off, unserved demand, lowest pressure and largest
-change. The first two include what the scenario itself cuts off. Failed outages come first, then
-larger unserved demand, then lower lowest pressure, with `-` lowest. Numbers are compared as
-printed, and ties keep the file's order.
+change. The first two include what the scenario itself cuts off. If an outage fails because water
+would have to run backward, its unserved demand also counts the least that must go short with every
+pump forward. Water that a zone can't get rid of adds nothing.
+
+Failed outages come first, then larger unserved demand, then lower lowest pressure, with `-` lowest.
+Numbers are compared as printed, and ties keep the file's order.
 
 After the table comes a warning for each pump that an outage drives outside its table, unless the
 scenario's own verdict has that warning already. Last comes each failed outage's verdict.
@@ -172,7 +175,8 @@ rules, but not that an answer is found.
   that fall, have level stretches or have humps, and those heads have to come out. In some, most
   links are pumps and many of them are stopped, and those have to be found.
 - That it says that water would have to run backward just when that's so, against a model that tries
-  every part of a network. Which pumps and junctions it then names is tested on examples.
+  every part of a network. So is the demand that then goes short in an outage. Which pumps and
+  junctions it names is tested on examples.
 - (3) That a named link's loop or path is a real one, that its miss is the one that's printed, and
   that a failure prints no flows. (4) That each section is listed once, with its closed links.
   (5) That each gap in the error equals the miss around a real loop or path.

@@ -5,7 +5,8 @@ import ./network { Network }
 import ./zones { Crossing, Passage, Routing, Want, Zones }
 
 // `imbalances` has how far each node is left out of balance if the `pumps` don't run backward.
-pub data Backflow { pumps: List<Size>, imbalances: List<F64> }
+// `shortfall` is the least demand that then goes short in all.
+pub data Backflow { pumps: List<Size>, imbalances: List<F64>, shortfall: F64 }
 
 // Returns none if every zone can balance to within the tolerance.
 pub fn find(network: Network, demands: [F64], tolerance: F64) -> Backflow? {
@@ -20,6 +21,7 @@ pub fn find(network: Network, demands: [F64], tolerance: F64) -> Backflow? {
   limit = tolerance + F64.epsilon() * math.sum_of(demands, demand => demand.abs())
   imbalances = share_out(zones, routing, demands, limit)
   if not imbalances.any(imbalance => imbalance > 0.0) { return none }
+  shortfall = math.exact_sum(routing.needs.filter(need => need > 0.0))
 
   // The pumps that are in the way are let run backward, and then any that are behind those.
   for want in Want.all {
@@ -32,7 +34,7 @@ pub fn find(network: Network, demands: [F64], tolerance: F64) -> Backflow? {
   }
 
   pumps = zones.crossings.map(crossing => crossing.link).filter(at => passages[at] == :two_way)
-  Backflow { pumps, imbalances }
+  Backflow { pumps, imbalances, shortfall }
 }
 
 // What a zone lacks is shared among its junctions that draw water, in proportion to their demands.

@@ -1216,7 +1216,8 @@ test "an outage that leaves no junction ranks below any pressure" with scenarios
 }
 
 test "failed outages are ranked by unserved demand, and say what they cut off" with scenarios {
-  // Without Q, what Spring fed in is lost, and Town could only be fed backward through U.
+  // Without P or Q, what Spring fed in is lost, and Town could only be fed backward through U. So
+  // each leaves 3 unserved, though they cut off different demands.
   file = """
     reservoir R 50
     junction Town 0 1
@@ -1229,20 +1230,20 @@ test "failed outages are ranked by unserved demand, and say what they cut off" w
     pump U Town R 0:60 9:50
     """
   with_tool(() => {
-    expect outage_order("", file) == "Q P M U"
+    expect outage_order("", file) == "P Q M U"
     expect run_command("outages -", input: file).stdout.ends_with("""
-
-      Scenario base without Q cuts off 1 section, and leaves a demand of 2 unserved.
-        2 junctions: Farm, Spring (shut in by Q)
-      The rest of scenario base without Q FAILED after 0 iterations: water would have to run backward through U.
-      Junctions are out of balance (tolerance 1e-06). The worst:
-        1 at junction Town
 
       Scenario base without P cuts off 1 section, and leaves a demand of 0 unserved.
         1 junction: Spring (shut in by P)
       The rest of scenario base without P FAILED after 0 iterations: water would have to run backward through U.
       Junctions are out of balance (tolerance 1e-06). The worst:
         2 at junction Farm
+        1 at junction Town
+
+      Scenario base without Q cuts off 1 section, and leaves a demand of 2 unserved.
+        2 junctions: Farm, Spring (shut in by Q)
+      The rest of scenario base without Q FAILED after 0 iterations: water would have to run backward through U.
+      Junctions are out of balance (tolerance 1e-06). The worst:
         1 at junction Town
 
       """)

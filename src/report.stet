@@ -27,7 +27,7 @@ pub fn summary(finding: Finding, tolerances: Tolerances) -> Text {
     verdict("Scenario {name}", finding.outcome, tolerances)
   } else {
     "Scenario {name} cuts off {sections.size.with_noun("section")}, "
-      + "and leaves a demand of {total_demand(finding.unserved_demand(), tolerances)} unserved.\n"
+      + "and leaves a demand of {total_demand(finding.cut_off_demand(), tolerances)} unserved.\n"
       + section_lines(finding.remainder.whole, sections)
       + verdict("The rest of scenario {name}", finding.outcome, tolerances)
   }
@@ -64,7 +64,7 @@ fn verdict(subject: Str, outcome: Outcome, tolerances: Tolerances) -> Text {
 
       "{subject} FAILED after {iterations}: {reason}.\n" + blame(network, offenders, tolerances)
     }
-    :blocked(pumps, offenders) => "{subject} FAILED after {iterations}: "
+    :blocked(pumps, _, offenders) => "{subject} FAILED after {iterations}: "
       + "water would have to run backward through {link_names(network, pumps)}.\n"
       + blame(network, offenders, tolerances)
   }

@@ -37,7 +37,7 @@ test "a failure's report has the worst loops, with their real misses, and no flo
 
   outcome =
     solver.solve(parsed.network, Tree.span(parsed.network), parsed.scenarios[0].demands, settings)
-  if outcome.verdict is :blocked(_, _) { return }
+  if outcome.verdict is :blocked(_, _, _) { return }
   Trial { network, tree, run } = outcome.trial
   flows = network.without_backflow(run.flows)
 

@@ -18,7 +18,8 @@ pub data Outcome { trial: Trial, verdict: Verdict }
 pub type Verdict =
   | converged(Solution)
   | failed(Offenders)
-  | blocked(pumps: List<Size>, Offenders)  // Water would have to run backward through these pumps.
+  // Water would have to run backward through these pumps, or else this much demand goes short.
+  | blocked(pumps: List<Size>, shortfall: F64, Offenders)
 
 // Only `solve` can make one of these.
 pub type Solution {
@@ -86,9 +87,10 @@ pub fn solve(network: Network, tree: Tree, demands: [F64], settings: Settings) -
 
   if backflow.find(network, demands, tolerances.flow) is some(found) {
     // No step could help, so the run that's reported takes none.
+    offenders = Offenders.among_junctions(found.imbalances, tolerances.flow)
     return Outcome {
       trial: Trial { network, tree, run: newton.iterate(network, tree, demands, target, 0) },
-      verdict: :blocked(found.pumps, Offenders.among_junctions(found.imbalances, tolerances.flow)),
+      verdict: :blocked(found.pumps, found.shortfall, offenders),
     }
   }
 
@@ -139,7 +141,7 @@ spec fn Outcome.is_fair(self, demands: [F64], tolerances: Tolerances) -> Bool {
         audit_flows(network, tree, demands, network.without_backflow(run.flows), tolerances),
         tolerances,
       )
-    :blocked(_, offenders) => offenders.junctions.size > 0
+    :blocked(_, _, offenders) => offenders.junctions.size > 0
   }
 }
 

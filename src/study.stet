@@ -54,9 +54,14 @@ pub fn Finding.cut_off_count(self) -> Int {
 }
 
 // Water that's fed into a cut-off section isn't counted as serving it.
-pub fn Finding.unserved_demand(self) -> F64 {
+pub fn Finding.cut_off_demand(self) -> F64 {
   junctions = @remainder.sections.flat_map(section => section.junctions)
   math.exact_sum(junctions.map(node => max(@scenario.demands[node], 0.0)))
+}
+
+// What's cut off, and what goes short in the rest because pumps only run forward.
+pub fn Finding.unserved_demand(self) -> F64 {
+  @cut_off_demand() + if @outcome.verdict is :blocked(_, shortfall, _) { shortfall } else { 0.0 }
 }
 
 // Returns none if it failed or has no junction left. The node is one of the remainder's.
