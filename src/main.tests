@@ -1905,3 +1905,128 @@ test "an outage's unserved demand is the least that must be cut off or go short"
     }
   })
 }
+
+test "a junction that no water can get to doesn't hide the real lowest pressure" with scenarios {
+  file = """
+    reservoir W 12
+    reservoir T 58
+    junction In 10 0
+    junction Hill 45 20
+    pipe Suction W In 0.0001 2
+    pump P In Hill 0:90 60:50
+    pipe Riser T Hill 0.05 2
+    """
+  with_tool(() => {
+    expect run_command("outages -", input: file) == CommandResult {
+      stdout: """
+        Scenario base converged after 5 iterations. Recomputed from the flows as printed:
+          every junction balances to within 6.43e-14 (tolerance 1e-06)
+          every loop and path between reservoirs closes to within 2.92e-08 (tolerance 0.001)
+
+        outage   junctions cut off  unserved demand  lowest pressure  largest change from base
+        Suction                  0                0  -7.000 at Hill   -37.901 at Hill
+        P                        0                0  -7.000 at Hill   -37.901 at Hill
+        Riser                    0                0  1.960 at In      12.726 at Hill
+
+        """,
+    }
+  })
+}
+
+test "an unfed junction shows no head or pressure, and isn't warned of" with scenarios {
+  file = """
+    reservoir Well 12
+    reservoir Tower 58
+    junction Sump 8 0
+    junction In 10 0
+    junction Hill 45 20
+    junction Top 60 0
+    pipe Intake Well Sump 0.0001 2
+    pipe Suction Sump In 0.0002 2
+    pump Lift In Hill 0:90 60:50
+    pipe Riser Tower Hill 0.05 2
+    pump Boost Hill Top 0:30 10:20
+    scenario shut 1
+    close shut Intake
+    """
+  with_tool(() => {
+    expect run_command("solve - --scenario shut", input: file) == CommandResult {
+      stdout: """
+        Scenario shut converged after 0 iterations. Recomputed from the flows as printed:
+          every junction balances to within 3.55e-14 (tolerance 1e-06)
+          every loop and path between reservoirs closes to within 3.94e-13 (tolerance 0.001)
+        Warning: the pressure is negative at 1 junction, and lowest at Hill (-7.000).
+
+        kind  link     from   to          flow  head loss
+        pipe  Intake   Well   Sump   0.0000000     closed
+        pipe  Suction  Sump   In     0.0000000      0.000
+        pump  Lift     In     Hill   0.0000000    -90.000
+        pipe  Riser    Tower  Hill  20.0000000     20.000
+        pump  Boost    Hill   Top    0.0000000    -30.000
+
+        kind       node   elevation  demand    head  pressure
+        reservoir  Well           -       -  12.000         -
+        reservoir  Tower          -       -  58.000         -
+        junction   Sump           8       0       -     unfed
+        junction   In            10       0       -     unfed
+        junction   Hill          45      20  38.000    -7.000
+        junction   Top           60       0  68.000     8.000
+
+        """,
+    }
+  })
+}
+
+test "a comparison leaves out what's unfed, and a spring feeds what it can reach" with scenarios {
+  file = """
+    reservoir Well 12
+    reservoir Tower 58
+    junction Sump 8 0
+    junction In 10 0
+    junction Hill 45 20
+    pipe Intake Well Sump 0.0001 2
+    pipe Suction Sump In 0.0002 2
+    pump Lift In Hill 0:90 60:50
+    pipe Riser Tower Hill 0.05 2
+    scenario shut 1
+    close shut Intake
+    scenario spring 1
+    close spring Intake
+    demand spring Sump -40
+    """
+  with_tool(() => {
+    expect run_command("compare - shut base spring", input: file) == CommandResult {
+      stdout: """
+        Scenario shut converged after 0 iterations. Recomputed from the flows as printed:
+          every junction balances to within 2.66e-14 (tolerance 1e-06)
+          every loop and path between reservoirs closes to within 2.98e-13 (tolerance 0.001)
+        Warning: the pressure is negative at 1 junction, and lowest at Hill (-7.000).
+
+        Scenario base converged after 5 iterations. Recomputed from the flows as printed:
+          every junction balances to within 6.41e-14 (tolerance 1e-06)
+          every loop and path between reservoirs closes to within 9.6e-08 (tolerance 0.001)
+
+        Scenario spring converged after 0 iterations. Recomputed from the flows as printed:
+          every junction balances to within 6.22e-14 (tolerance 1e-06)
+          every loop and path between reservoirs closes to within 3.41e-13 (tolerance 0.001)
+
+        scenario  total demand  lowest pressure  largest change from shut
+        shut                20  -7.000 at Hill   -
+        base                20  1.548 at In      37.679 at Hill
+        spring             -20  4.667 at In      40.000 at Hill
+
+        flow           shut         base       spring
+        Intake    0.0000000   38.8037746    0.0000000
+        Suction   0.0000000   38.8037746   40.0000000
+        Lift      0.0000000   38.8037746   40.0000000
+        Riser    20.0000000  -18.8037746  -20.0000000
+
+        pressure    shut    base  spring
+        Sump       unfed   3.849   6.987
+        In         unfed   1.548   4.667
+        Hill      -7.000  30.679  33.000
+
+        """,
+    }
+  })
+}
