@@ -2030,3 +2030,44 @@ test "a comparison leaves out what's unfed, and a spring feeds what it can reach
     }
   })
 }
+
+// At night, many of the networks have no demand, so they converge whichever way their pumps point.
+test "just the junctions that water can get to have heads, and only their pressures count" (
+  seed: u32,
+  size: JunctionCount,
+) with scenarios {
+  file = samples.with_more_pumps(file_with_settings(seed, size, each(Mix.all)), seed)
+  with_tool(() => {
+    for name in samples.scenario_names {
+      alone = run_command("solve - --scenario {name}", input: file)
+      if alone.exit_code == 1 { continue }
+      edited = model.edited_to_match(file, name)
+      (unfed, cut_off) = (model.unfed_junctions(edited), model.cut_off_junctions(edited))
+      expect alone.exit_code == if cut_off.is_empty() { 0 } else { 3 }
+
+      results = results_of(alone.stdout)
+      var pressures = Map<Text, F64>()
+      for at in 0..size {
+        cells = results["J{at}"]
+        if cut_off.has("J{at}") {
+          expect cells == "- cut off"
+        } else if unfed.has("J{at}") {
+          expect cells == "- unfed"
+        } else {
+          [some(_), some(pressure)] = cells.words().map(word => word.to_float())
+            else panic("a junction that's fed has a head and a pressure")
+          pressures["J{at}"] = pressure
+        }
+      }
+
+      overview = table_rows(run_command("compare - {name}", input: file).stdout, "scenario")[0]
+      lowest = overview[2..overview.size - 1].join(" ")
+      expect shows_least(lowest, pressures, 0.0, pressure => pressure)
+
+      // A pressure that's printed as -0.001 may be on either side of the tolerance.
+      warned = alone.stdout.cut_text("negative at ").1?.cut(' ').0.to_int() else 0
+      expect pressures.count((_, pressure) => pressure < -0.001) <= warned
+      expect warned <= pressures.count((_, pressure) => pressure <= -0.001)
+    }
+  })
+}

@@ -281,7 +281,32 @@ pub fn cut_off_junctions(file: Str) -> Map<Text, F64> {
   junctions
 }
 
-// Deletes those junctions, and every link that touches them.
+// Returns the junctions that aren't cut off, but that no water can get to. It comes from reservoirs
+// and negative demands, and goes through pumps only forward.
+pub fn unfed_junctions(file: Str, scenario: Str = "base") -> List<Text> {
+  lines = rows(file)
+  var wet = Set<Text>(), count = 0
+  for row in lines {
+    if row[0] == "reservoir" or (row[0] == "junction" and demand_in(file, scenario, row[1]) < 0.0) {
+      wet.add(row[1])
+    }
+  }
+
+  while wet.size > count {
+    count = wet.size
+    for link in lines.filter(row => is_open_link(row)) {
+      if wet.has(link[2]) { wet.add(link[3]) }
+      if wet.has(link[3]) and link[0] != "pump" { wet.add(link[2]) }
+    }
+  }
+
+  gone = cut_off_junctions(file)
+  lines
+    .filter(row => row[0] == "junction" and not wet.has(row[1]) and not gone.has(row[1]))
+    .map(row => "{row[1]}")
+}
+
+// Deletes the junctions that are cut off, and every link that touches them.
 pub fn without_cut_off(file: Str) -> Text {
   gone = cut_off_junctions(file)
   kept = rows(file).filter(row => match row[0] {

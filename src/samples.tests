@@ -96,6 +96,20 @@ pub fn with_closures(file: Str, seed: Int) -> Text {
   text
 }
 
+// Turns about half of the pipes into pumps, which point either way.
+pub fn with_more_pumps(file: Str, seed: Int) -> Text {
+  var rng = random.new(seed + 4), text = ""
+  for line in file.lines() {
+    match line.words().list() {
+      ["pipe", name, from, to, ..] if rng.chance(0.5) =>
+        text.add(link_line(edit rng, :pump, name, from, to))
+      else => text.add("{line}\n")
+    }
+  }
+
+  text
+}
+
 type Kind = pipe | low_exponent_pipe | frictionless_pipe | pump | open_valve | closed_valve
 
 fn random_kind(edit rng: random.Rng, mix: Mix) -> Kind {
