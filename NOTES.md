@@ -33,6 +33,8 @@
     the exit code.
 11. An outage never shows pressures that rest on a pump outside its table, unless the report warns
     of that pump.
+12. An unfed junction never shows a head or a pressure, and a converged answer leaves out no other
+    junction unless it's cut off.
 
 ## Other rules
 - In the verdict's figures and its count of iterations, a stopped pump counts as a closed valve,
@@ -44,7 +46,9 @@
   is shared among its junctions by their demands, and it fails if that's over the flow tolerance in
   all, even if no one share is.
 - Any other failure may name a stopped pump whose lift is too low.
-- Stopped pumps don't make a section cut off.
+- Stopped pumps don't make a section cut off, or a junction unfed.
+- An unfed junction's links keep their flows and losses, and a stopped pump beside it is still
+  warned of with a lift. A demand there that's within the flow tolerance isn't counted as unserved.
 - A scenario with no humps that has an answer converges, within the limits in README.md.
 - The head tolerance applies to the sum of all the links' gaps, so a run can fail although no one
   loop misses by that much. The largest gaps are then named.

@@ -73,6 +73,15 @@ The unserved demand is the sum of their positive demands. They and the open link
 lowest pressure leaves them out, and its largest change leaves out any that either scenario cuts
 off.
 
+## Junctions that are unfed
+A junction that isn't cut off is *unfed* if no route of open links leads to it from a reservoir, or
+from a junction whose demand in that scenario is negative, itself included. A route takes pumps only
+forward, stopped or not. A pump's inlet is unfed once its suction pipe is closed, for example.
+
+Its head shows as `-`, and its pressure as `unfed`. The lowest pressure, the largest change and the
+warning of negative pressure leave it out. It isn't counted as cut off, and doesn't change the links'
+rows or the exit code.
+
 ## Outages
 `outages FILE [LINK...] [--scenario NAME]` closes each named link in turn, on top of that scenario.
 With no names, it takes every link that the scenario leaves open. A link that's unknown, repeated or

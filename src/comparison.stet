@@ -46,7 +46,7 @@ pub fn lowest_pressure(finding: Finding, places: Places) -> Text {
   })
 }
 
-// This leaves out the junctions that either finding has cut off.
+// This leaves out the junctions that are cut off or unfed in either finding.
 pub fn largest_change(before: Finding, after: Finding, places: Places) -> Text {
   cell(after, solution => {
     :converged(reference) = before.outcome.verdict else return "-"
@@ -54,7 +54,7 @@ pub fn largest_change(before: Finding, after: Finding, places: Places) -> Text {
     var changes = List<(Size, F64)>()
     for at, node in nodes {
       if node.is_reservoir() { continue }
-      (some(earlier), some(later)) =
+      (:known(earlier), :known(later)) =
         (before.head_at(reference, at), after.head_at(solution, at)) else continue
       changes.push((at, later - earlier))
     }

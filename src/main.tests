@@ -1251,11 +1251,13 @@ test "failed outages are ranked by unserved demand, and say what they cut off" w
 }
 
 // Returns the pressures in the report of a file with its cut-off sections deleted, or none if it
-// fails.
+// fails. The junctions that the model finds unfed have none.
 fn pressures_by_hand(edited: Str) -> Map<Text, F64>? {
   result = run_command("solve -", input: model.without_cut_off(edited))
   if result.exit_code != 0 { return none }
-  Map.of(named_cells(result.stdout, ["junction"], 5), ((junction, pressure)) => {
+  unfed = model.unfed_junctions(edited)
+  cells = named_cells(result.stdout, ["junction"], 5)
+  Map.of(cells.filter(((junction, _)) => not unfed.has(junction)), ((junction, pressure)) => {
     ("{junction}", pressure.to_float() else panic("a pressure is a number"))
   })
 }

@@ -54,11 +54,12 @@ pub fn misses(file: Str, report: Str, scenario: Str = "base") -> Misses {
   var survey = Survey {}, inflows = Map<Text, F64>()
   var worst = Misses { junction: 0.0, forbidden_flow: 0.0, route: 0.0, pressure: 0.0 }
   var heads = Map<Text, F64>(), stops = List<Edge>()
+  unfed = unfed_junctions(file, scenario)
   for row in rows(file) {
     if row[0] == "reservoir" {
       survey.levels[row[1]] = number(row[2])
       heads[row[1]] = number(row[2])
-    } else if row[0] == "junction" {
+    } else if row[0] == "junction" and not unfed.has(row[1]) {
       heads[row[1]] = number(row[2]) + printed(report, "junction", row[1], 5)
     } else if row[0] is "pipe" | "pump" | "valve" {
       flow = printed(report, row[0], row[1], 4)
@@ -90,6 +91,17 @@ pub fn misses(file: Str, report: Str, scenario: Str = "base") -> Misses {
     if row[0] != "junction" { continue }
     demand = demand_in(file, scenario, row[1])
     worst.junction = max(worst.junction, (inflows[row[1]] - demand).abs())
+  }
+
+  // An unfed junction shows no head, so it gets one from a neighbor's.
+  for _ in unfed {
+    for edge in survey.edges {
+      match (heads.get(edge.from), heads.get(edge.to)) {
+        (some(head), none) => heads[edge.to] = head - edge.loss
+        (none, some(head)) => heads[edge.from] = head + edge.loss
+        else => {}
+      }
+    }
   }
 
   for edge in survey.edges {

@@ -6,7 +6,7 @@ import ./network { Network }
 import ./offenders { Offender, Offenders }
 import ./sections { Section }
 import ./solver { Outcome, Solution }
-import ./study { Finding }
+import ./study { Finding, Head }
 
 pub fn describe(network: Network, finding: Finding, tolerances: Tolerances) -> Text {
   var text = summary(finding, tolerances)
@@ -149,7 +149,7 @@ fn node_table(
   var rows: List<List<Text>> = [["kind", "node", "elevation", "demand", "head", "pressure"]]
   for at, node in network.nodes {
     head = finding.head_at(solution, at)
-    head_cell = if head is some(found) { fixed(found, places) } else { "-" }
+    head_cell = if head is :known(found) { fixed(found, places) } else { "-" }
     rows.push(match node.kind {
       :junction(elevation) => [
         "junction",
@@ -166,8 +166,12 @@ fn node_table(
   unicode.format_table(rows, [:left, :left, :right, :right, :right, :right])
 }
 
-pub fn pressure_cell(head: F64?, elevation: F64, places: decimals.Places) -> Text {
-  if head is some(found) { fixed(found - elevation, places) } else { "cut off" }
+pub fn pressure_cell(head: Head, elevation: F64, places: decimals.Places) -> Text {
+  match head {
+    :known(found) => fixed(found - elevation, places)
+    :unfed => "unfed"
+    :cut_off => "cut off"
+  }
 }
 
 pub fn describe_steps(finding: Finding) -> Text {

@@ -61,7 +61,7 @@ test "a failure's report has the worst loops, with their real misses, and no flo
   if too_large == 0 { return }
 
   remainder = Remainder.of(parsed.network)
-  finding = Finding { scenario: parsed.scenarios[0], remainder, outcome, warnings: [] }
+  finding = Finding { scenario: parsed.scenarios[0], remainder, is_fed: [], outcome, warnings: [] }
   report = describe(network, finding, settings.tolerances)
   lines = report.lines()
   expect lines.size == 2 + min(too_large, 5)

@@ -32,11 +32,16 @@ pub type Solution {
 
 pub data JunctionPressure { node: Size, pressure: F64 }
 
-pub fn Solution.pressures(self, network: Network) -> List<JunctionPressure> {
+// This leaves out the junctions that aren't fed, whose heads are no real water's.
+pub fn Solution.pressures(self, network: Network, is_fed: [Bool]) -> List<JunctionPressure> {
+  claim every entry in result { is_fed.get(entry.node) == true }
+
   var pressures = List<JunctionPressure>()
   for at, node in network.nodes {
     :junction(elevation) = node.kind else continue
-    pressures.push(JunctionPressure { node: at, pressure: @heads[at] - elevation })
+    if is_fed[at] {
+      pressures.push(JunctionPressure { node: at, pressure: @heads[at] - elevation })
+    }
   }
 
   pressures

@@ -1,6 +1,7 @@
 // Works out one scenario: sets its links and levels, leaves out what that cuts off, and solves the
 // rest.
 import math
+import ./feeds { are_fed }
 import ./laws { is_edited_to_match }
 import ./network { Network, Scenario }
 import ./remainder { Remainder }
@@ -9,13 +10,17 @@ import ./solver { JunctionPressure, Outcome, Settings, Solution }
 import ./tree { Tree }
 import ./warnings
 
-// All that's known about one scenario. The outcome's nodes and links are those of the remainder.
+// All that's known about one scenario. The nodes and links of `is_fed` and the outcome are those of
+// the remainder.
 pub data Finding {
   scenario: Scenario,
   remainder: Remainder,
+  is_fed: List<Bool>,
   outcome: Outcome,
   warnings: List<Text>,
 }
+
+pub type Head = known(F64) | unfed | cut_off
 
 // Each scenario starts afresh, so that its answer doesn't depend on which others are solved. `tree`
 // is that of the network as written, and saves those that only set demands from finding it again.
@@ -39,10 +44,12 @@ pub fn Finding.of(network: Network, tree: Tree, scenario: Scenario, settings: Se
     solver.solve(rest, own_tree, demands, settings)
   }
 
+  is_fed = feeds.fed_nodes(rest, demands)
   Finding {
-    warnings: warnings.list(rest, outcome, settings.tolerances),
+    warnings: warnings.list(rest, is_fed, outcome, settings.tolerances),
     scenario,
     remainder,
+    is_fed,
     outcome,
   }
 }
@@ -64,20 +71,27 @@ pub fn Finding.unserved_demand(self) -> F64 {
   @cut_off_demand() + if @outcome.verdict is :blocked(_, shortfall, _) { shortfall } else { 0.0 }
 }
 
-// Returns none if it failed or has no junction left. The node is one of the remainder's.
+// Returns none if it failed or has no junction that's fed. The node is one of the remainder's.
 pub fn Finding.lowest_pressure(self) -> JunctionPressure? {
+  claim if result is some(lowest) { @is_fed.get(lowest.node) == true }
+
   :converged(solution) = @outcome.verdict else return none
-  pressures = solution.pressures(@remainder.network)
+  pressures = solution.pressures(@remainder.network, @is_fed)
   pressures.min_by(entry => entry.pressure)
 }
 
-// Returns the head at one of the file's nodes, or none if it's cut off.
-pub fn Finding.head_at(self, solution: Solution, node: Size) -> F64? {
+// Returns the head at one of the file's nodes, or why it has none.
+pub fn Finding.head_at(self, solution: Solution, node: Size) -> Head {
   claim if node < @remainder.whole.nodes.size {
-    (result is none) != is_supplied(@remainder.whole, node)
+    (result is :cut_off) != is_supplied(@remainder.whole, node)
   }
 
-  solution.heads[try @remainder.find_node(node)]
+  claim every at, kept in @remainder.nodes {
+    if kept == node { @is_fed.get(at) == (result is :known(_)) }
+  }
+
+  at = @remainder.find_node(node) else return :cut_off
+  if @is_fed[at] { :known(solution.heads[at]) } else { :unfed }
 }
 
 // Returns the flow in one of the file's links, or none if it's open but cut off.
@@ -96,12 +110,13 @@ pub spec fn is_tree_of(network: Network, tree: Tree) -> Bool {
 // The finding is what comes of editing the network to match its scenario, deleting what's cut off,
 // and solving the rest with nothing else in hand.
 pub spec fn stands_alone(network: Network, finding: Finding, settings: Settings) -> Bool {
-  Finding { scenario, remainder, outcome, .. } = finding
+  Finding { scenario, remainder, is_fed, outcome, .. } = finding
   rest = remainder.network
   is_edited_to_match(network, scenario, remainder.whole)
     and Tree.span(rest) returns tree
     and tree.fits(rest)
     and remainder.share_of(scenario.demands) returns _
+    and are_fed(rest, remainder.share_of(scenario.demands), is_fed)
     and solver.solve(rest, tree, remainder.share_of(scenario.demands), settings) returns _
     and identical(outcome, solver.solve(rest, tree, remainder.share_of(scenario.demands), settings))
 }

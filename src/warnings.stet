@@ -2,9 +2,14 @@
 import ./audit { Tolerances }
 import ./decimals { as_given, fixed }
 import ./network { Link, Network }
-import ./solver { Outcome, Solution }
+import ./solver { JunctionPressure, Outcome }
 
-pub fn list(network: Network, outcome: Outcome, tolerances: Tolerances) -> List<Text> {
+pub fn list(
+  network: Network,
+  is_fed: [Bool],
+  outcome: Outcome,
+  tolerances: Tolerances,
+) -> List<Text> {
   var warnings = List<Text>()
   for link in network.links {
     if link.has_hump() {
@@ -35,7 +40,8 @@ pub fn list(network: Network, outcome: Outcome, tolerances: Tolerances) -> List<
     )
   }
 
-  if pressure_warning(network, solution, tolerances) is some(text) { warnings.push(text) }
+  pressures = solution.pressures(network, is_fed)
+  if pressure_warning(network, pressures, tolerances) is some(text) { warnings.push(text) }
   warnings
 }
 
@@ -59,8 +65,12 @@ fn pump_warning(link: Link, flow: F64, tolerances: Tolerances) -> Text? {
     + "so its head is extrapolated"
 }
 
-fn pressure_warning(network: Network, solution: Solution, tolerances: Tolerances) -> Text? {
-  negative = solution.pressures(network).filter(entry => entry.pressure < -tolerances.head)
+fn pressure_warning(
+  network: Network,
+  pressures: [JunctionPressure],
+  tolerances: Tolerances,
+) -> Text? {
+  negative = pressures.filter(entry => entry.pressure < -tolerances.head)
   lowest = try negative.min_by(entry => entry.pressure)
   pressure = fixed(lowest.pressure, decimals.places_for(tolerances.head))
   "the pressure is negative at {negative.size.with_noun("junction")}, "

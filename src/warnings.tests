@@ -1,3 +1,4 @@
+import ./feeds
 import ./input
 import ./solver { Settings }
 import ./tree { Tree }
@@ -7,7 +8,8 @@ fn warnings_for(lines: Str) -> List<Text> {
   tree = Tree.span(parsed.network)
   settings = Settings { tolerances: Tolerances { flow: 1e-6, head: 1e-3 }, max_iterations: 100 }
   outcome = solver.solve(parsed.network, tree, parsed.scenarios[0].demands, settings)
-  list(parsed.network, outcome, settings.tolerances)
+  is_fed = feeds.fed_nodes(parsed.network, parsed.scenarios[0].demands)
+  list(parsed.network, is_fed, outcome, settings.tolerances)
 }
 
 fn pumped(demand: Int) -> List<Text> {
