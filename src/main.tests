@@ -2073,3 +2073,33 @@ test "just the junctions that water can get to have heads, and only their pressu
     }
   })
 }
+
+test "an outage converges through pipes that lose next to nothing" with scenarios {
+  file = """
+    reservoir R 100
+    junction A 0 0
+    junction B 0 0
+    junction C 0 0
+    junction D 0 5
+    pipe Main R A 1 1.852
+    pipe P A B 1e-7 0.3
+    pipe Feed R B 1 0.3
+    valve V C A open
+    pipe Q C B 1e-7 0.3
+    pipe Tail C D 0.04 2
+    valve Direct R D open
+    """
+  with_tool(() => {
+    expect run_command("outages - Direct", input: file) == CommandResult {
+      stdout: """
+        Scenario base converged after 0 iterations. Recomputed from the flows as printed:
+          every junction balances to within 6.66e-15 (tolerance 1e-06)
+          every loop and path between reservoirs closes to within 6.22e-13 (tolerance 0.001)
+
+        outage  junctions cut off  unserved demand  lowest pressure  largest change from base
+        Direct                  0                0  97.512 at D      -2.488 at D
+
+        """,
+    }
+  })
+}
