@@ -40,6 +40,32 @@ pub fn random_network(seed: Int, junction_count: Int, mix: Mix = :ordinary) -> T
   text
 }
 
+// Returns a network of pipes and open valves, in which half of the pipes lose next to nothing. It
+// has just one reservoir, so it has an answer, and no flow is above the total demand.
+pub fn uneven_network(edit rng: random.Rng) -> Text {
+  count = rng.between(2, 6)
+  slight = "1e-{rng.between(3, 12)} {[0.3, 0.3, 0.3, 0.4, 0.5, 2.0][rng.below(6)]}"
+  var text = "reservoir J0 100\n"
+  for at in 1..=count {
+    text.add("junction J{at} 0 {if rng.chance(0.5) { 0 } else { rng.between(1, 9) }}\n")
+    text.add(uneven_link(edit rng, "T{at}", at, rng.below(at), slight))
+  }
+
+  for at in 0..rng.between(1, count) {
+    (from, to) = (rng.between(0, count), rng.between(0, count))
+    if from != to { text.add(uneven_link(edit rng, "C{at}", from, to, slight)) }
+  }
+
+  text
+}
+
+fn uneven_link(edit rng: random.Rng, name: Str, from: Int, to: Int, slight: Str) -> Text {
+  if rng.chance(0.15) { return "valve {name} J{from} J{to} open\n" }
+  start = "pipe {name} J{from} J{to}"
+  if rng.chance(0.5) { return "{start} {slight}\n" }
+  "{start} 1 {[0.3, 0.5, 1.0, 1.852, 3.0][rng.below(5)]}\n"
+}
+
 pub const scenario_names: List<Text> = ["base", "night", "peak", "fire"]
 
 // Adds those scenarios, with random factors and a few demands of their own. Each new line goes

@@ -1,3 +1,4 @@
+import random
 import ./input
 import ./known { Pumps }
 import ./model
@@ -73,6 +74,14 @@ test "flows that are too large to balance within the tolerance fail" {
 test "larger awkward networks converge if they can" (seed: u32) {
   file = samples.random_network(seed, 40, :awkward)
   expect (verdict(file, max_iterations: 200) is :converged(_)) == model.has_solution(file)
+}
+
+// Few of these are hard, so each seed makes many.
+test "networks of pipes converge, however much their losses differ" (seed: u32) {
+  var rng = random.new(seed)
+  for _ in 0..200 {
+    expect verdict(samples.uneven_network(edit rng), max_iterations: 200) is :converged(_)
+  }
 }
 
 test "a pipe with no flow and an exponent below 1 doesn't hold up the other loops" {
