@@ -125,6 +125,7 @@ balance by running pumps backward, it names those pumps, and the junctions that 
 get rid of their water.
 
 If a table has a hump, or the iteration gets stuck, it also searches for better flows to start from.
+If it's still stuck, it solves the scenario once more, with more cautious searches.
 To find which pumps stop, it makes a run for each set of them that it tries. `--max-iterations`
 limits each search for a start and each run. `--trace` and the count of iterations show only the
 run that gave the result.

@@ -161,6 +161,9 @@ pub fn Pump.head_gain(self, flow: F64) -> F64 {
 
 pub fn Pump.shutoff_head(self) -> F64 { @head_gain(0.0) }
 
+// Returns the range of flows that the table covers.
+pub fn Pump.width(self) -> F64 { @points[@points.size - 1].flow - @points[0].flow }
+
 // Returns the head gained for each extra unit of flow, which is negative for most pumps.
 fn Pump.gain_slope(self, flow: F64) -> F64 {
   segment = @segment_at(flow)
@@ -217,6 +220,11 @@ pub fn Link.is_short_of_hump(self, flow: F64) -> Bool {
   flow < pump.points[peak].flow or peak == pump.points.size - 1
 }
 
+// Whether it's a running pump whose table has a hump or begins level.
+pub fn Link.needs_stand_in(self) -> Bool {
+  @kind is :pump(pump) and (not pump.points[0].head > pump.points[1].head or @has_hump())
+}
+
 // Returns a stand-in for the network that shows which pumps stop. Its tables never rise with the
 // flow, so it has only one answer. They do rise below zero flow, since a table that begins level
 // can't hold back a higher lift at any flow.
@@ -224,7 +232,7 @@ pub fn Network.with_falling_tables(self, is_capped: [Bool]) -> Network {
   links = List.filled_by(@links.size, at => {
     link = @links[at]
     :pump(pump) = link.kind else return link
-    if pump.points[0].head > pump.points[1].head and not link.has_hump() { return link }
+    if not link.needs_stand_in() { return link }
     Link { ..link, kind: :pump(pump.falling(is_capped[at])) }
   })
 
@@ -234,7 +242,7 @@ pub fn Network.with_falling_tables(self, is_capped: [Bool]) -> Network {
 // Raises each point to the highest that follows it. So the pump is unchanged beyond its hump, and
 // only stops if its lift is above its peak. If it's capped, no point is above its shutoff head.
 fn Pump.falling(self, is_capped: Bool) -> Pump {
-  width = @points[@points.size - 1].flow - @points[0].flow
+  width = @width()
   var points = @points.filter(point => point.flow > 0.0)
   if points.is_empty() {
     points.push(PumpPoint { flow: width, head: @head_gain(width) })

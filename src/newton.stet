@@ -98,11 +98,48 @@ pub fn slide(
   current.flows
 }
 
+// Returns flows at or near the answer, if every pump's table falls. It slides too, but from
+// `start`, and by moves that a link with next to no slope can't throw off.
+pub fn descend(
+  network: Network,
+  tree: Tree,
+  demands: [F64],
+  target: F64,
+  max_moves: Size,
+  start: [F64],
+) -> List<F64> {
+  proved require tree.fits(network)
+
+  problem = Problem { network, tree, demands, plan: plan_for(network) }
+  var current = problem.estimate(start)
+  for _ in 0..max_moves {
+    if current.error <= max(target, current.noise) { break }
+    corrections = problem.corrections(current.misses, problem.cautious_slopes(current))
+    before = current.error
+    current = problem.nearly_at_rest(current, corrections)
+    if not (current.error - before).abs() > max(target, current.noise) { break }
+  }
+
+  current.flows
+}
+
 fn plan_for(network: Network) -> Plan {
   Plan.new(
     network.nodes.map(node => node.is_reservoir()),
     network.links.map(link => (link.from, link.to)),
   )
+}
+
+// Whether none of the last three steps took off a tenth of the error.
+pub fn is_crawling(first_error: F64, steps: [Step]) -> Bool {
+  if steps.size < 3 { return false }
+  var before = if steps.size > 3 { steps[steps.size - 4].error } else { first_error }
+  for step in steps.last_items(3) {
+    if not step.error > 0.9 * before { return false }
+    before = step.error
+  }
+
+  true
 }
 
 // No step makes the error worse. Each of those errors is the sum of the loops' misses for the flows
@@ -211,6 +248,26 @@ fn Problem.slopes_at(self, flows: [F64]) -> List<F64> {
   List.filled_by(flows.size, at => usable_slope(@network.links[at], flows[at]))
 }
 
+// A chord with next to no slope would get a correction far beyond any real flow, and the rounding
+// in that would swamp the others. So each is made steep enough to keep its correction in bounds.
+fn Problem.cautious_slopes(self, current: Estimate) -> List<F64> {
+  var slopes = @slopes_at(current.flows), worst = 0.0, largest = 0.0
+  for miss in current.misses { worst = max(worst, miss.abs()) }
+  for flow in current.flows { largest = max(largest, flow.abs()) }
+  for at, chord in @tree.chords {
+    if slopes[chord] == 0.0 { continue }
+    if largest > 0.0 { slopes[chord] = max(slopes[chord], 1e-6 * worst / largest) }
+
+    // On a level stretch, a pump's own miss moves it by about a quarter of its table.
+    link = @network.links[chord]
+    :pump(pump) = link.kind else continue
+    slopes[chord] =
+      max(slopes[chord], min(link.resistance(), 4.0 * current.misses[at].abs() / pump.width()))
+  }
+
+  slopes
+}
+
 // Halves the step until it lowers the error, and then for as long as that lowers it further. The
 // second part stops the flows from swinging to and fro with hardly any gain.
 fn Problem.search_line(self, current: Estimate, corrections: [F64]) -> (F64, Estimate)? {
@@ -258,6 +315,24 @@ fn Problem.resting_length(self, current: Estimate, corrections: [F64]) -> F64 {
   }
 
   long
+}
+
+// Goes along the step until the heads push the flows at most a quarter as hard, either way.
+fn Problem.nearly_at_rest(self, current: Estimate, corrections: [F64]) -> Estimate {
+  proved require stay_dry(@network, current.flows)
+  claim @is_sound(result)
+
+  slight = 0.25 * math.dot(corrections, current.misses)
+  var next = @moved(copy current.flows, corrections, 1.0), short = 0.0, long = 1.0, length = 1.0
+  for _ in 0..max_halvings {
+    push = math.dot(corrections, next.misses)
+    if push.abs() <= slight or (length == 1.0 and push > 0.0) { break }
+    if push > 0.0 { short = length } else { long = length }
+    length = (short + long) / 2.0
+    next = @moved(copy current.flows, corrections, length)
+  }
+
+  next
 }
 
 // Returns the slope of the link's loss, kept away from 0 and infinity, which it reaches at zero

@@ -8,7 +8,7 @@ import ./laws { run_forward, stay_dry }
 import ./network { Network }
 import ./newton
 import ./offenders { Offenders }
-import ./starts
+import ./starts { Method, Runner }
 import ./stops { Search, Trial }
 import ./tree { Tree }
 
@@ -81,10 +81,35 @@ pub fn solve(network: Network, tree: Tree, demands: [F64], settings: Settings) -
   claim result.trial.is_of(network, settings.max_iterations)
   claim result.is_fair(demands, settings.tolerances)
 
+  usual = attempt(network, tree, demands, settings, :patient)
+  if not usual.is_stuck() { return usual }
+  second = attempt(network, tree, demands, settings, :cautious)
+  if second.verdict is :converged(_) { second } else { usual }
+}
+
+// It failed, and not just for want of iterations.
+fn Outcome.is_stuck(self) -> Bool {
+  run = @trial.run
+  @verdict is :failed(_)
+    and (run.ending != :out_of_iterations or newton.is_crawling(run.first_error, run.steps))
+}
+
+fn attempt(
+  network: Network,
+  tree: Tree,
+  demands: [F64],
+  settings: Settings,
+  method: Method,
+) -> Outcome {
+  proved require tree.fits(network)
+  claim result.trial.is_of(network, settings.max_iterations)
+  claim result.is_fair(demands, settings.tolerances)
+
   Settings { tolerances, max_iterations, flow_places } = settings
   min_places = flow_places else (decimals.places_for(tolerances.flow) + 1)
   target = tolerances.head * target_share
-  run = starts.find_flows(network, tree, demands, target, max_iterations)
+  runner = Runner { demands, target, max_iterations, method }
+  run = runner.find_flows(network, tree)
   all_running = conclude(Trial { network, tree, run }, demands, tolerances, min_places)
   has_converged = all_running.verdict is :converged(_)
   short_count = all_running.trial.count_short_of_humps()
@@ -99,7 +124,7 @@ pub fn solve(network: Network, tree: Tree, demands: [F64], settings: Settings) -
     }
   }
 
-  search = Search { demands, head_tolerance: tolerances.head, target, max_iterations }
+  search = Search { runner, head_tolerance: tolerances.head }
 
   // An answer with every pump running only gives way to one with fewer short of their humps.
   searched =

@@ -76,6 +76,10 @@ test "larger awkward networks converge if they can" (seed: u32) {
   expect (verdict(file, max_iterations: 200) is :converged(_)) == model.has_solution(file)
 }
 
+test "a pipe with a very large exponent gets its flow" {
+  expect printed(verdict("reservoir A 60\nreservoir B 0\npipe P A B 1 20")) == ["1.2271780"]
+}
+
 // Few of these are hard, so each seed makes many.
 test "networks of pipes converge, however much their losses differ" (seed: u32) {
   var rng = random.new(seed)

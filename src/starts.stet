@@ -7,42 +7,54 @@ import ./network { Network }
 import ./newton { Run }
 import ./tree { Tree }
 
-pub fn find_flows(
-  network: Network,
-  tree: Tree,
-  demands: [F64],
-  target: F64,
-  max_iterations: Size,
-) -> Run {
+pub type Method =
+  | patient   // Starts from a first guess, and gives each run all its iterations.
+  | cautious  // Starts from flows that it has brought down to the answer from rest.
+
+// Makes the runs of one solve. Each aims at an error of `target`.
+pub data Runner { demands: [F64], target: F64, max_iterations: Size, method: Method }
+
+pub fn Runner.find_flows(self, network: Network, tree: Tree) -> Run {
   proved require tree.fits(network)
-  claim result.is_damped(network, tree, max_iterations)
+  claim result.is_damped(network, tree, @max_iterations)
 
-  if flows_beyond_humps(network, tree, demands, target, max_iterations) is some(start) {
-    return newton.iterate(network, tree, demands, target, max_iterations, start)
-  }
+  if @flows_beyond_humps(network, tree) is some(start) { return @iterate(network, tree, start) }
+  @iterate_past_corners(network, tree)
+}
 
-  iterate_past_corners(network, tree, demands, target, max_iterations)
+pub fn Runner.iterate(self, network: Network, tree: Tree, start: List<F64>? = none) -> Run {
+  proved require tree.fits(network)
+  claim result.is_damped(network, tree, @max_iterations)
+
+  newton.iterate(network, tree, @demands, @target, @max_iterations, start)
 }
 
 // Starts once more if the first run is caught, and keeps the better run.
-fn iterate_past_corners(
-  network: Network,
-  tree: Tree,
-  demands: [F64],
-  target: F64,
-  max_iterations: Size,
-) -> Run {
+fn Runner.iterate_past_corners(self, network: Network, tree: Tree) -> Run {
   proved require tree.fits(network)
-  claim result.is_damped(network, tree, max_iterations)
+  claim result.is_damped(network, tree, @max_iterations)
 
-  first = newton.iterate(network, tree, demands, target, max_iterations)
+  // Without tables that fall, there may be nothing to descend to.
+  can_descend = not network.links.any(link => link.needs_stand_in())
+  if @method == :cautious and can_descend {
+    return @descend(network, tree, List.filled(network.links.size, 0.0))
+  }
+
+  first = @iterate(network, tree)
 
   // Sliding off a hump would mostly end with its pump running backward, far outside its table,
   // which is less use than a failure.
   if not is_caught(first) or network.links.any(link => link.has_hump()) { return first }
-  start = newton.slide(network, tree, demands, target, max_iterations)
-  second = newton.iterate(network, tree, demands, target, max_iterations, start)
+  second = @iterate(network, tree, newton.slide(network, tree, @demands, @target, @max_iterations))
   if second.last_error() < first.last_error() { second } else { first }
+}
+
+// Returns the run that starts where a descent from these flows ends.
+fn Runner.descend(self, network: Network, tree: Tree, flows: [F64]) -> Run {
+  proved require tree.fits(network)
+  claim result.is_damped(network, tree, @max_iterations)
+
+  @iterate(network, tree, newton.descend(network, tree, @demands, @target, @max_iterations, flows))
 }
 
 // A run that's out of iterations wasn't caught if it took off a tenth of its error per step.
@@ -56,18 +68,12 @@ fn is_caught(run: Run) -> Bool {
 
 // Solves the network with its humps cut off. Returns none unless that leaves each pump beyond its
 // hump, since from anywhere else the iteration would have a hump to climb over.
-fn flows_beyond_humps(
-  network: Network,
-  tree: Tree,
-  demands: [F64],
-  target: F64,
-  max_iterations: Size,
-) -> List<F64>? {
+fn Runner.flows_beyond_humps(self, network: Network, tree: Tree) -> List<F64>? {
   proved require tree.fits(network)
 
   falling = network.without_humps()
   if falling == network { return none }
-  run = iterate_past_corners(falling, tree, demands, target, max_iterations)
+  run = @iterate_past_corners(falling, tree)
   is_real = falling.head_losses(run.flows) == network.head_losses(run.flows)
   if run.ending == :settled and is_real { run.flows } else { none }
 }

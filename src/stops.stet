@@ -7,7 +7,7 @@ import graph
 import ./laws { differ_only_in_stops }
 import ./network { Network }
 import ./newton { Run }
-import ./starts
+import ./starts { Runner }
 import ./tree { Tree }
 import ./zones { Passage, Zones }
 
@@ -24,8 +24,7 @@ pub fn Trial.count_short_of_humps(self) -> Size {
   @network.links_where(at => @network.links[at].is_short_of_hump(@run.flows[at])).size
 }
 
-// Each run aims at an error of `target`.
-pub data Search { demands: [F64], head_tolerance: F64, target: F64, max_iterations: Size }
+pub data Search { runner: Runner, head_tolerance: F64 }
 
 // A stopped pump is started if its lift is short by this share of the head tolerance. That's far
 // more than a run's own error, and leaves room for the shortfalls of many pumps.
@@ -34,8 +33,8 @@ const restart_share = 1e-4
 // Goes on from the trial with every pump running, and returns the one that it ends with. Whether
 // that's good enough is for the caller to judge.
 pub fn Search.choose_stops(self, network: Network, take all_running: Trial) -> Trial {
-  proved require all_running.is_of(network, @max_iterations)
-  claim result.is_of(network, @max_iterations)
+  proved require all_running.is_of(network, @runner.max_iterations)
+  claim result.is_of(network, @runner.max_iterations)
 
   var is_capped = List.filled(network.links.size, false), is_stopped = copy is_capped
   if network.with_falling_tables(is_capped) == network { return @settle(network, all_running) }
@@ -64,8 +63,8 @@ fn Search.has_closed(self, trial: Trial) -> Bool { trial.run.last_error() <= @he
 // `best` has the best flows so far that meet the demands with every pump forward. Each trial only
 // draws them toward its own, so they never get worse, and without humps they end at the answer.
 fn Search.settle(self, network: Network, take first: Trial, take best: List<F64>? = none) -> Trial {
-  proved require first.is_of(network, @max_iterations)
-  claim result.is_of(network, @max_iterations)
+  proved require first.is_of(network, @runner.max_iterations)
+  claim result.is_of(network, @runner.max_iterations)
 
   zones = Zones.of(network)
   var trial = first, seen = Set<List<Size>>()
@@ -90,11 +89,11 @@ fn Search.settle(self, network: Network, take first: Trial, take best: List<F64>
 // Starts afresh, as if the stopped pumps were closed valves. If that fails, or a hump may have led
 // it astray, it also tries from the `best` flows.
 fn Search.try_with(self, network: Network, is_stopped: [Bool], best: List<F64>? = none) -> Trial {
-  claim result.is_of(network, @max_iterations)
+  claim result.is_of(network, @runner.max_iterations)
 
   stopped = network.with_stops(is_stopped)
   tree = Tree.span(stopped) catch _ { panic("no pump is stopped that would cut a section off") }
-  run = starts.find_flows(stopped, tree, @demands, @target, @max_iterations)
+  run = @runner.find_flows(stopped, tree)
   fresh = Trial { network: stopped, tree, run }
   var start = best else return fresh
   if @has_closed(fresh) and fresh.count_short_of_humps() == 0 { return fresh }
@@ -104,7 +103,7 @@ fn Search.try_with(self, network: Network, is_stopped: [Bool], best: List<F64>? 
     if stopped.links[chord].resistance() == 0.0 { start[chord] = 0.0 }
   }
 
-  second = newton.iterate(stopped, tree, @demands, @target, @max_iterations, start)
+  second = @runner.iterate(stopped, tree, start)
   resumed = Trial { network: stopped, tree, run: second }
   if @faults(resumed) < @faults(fresh) { resumed } else { fresh }
 }
@@ -117,7 +116,7 @@ fn Search.faults(self, trial: Trial) -> (Bool, Size, Size) {
 // Returns forward flows for the running pumps that meet the demands. They spare the pumps that ran
 // backward wherever they can, so that many of those can be stopped at once.
 fn Search.forward_flows(self, zones: Zones, trial: Trial) -> List<F64> {
-  var routing = zones.idle(trial.network, @demands)
+  var routing = zones.idle(trial.network, @runner.demands)
   var passages: List<Passage> =
     trial.network.links.map(link => if link.is_open() { :one_way } else { :shut })
   for passage in [Passage.shut, Passage.one_way] {
