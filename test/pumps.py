@@ -41,4 +41,38 @@ def check_one_humped_pump():
     assert humped <= 3 * falling
 
 
+# Each shape has these heads at flows of 0, 2, 5, 10 and 15, above a height that varies by the well.
+FALLING = (2, 1, 0, -10, -20)
+SHAPES = {
+    "hump": (-2, -1, 0, -10, -20),
+    "level start": (0, 0, 0, -10, -20),
+    "level top": (-2, 0, 0, -10, -20),
+    "dip": (-1, -3, 0, -10, -20),
+    "level middle": (2, 0, 0, -10, -20),
+}
+
+
+# Most of the wells can't make the lift, which is about 100.
+def wells(side, count, shape):
+    for at in range(count):
+        height = 60 + at * 7 % 46
+        table = " ".join(f"{flow}:{height + head}" for flow, head in zip((0, 2, 5, 10, 15), shape))
+        yield f"pump U{at} W J{at % side}_{at * 37 % side} {table}"
+
+
+def check_shapes(arguments, side, count):
+    falling = seconds_for(arguments, [*grid(side), *wells(side, count, FALLING)])
+    ratios = {
+        name: seconds_for(arguments, [*grid(side), *wells(side, count, shape)]) / falling
+        for name, shape in SHAPES.items()
+    }
+    figures = ", ".join(f"{name} {ratio:.1f}" for name, ratio in ratios.items())
+    print(f"{arguments[0]} with {count} wells: {falling:.1f} s, times {figures}", flush=True)
+    assert max(ratios.values()) <= 3, figures
+
+
 check_one_humped_pump()
+check_shapes(["solve", "-"], 80, 1)
+check_shapes(outages(20, 40), 20, 10)
+check_shapes(outages(30, 10), 30, 200)
+check_shapes(["solve", "-"], 70, 200)
