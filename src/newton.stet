@@ -31,6 +31,7 @@ const max_halvings = 53
 pub fn iterate(
   network: Network,
   tree: Tree,
+  plan: Plan,
   demands: [F64],
   target: F64,
   max_iterations: Size,
@@ -39,7 +40,7 @@ pub fn iterate(
   proved require tree.fits(network)
   claim result.is_damped(network, tree, max_iterations)
 
-  problem = Problem { network, tree, demands, plan: plan_for(network) }
+  problem = Problem { network, tree, demands, plan }
   var current = if start is some(flows) { problem.estimate(flows) } else { problem.first_guess() }
   var steps = List<Step>()
   first_error = current.error
@@ -79,13 +80,14 @@ pub fn Run.last_error(self) -> F64 { @steps.last()?.error else @first_error }
 pub fn slide(
   network: Network,
   tree: Tree,
+  plan: Plan,
   demands: [F64],
   target: F64,
   max_moves: Size,
 ) -> List<F64> {
   proved require tree.fits(network)
 
-  problem = Problem { network, tree, demands, plan: plan_for(network) }
+  problem = Problem { network, tree, demands, plan }
   var current = problem.first_guess()
   for _ in 0..max_moves {
     corrections = problem.corrections(current.misses, problem.slopes_at(current.flows))
@@ -103,6 +105,7 @@ pub fn slide(
 pub fn descend(
   network: Network,
   tree: Tree,
+  plan: Plan,
   demands: [F64],
   target: F64,
   max_moves: Size,
@@ -110,7 +113,7 @@ pub fn descend(
 ) -> List<F64> {
   proved require tree.fits(network)
 
-  problem = Problem { network, tree, demands, plan: plan_for(network) }
+  problem = Problem { network, tree, demands, plan }
   var current = problem.estimate(start)
   for _ in 0..max_moves {
     if current.error <= max(target, current.noise) { break }
@@ -123,7 +126,8 @@ pub fn descend(
   current.flows
 }
 
-fn plan_for(network: Network) -> Plan {
+// A plan depends only on the links' ends, so one serves for any tables and any stopped pumps.
+pub fn plan_for(network: Network) -> Plan {
   Plan.new(
     network.nodes.map(node => node.is_reservoir()),
     network.links.map(link => (link.from, link.to)),
@@ -182,7 +186,7 @@ spec fn total_miss(links: [Link], chords: [Size], stage: Stage, count: Int) -> F
     + (stage.heads[link.from] - stage.heads[link.to] - stage.losses[chord]).abs()
 }
 
-type Problem { network: read Network, tree: read Tree, demands: [F64], plan: Plan }
+type Problem { network: read Network, tree: read Tree, demands: [F64], plan: read Plan }
   claim @tree.fits(@network)
 
 // `flows` has an entry for each link, and `misses` has one for each chord. `noise` is the error

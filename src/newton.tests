@@ -5,7 +5,14 @@ import ./walks { Walk }
 fn run(text: Str, max_iterations: Size = 100) -> Run {
   parsed = input.parse(text)
   tree = Tree.span(parsed.network)
-  iterate(parsed.network, tree, parsed.scenarios[0].demands, 1e-9, max_iterations)
+  iterate(
+    parsed.network,
+    tree,
+    plan_for(parsed.network),
+    parsed.scenarios[0].demands,
+    1e-9,
+    max_iterations,
+  )
 }
 
 fn has_flows(text: Str, expected: [F64]) -> Bool {

@@ -5,6 +5,7 @@ import ./audit {
 import ./backflow
 import ./decimals { Places }
 import ./laws { run_forward, stay_dry }
+import ./linear { Plan }
 import ./network { Network }
 import ./newton
 import ./offenders { Offenders }
@@ -81,9 +82,10 @@ pub fn solve(network: Network, tree: Tree, demands: [F64], settings: Settings) -
   claim result.trial.is_of(network, settings.max_iterations)
   claim result.is_fair(demands, settings.tolerances)
 
-  usual = attempt(network, tree, demands, settings, :patient)
+  plan = newton.plan_for(network)
+  usual = attempt(network, tree, plan, demands, settings, :patient)
   if not usual.is_stuck() { return usual }
-  second = attempt(network, tree, demands, settings, :cautious)
+  second = attempt(network, tree, plan, demands, settings, :cautious)
   if second.verdict is :converged(_) { second } else { usual }
 }
 
@@ -97,6 +99,7 @@ fn Outcome.is_stuck(self) -> Bool {
 fn attempt(
   network: Network,
   tree: Tree,
+  plan: Plan,
   demands: [F64],
   settings: Settings,
   method: Method,
@@ -108,7 +111,7 @@ fn attempt(
   Settings { tolerances, max_iterations, flow_places } = settings
   min_places = flow_places else (decimals.places_for(tolerances.flow) + 1)
   target = tolerances.head * target_share
-  runner = Runner { demands, target, max_iterations, method }
+  runner = Runner { plan, demands, target, max_iterations, method }
   run = runner.find_flows(network, tree)
   all_running = conclude(Trial { network, tree, run }, demands, tolerances, min_places)
   has_converged = all_running.verdict is :converged(_)
@@ -119,7 +122,7 @@ fn attempt(
     // No step could help, so the run that's reported takes none.
     offenders = Offenders.among_junctions(found.imbalances, tolerances.flow)
     return Outcome {
-      trial: Trial { network, tree, run: newton.iterate(network, tree, demands, target, 0) },
+      trial: Trial { network, tree, run: newton.iterate(network, tree, plan, demands, target, 0) },
       verdict: :blocked(found.pumps, found.shortfall, offenders),
     }
   }

@@ -3,6 +3,7 @@
 // If every pump's head falls as its flow rises, there's only one answer, though the iteration can
 // be caught on a table's corners before it gets there. A hump in a table can add other answers, in
 // which the pump surges or runs backward, and the iteration goes to whichever it meets first.
+import ./linear { Plan }
 import ./network { Network }
 import ./newton { Run }
 import ./tree { Tree }
@@ -12,7 +13,13 @@ pub type Method =
   | cautious  // Starts from flows that it has brought down to the answer from rest.
 
 // Makes the runs of one solve. Each aims at an error of `target`.
-pub data Runner { demands: [F64], target: F64, max_iterations: Size, method: Method }
+pub data Runner {
+  plan: read Plan,
+  demands: [F64],
+  target: F64,
+  max_iterations: Size,
+  method: Method,
+}
 
 pub fn Runner.find_flows(self, network: Network, tree: Tree) -> Run {
   proved require tree.fits(network)
@@ -26,7 +33,7 @@ pub fn Runner.iterate(self, network: Network, tree: Tree, start: List<F64>? = no
   proved require tree.fits(network)
   claim result.is_damped(network, tree, @max_iterations)
 
-  newton.iterate(network, tree, @demands, @target, @max_iterations, start)
+  newton.iterate(network, tree, @plan, @demands, @target, @max_iterations, start)
 }
 
 // Starts once more if the first run is caught, and keeps the better run.
@@ -45,7 +52,8 @@ fn Runner.iterate_past_corners(self, network: Network, tree: Tree) -> Run {
   // Sliding off a hump would mostly end with its pump running backward, far outside its table,
   // which is less use than a failure.
   if not is_caught(first) or network.links.any(link => link.has_hump()) { return first }
-  second = @iterate(network, tree, newton.slide(network, tree, @demands, @target, @max_iterations))
+  second =
+    @iterate(network, tree, newton.slide(network, tree, @plan, @demands, @target, @max_iterations))
   if second.last_error() < first.last_error() { second } else { first }
 }
 
@@ -54,7 +62,11 @@ fn Runner.descend(self, network: Network, tree: Tree, flows: [F64]) -> Run {
   proved require tree.fits(network)
   claim result.is_damped(network, tree, @max_iterations)
 
-  @iterate(network, tree, newton.descend(network, tree, @demands, @target, @max_iterations, flows))
+  @iterate(
+    network,
+    tree,
+    newton.descend(network, tree, @plan, @demands, @target, @max_iterations, flows),
+  )
 }
 
 // A run that's out of iterations wasn't caught if it took off a tenth of its error per step.
