@@ -2103,3 +2103,38 @@ test "an outage converges through pipes that lose next to nothing" with scenario
     }
   })
 }
+
+test "pumps with a hump or a level start stop, and leave the steps of closed valves"
+    with scenarios {
+  file = """
+    reservoir Well 0
+    reservoir Tower 100
+    junction Town 20 10
+    pipe Riser Tower Town 0.01 2
+    pump Humped Well Town 0:50 10:52 20:30
+    pump Level Well Town 0:52 10:52 20:30
+    """
+  with_tool(() => {
+    expect run_command("solve -", input: file) == CommandResult {
+      stdout: """
+        Scenario base converged after 0 iterations. Recomputed from the flows as printed:
+          every junction balances to within 2.22e-14 (tolerance 1e-06)
+          every loop and path between reservoirs closes to within 8.96e-14 (tolerance 0.001)
+        Warning: pump Humped's head rises with its flow in places, so there may be several solutions, or none that can be found.
+        Warning: pump Humped is stopped by a lift of 99.000.
+        Warning: pump Level is stopped by a lift of 99.000.
+
+        kind  link    from   to          flow  head loss
+        pipe  Riser   Tower  Town  10.0000000      1.000
+        pump  Humped  Well   Town   0.0000000    stopped
+        pump  Level   Well   Town   0.0000000    stopped
+
+        kind       node   elevation  demand     head  pressure
+        reservoir  Well           -       -    0.000         -
+        reservoir  Tower          -       -  100.000         -
+        junction   Town          20      10   99.000    79.000
+
+        """,
+    }
+  })
+}

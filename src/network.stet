@@ -220,6 +220,18 @@ pub fn Link.is_short_of_hump(self, flow: F64) -> Bool {
   flow < pump.points[peak].flow or peak == pump.points.size - 1
 }
 
+// Whether each running pump's head falls all along its table.
+pub fn Network.has_only_falling_tables(self) -> Bool {
+  @links.all(link => {
+    :pump(pump) = link.kind else return true
+    for at in 1..pump.points.size {
+      if not pump.points[at].head < pump.points[at - 1].head { return false }
+    }
+
+    true
+  })
+}
+
 // Whether it's a running pump whose table has a hump or begins level.
 pub fn Link.needs_stand_in(self) -> Bool {
   @kind is :pump(pump) and (not pump.points[0].head > pump.points[1].head or @has_hump())

@@ -28,6 +28,7 @@ const max_halvings = 53
 
 // Iterates until the error is at most `target`, or is no more than rounding would leave. Whether
 // the result is good enough is for the caller to judge. With no flows to `start` from, it guesses.
+// Unless it `may_crawl`, it stalls as soon as its steps gain little.
 pub fn iterate(
   network: Network,
   tree: Tree,
@@ -35,6 +36,7 @@ pub fn iterate(
   demands: [F64],
   target: F64,
   max_iterations: Size,
+  may_crawl: Bool,
   start: List<F64>? = none,
 ) -> Run {
   proved require tree.fits(network)
@@ -54,6 +56,11 @@ pub fn iterate(
 
     if steps.size >= max_iterations {
       ending = :out_of_iterations
+      break
+    }
+
+    if not may_crawl and is_crawling(first_error, steps) {
+      ending = :stalled
       break
     }
 
@@ -109,12 +116,12 @@ pub fn descend(
   demands: [F64],
   target: F64,
   max_moves: Size,
-  start: [F64],
+  start: List<F64>?,
 ) -> List<F64> {
   proved require tree.fits(network)
 
   problem = Problem { network, tree, demands, plan }
-  var current = problem.estimate(start)
+  var current = if start is some(flows) { problem.estimate(flows) } else { problem.first_guess() }
   for _ in 0..max_moves {
     if current.error <= max(target, current.noise) { break }
     corrections = problem.corrections(current.misses, problem.cautious_slopes(current))

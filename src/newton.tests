@@ -12,6 +12,7 @@ fn run(text: Str, max_iterations: Size = 100) -> Run {
     parsed.scenarios[0].demands,
     1e-9,
     max_iterations,
+    may_crawl: true,
   )
 }
 

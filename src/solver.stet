@@ -1,4 +1,5 @@
 // Solves one scenario, and judges the flows as they'll be printed.
+import math
 import ./audit {
   Audit, Tolerances, gaps_sum_within, is_practical, junctions_balance, routes_close, stops_are_held,
 }
@@ -83,19 +84,42 @@ pub fn solve(network: Network, tree: Tree, demands: [F64], settings: Settings) -
   claim result.is_fair(demands, settings.tolerances)
 
   plan = newton.plan_for(network)
+
+  // On a table that doesn't fall all along, a patient run can crawl for all its iterations and get
+  // nowhere. But it may get through where a hasty one doesn't, so it still gets its turn.
+  if not network.has_only_falling_tables()
+      and attempt(network, tree, plan, demands, settings, :hasty) is some(quick)
+      and quick.verdict is not :failed(_) {
+    return quick
+  }
+
   usual = attempt(network, tree, plan, demands, settings, :patient)
-  if not usual.is_stuck() { return usual }
-  second = attempt(network, tree, plan, demands, settings, :cautious)
-  if second.verdict is :converged(_) { second } else { usual }
+    else panic("a patient search ends with a trial")
+  if usual.is_stuck(demands)
+      and attempt(network, tree, plan, demands, settings, :cautious) is some(second)
+      and second.verdict is :converged(_) {
+    return second
+  }
+
+  usual
 }
 
-// It failed, and not just for want of iterations.
-fn Outcome.is_stuck(self) -> Bool {
+// Whether it failed in a way that a better start could mend.
+fn Outcome.is_stuck(self, demands: [F64]) -> Bool {
   run = @trial.run
-  @verdict is :failed(_)
-    and (run.ending != :out_of_iterations or newton.is_crawling(run.first_error, run.steps))
+  @verdict is :failed(_) and match run.ending {
+    :stalled => true
+    :out_of_iterations => newton.is_crawling(run.first_error, run.steps)
+
+    // A loop that loses next to nothing can close with a flow that's too large to balance.
+    :settled => {
+      plausible = 1e3 * math.sum_of(demands, demand => demand.abs())
+      run.flows.any(flow => not flow.abs() <= plausible)
+    }
+  }
 }
 
+// Returns none if the method gave up on choosing which pumps stop.
 fn attempt(
   network: Network,
   tree: Tree,
@@ -103,10 +127,11 @@ fn attempt(
   demands: [F64],
   settings: Settings,
   method: Method,
-) -> Outcome {
+) -> Outcome? {
   proved require tree.fits(network)
-  claim result.trial.is_of(network, settings.max_iterations)
-  claim result.is_fair(demands, settings.tolerances)
+  claim if result is some(outcome) { outcome.trial.is_of(network, settings.max_iterations) }
+  claim if result is some(outcome) { outcome.is_fair(demands, settings.tolerances) }
+  claim if method == :patient { result is not none }
 
   Settings { tolerances, max_iterations, flow_places } = settings
   min_places = flow_places else (decimals.places_for(tolerances.flow) + 1)
@@ -120,9 +145,10 @@ fn attempt(
 
   if backflow.find(network, demands, tolerances.flow) is some(found) {
     // No step could help, so the run that's reported takes none.
+    guess = Runner { ..runner, max_iterations: 0 }.iterate(network, tree)
     offenders = Offenders.among_junctions(found.imbalances, tolerances.flow)
     return Outcome {
-      trial: Trial { network, tree, run: newton.iterate(network, tree, plan, demands, target, 0) },
+      trial: Trial { network, tree, run: guess },
       verdict: :blocked(found.pumps, found.shortfall, offenders),
     }
   }
@@ -130,8 +156,8 @@ fn attempt(
   search = Search { runner, head_tolerance: tolerances.head }
 
   // An answer with every pump running only gives way to one with fewer short of their humps.
-  searched =
-    conclude(search.choose_stops(network, all_running.trial), demands, tolerances, min_places)
+  trial = try search.choose_stops(network, all_running.trial)
+  searched = conclude(trial, demands, tolerances, min_places)
   is_better =
     searched.verdict is :converged(_) and searched.trial.count_short_of_humps() < short_count
   if is_better or not has_converged { searched } else { all_running }

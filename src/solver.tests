@@ -217,6 +217,24 @@ test "a network that's built with stopped pumps gives those stops and those head
   expect built.stopped.all(name => stopped_names(outcome).has(name))
 }
 
+// Otherwise `solve` would still get there, but slowly.
+test "the hasty method finds a built network's stops and heads by itself" (seed: u32) {
+  built = known.build_with_stops(seed, each(2, 4, 12), each(Pumps.all))
+  parsed = input.parse(built.file)
+  (network, demands) = (parsed.network, parsed.scenarios[0].demands)
+  settings = Settings { tolerances: Tolerances { flow: 1e-6, head: 1e-3 }, max_iterations: 200 }
+  some(outcome) = attempt(
+    network,
+    Tree.span(network),
+    newton.plan_for(network),
+    demands,
+    settings,
+    :hasty,
+  ) else panic("it gave up")
+  :converged(solution) = outcome.verdict else panic("it has a solution")
+  for at, head in built.heads { expect solution.heads[at].is_near(head, 1e-3) }
+}
+
 test "a pump whose table begins level is stopped, alone or beside a stronger one" {
   curve = each("0:50 10:50", "0:50 10:50 20:40", "5:50 10:50 20:40", "-9:50 -5:50")
   expect printed(verdict("reservoir R 0\nreservoir S 60\npump U R S {curve}")) == ["0.0000000"]

@@ -10,7 +10,8 @@ import ./tree { Tree }
 
 pub type Method =
   | patient   // Starts from a first guess, and gives each run all its iterations.
-  | cautious  // Starts from flows that it has brought down to the answer from rest.
+  | hasty     // Gives up on a run that crawls along a pump's table, and descends from there.
+  | cautious  // Descends from rest, since a first guess can be wildly off.
 
 // Makes the runs of one solve. Each aims at an error of `target`.
 pub data Runner {
@@ -33,7 +34,12 @@ pub fn Runner.iterate(self, network: Network, tree: Tree, start: List<F64>? = no
   proved require tree.fits(network)
   claim result.is_damped(network, tree, @max_iterations)
 
-  newton.iterate(network, tree, @plan, @demands, @target, @max_iterations, start)
+  may_crawl = @is_patient_with(network)
+  newton.iterate(network, tree, @plan, @demands, @target, @max_iterations, may_crawl, start)
+}
+
+fn Runner.is_patient_with(self, network: Network) -> Bool {
+  @method == :patient or (@method == :hasty and network.has_only_falling_tables())
 }
 
 // Starts once more if the first run is caught, and keeps the better run.
@@ -41,7 +47,7 @@ fn Runner.iterate_past_corners(self, network: Network, tree: Tree) -> Run {
   proved require tree.fits(network)
   claim result.is_damped(network, tree, @max_iterations)
 
-  // Without tables that fall, there may be nothing to descend to.
+  // A table that has a hump or begins level may let its pump run backward without end.
   can_descend = not network.links.any(link => link.needs_stand_in())
   if @method == :cautious and can_descend {
     return @descend(network, tree, List.filled(network.links.size, 0.0))
@@ -52,21 +58,24 @@ fn Runner.iterate_past_corners(self, network: Network, tree: Tree) -> Run {
   // Sliding off a hump would mostly end with its pump running backward, far outside its table,
   // which is less use than a failure.
   if not is_caught(first) or network.links.any(link => link.has_hump()) { return first }
-  second =
+  second = if @is_patient_with(network) {
     @iterate(network, tree, newton.slide(network, tree, @plan, @demands, @target, @max_iterations))
+  } else if can_descend {
+    @descend(network, tree, first.flows)
+  } else {
+    return first
+  }
+
   if second.last_error() < first.last_error() { second } else { first }
 }
 
-// Returns the run that starts where a descent from these flows ends.
-fn Runner.descend(self, network: Network, tree: Tree, flows: [F64]) -> Run {
+// Returns the run that starts where a descent from these flows ends, or from a guess if none.
+pub fn Runner.descend(self, network: Network, tree: Tree, flows: List<F64>?) -> Run {
   proved require tree.fits(network)
   claim result.is_damped(network, tree, @max_iterations)
 
-  @iterate(
-    network,
-    tree,
-    newton.descend(network, tree, @plan, @demands, @target, @max_iterations, flows),
-  )
+  start = newton.descend(network, tree, @plan, @demands, @target, @max_iterations, flows)
+  @iterate(network, tree, start)
 }
 
 // A run that's out of iterations wasn't caught if it took off a tenth of its error per step.

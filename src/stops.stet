@@ -24,25 +24,34 @@ pub fn Trial.count_short_of_humps(self) -> Size {
   @network.links_where(at => @network.links[at].is_short_of_hump(@run.flows[at])).size
 }
 
-pub data Search { runner: Runner, head_tolerance: F64 }
+// If it `resumes`, each trial goes on from the flows of the last. That's quick, but only suits
+// trials that aren't reported, and whose tables fall.
+pub data Search { runner: Runner, head_tolerance: F64, resumes: Bool = false }
 
 // A stopped pump is started if its lift is short by this share of the head tolerance. That's far
 // more than a run's own error, and leaves room for the shortfalls of many pumps.
 const restart_share = 1e-4
 
 // Goes on from the trial with every pump running, and returns the one that it ends with. Whether
-// that's good enough is for the caller to judge.
-pub fn Search.choose_stops(self, network: Network, take all_running: Trial) -> Trial {
+// that's good enough is for the caller to judge. Only a patient search always ends with one.
+pub fn Search.choose_stops(self, network: Network, take all_running: Trial) -> Trial? {
   proved require all_running.is_of(network, @runner.max_iterations)
-  claim result.is_of(network, @runner.max_iterations)
+  claim if result is some(trial) { trial.is_of(network, @runner.max_iterations) }
+  claim if @runner.method == :patient { result is not none }
 
   var is_capped = List.filled(network.links.size, false), is_stopped = copy is_capped
   if network.with_falling_tables(is_capped) == network { return @settle(network, all_running) }
 
   // A table that has a hump or begins level can mislead the search, so a stand-in goes first.
+  scout = Search { ..self, resumes: @runner.method == :hasty }
+  var last: List<F64>? = none
   loop {
     falling = network.with_falling_tables(is_capped)
-    guide = @settle(falling, @try_with(falling, is_stopped))
+    guide = scout.settle(falling, scout.try_with(falling, is_stopped, last: last))
+    last = guide.run.flows
+
+    // Without a sound guide, it might settle for an answer that isn't the preferred one.
+    if @runner.method != :patient and not @has_closed(guide) { return none }
     is_stopped = guide.network.links.map(link => link.is_stopped())
     best = network.without_backflow(guide.run.flows)
     trial = @settle(network, @try_with(network, is_stopped, best), best)
@@ -82,17 +91,28 @@ fn Search.settle(self, network: Network, take first: Trial, take best: List<F64>
     }
 
     for at in changes { is_stopped[at] = not is_stopped[at] }
-    trial = @try_with(network, is_stopped, best)
+    trial = @try_with(network, is_stopped, best, trial.run.flows)
   }
 }
 
 // Starts afresh, as if the stopped pumps were closed valves. If that fails, or a hump may have led
-// it astray, it also tries from the `best` flows.
-fn Search.try_with(self, network: Network, is_stopped: [Bool], best: List<F64>? = none) -> Trial {
+// it astray, it also tries from the `best` flows. A search that resumes only descends from the
+// `last`.
+fn Search.try_with(
+  self,
+  network: Network,
+  is_stopped: [Bool],
+  best: List<F64>? = none,
+  last: List<F64>? = none,
+) -> Trial {
   claim result.is_of(network, @runner.max_iterations)
 
   stopped = network.with_stops(is_stopped)
   tree = Tree.span(stopped) catch _ { panic("no pump is stopped that would cut a section off") }
+  if @resumes {
+    return Trial { network: stopped, run: @runner.descend(stopped, tree, last), tree }
+  }
+
   run = @runner.find_flows(stopped, tree)
   fresh = Trial { network: stopped, tree, run }
   var start = best else return fresh
