@@ -178,6 +178,36 @@ pub proof fn places_change_no_verdict(
     identical(asked.trial, usual.trial)
       and (asked.verdict is :converged(_)) == (usual.verdict is :converged(_))
   }
+
+  if newton.plan_for(network) returns plan {
+    places_change_no_attempt(network, tree, plan, demands, settings, :hasty)
+    places_change_no_attempt(network, tree, plan, demands, settings, :patient)
+    places_change_no_attempt(network, tree, plan, demands, settings, :cautious)
+  }
+}
+
+proof fn places_change_no_attempt(
+  network: Network,
+  tree: Tree,
+  plan: Plan,
+  demands: [F64],
+  settings: Settings,
+  method: Method,
+) {
+  require tree.fits(network)
+
+  spec plain = Settings { ..settings, flow_places: none }
+  claim if attempt(network, tree, plan, demands, settings, method) returns asked
+      and attempt(network, tree, plan, demands, plain, method) returns usual {
+    are_alike(asked, usual)
+  }
+}
+
+spec fn are_alike(asked: Outcome?, usual: Outcome?) -> Bool {
+  (some(one), some(other)) = (asked, usual) else return asked is none and usual is none
+  identical(one.trial, other.trial)
+    and (one.verdict is :converged(_)) == (other.verdict is :converged(_))
+    and (one.verdict is :failed(_)) == (other.verdict is :failed(_))
 }
 
 // The verdict is true of the network that the trial ran, with its stopped pumps.
@@ -212,6 +242,7 @@ fn conclude(
 ) -> Outcome {
   proved require trial.tree.fits(trial.network), stay_dry(trial.network, trial.run.flows)
   claim identical(result.trial, old trial) and result.is_fair(demands, tolerances)
+  claim result.verdict is :converged(_) | :failed(_)
 
   // The unrounded flows alone decide whether it converges.
   spec own = result.trial
