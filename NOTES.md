@@ -1,11 +1,7 @@
 # Notes
 
 ## Open questions
-- Should `--flow-places N` ever print flows that miss the tolerances? Its ticket asks for N places
-  and the same verdict, but rules 1, 2 and 8 are about the flows as printed: three equal pipes that
-  share a demand of 10 would show 3.33 each, and leave 0.01 missing. The rules are kept, so such a
-  scenario gets more than N places. At the default tolerances, that's most looped networks at 2
-  places. To always get N, the rules would have to speak of flows that aren't printed.
+None.
 
 ## Rules that must always hold
 1. If it says "converged", the flows as printed balance at every junction that isn't cut off, within
@@ -100,3 +96,5 @@ The owner has settled these:
   or the scenario opens a valve to it.
 - An open valve loses no head.
 - Any exponent above 0 is accepted.
+- `--flow-places` never prints flows that miss the tolerances. Rules 1, 2 and 8 stay, so a scenario
+  gets more places than were asked for if it needs them.

@@ -112,10 +112,14 @@ has no stopped pump. Both tests allow for rounding, so a tolerance that's too ti
 arithmetic fails.
 
 `--flow-places N` sets the number of places that's tried first, which is otherwise one more than the
-flow tolerance's. You get N if the flows pass at N, and otherwise the fewest above N that pass, so
-short flows often need looser tolerances too. With `--flow-places 2`, the town's pump shows 51.618,
-and with `--head-tolerance 0.1` as well, 51.62. Each scenario gets its own number of places. The
-option never changes what converges, which pumps stop or the exit code.
+flow tolerance's. You get N if the flows pass at N, and otherwise the fewest above N that pass. It
+never prints flows that miss the tolerances. Each scenario gets its own number of places. The option
+never changes what converges, which pumps stop or the exit code.
+
+**To get short flows, a real network usually needs both tolerances loosened.** Flows that are rounded
+to 2 places can leave a junction out by 0.01 or more, and they move the heads too. So try
+`--flow-places 2 --flow-tolerance 0.02 --head-tolerance 0.1`. The town's pump then shows 51.62, where
+`--flow-places 2` alone gives 51.618.
 
 The tolerances don't say how accurate each flow is. In a loop that loses almost no head, flows that
 are well off can still close it, however many decimal places they're given.
