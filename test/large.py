@@ -144,9 +144,23 @@ def check_sections():
     )
 
 
+# A chain of pumps leads to the reservoir, so only the junctions from the spring onward are fed.
+def check_unfed():
+    spring = COUNT // 4
+    lines = ["reservoir R 100"]
+    for at in range(COUNT):
+        lines.append(f"junction J{at} 0 {-1 if at == spring else 0}")
+        lines.append(f"pump U{at} J{at} {f'J{at - 1}' if at else 'R'} 0:1 9:0")
+
+    rows = [line.split() for line in solve("unfed", lines).splitlines()]
+    is_unfed = [row[4:] == ["-", "unfed"] for row in rows if row[:1] == ["junction"]]
+    assert is_unfed == [at > spring for at in range(COUNT)]
+
+
 for shape in grid, ring, wheel:
     check(shape)
 check(grid, "--flow-places", "0")
 check_pumps()
 check_outages()
 check_sections()
+check_unfed()
