@@ -31,6 +31,8 @@ None.
     of that pump.
 12. An unfed junction never shows a head or a pressure, and a converged answer leaves out no other
     junction unless it's cut off.
+13. A change to the solver keeps converging whatever converged before, no slower, and keeps finding
+    the preferred answer for humped pumps.
 
 ## Other rules
 - In the verdict's figures and its count of iterations, a stopped pump counts as a closed valve,

@@ -79,8 +79,8 @@ from a junction whose demand in that scenario is negative, itself included. A ro
 forward, stopped or not. A pump's inlet is unfed once its suction pipe is closed, for example.
 
 Its head shows as `-`, and its pressure as `unfed`. The lowest pressure, the largest change and the
-warning of negative pressure leave it out. It isn't counted as cut off, and doesn't change the links'
-rows or the exit code.
+warning of negative pressure leave it out. It isn't counted as cut off, and doesn't change the
+links' rows or the exit code.
 
 ## Outages
 `outages FILE [LINK...] [--scenario NAME]` closes each named link in turn, on top of that scenario.
@@ -116,10 +116,10 @@ flow tolerance's. You get N if the flows pass at N, and otherwise the fewest abo
 never prints flows that miss the tolerances. Each scenario gets its own number of places. The option
 never changes what converges, which pumps stop or the exit code.
 
-**To get short flows, a real network usually needs both tolerances loosened.** Flows that are rounded
-to 2 places can leave a junction out by 0.01 or more, and they move the heads too. So try
-`--flow-places 2 --flow-tolerance 0.02 --head-tolerance 0.1`. The town's pump then shows 51.62, where
-`--flow-places 2` alone gives 51.618.
+**To get short flows, a real network usually needs both tolerances loosened.** Flows that are
+rounded to 2 places can leave a junction out by 0.01 or more, and they move the heads too. So try
+`--flow-places 2 --flow-tolerance 0.02 --head-tolerance 0.1`. The town's pump then shows 51.62,
+where `--flow-places 2` alone gives 51.618.
 
 The tolerances don't say how accurate each flow is. In a loop that loses almost no head, flows that
 are well off can still close it, however many decimal places they're given.
@@ -129,10 +129,11 @@ balance by running pumps backward, it names those pumps, and the junctions that 
 get rid of their water.
 
 If a table has a hump, or the iteration gets stuck, it also searches for better flows to start from.
-If it's still stuck, it solves the scenario once more, with more cautious searches.
-To find which pumps stop, it makes a run for each set of them that it tries. `--max-iterations`
-limits each search for a start and each run. `--trace` and the count of iterations show only the
-run that gave the result.
+To find which pumps stop, it makes a run for each set of them that it tries. A scenario gets up to
+three such attempts. If any table has a hump or a level stretch, a hasty one goes first, which drops
+runs that gain little. The usual one is next, and if that's stuck, one with more cautious searches.
+`--max-iterations` limits each search for a start and each run. `--trace` and the count of
+iterations show only the run that gave the result.
 
 ## How far you can trust it
 The proofs are in double-precision arithmetic, for networks of any size. They begin with the
@@ -161,10 +162,12 @@ rules, but not that an answer is found.
   would have to run backward, it's only proved that a junction is named.
 - If any scenario or outage that's solved fails, the whole run counts as failed. Turning that into
   exit code 1 is only tested.
-- (4) A junction is called cut off, and gets no head, just when no route of open links joins it to a
-  reservoir. A pump counts as a route in both directions, so a junction that isn't cut off may still
-  get no water. Each section is one whole connected part, and is found before the solve. That
-  holds for the file as written, and for each scenario and outage.
+- (4) A junction is called cut off just when no route of open links joins it to a reservoir. Here a
+  pump counts as a route in both directions. Each section is one whole connected part, and is found
+  before the solve. That holds for the file as written, and for each scenario and outage.
+- (12) A junction that's cut off gets no head. Any other gets one just when a route leads to it from
+  a reservoir or a negative demand, with pumps only forward. The lowest pressure is never at one
+  that's unfed. That the tables, the largest change and the warning follow this is only tested.
 - (5) In the run that's reported, each Newton step leaves a smaller error than the last, and there
   are no more steps than you allowed. The error is the sum of the gaps at the links that close the
   solver's own loops. The last step's flows are the result, with any backward flow through a pump
@@ -183,8 +186,8 @@ rules, but not that an answer is found.
   flows taken as decimals. test/exact.py walks every loop in 60 digits, at tight tolerances. The
   proofs take the standard library's `pow` and its reading of numbers as they are.
 - (6) That it converges, with zero and reversed flows, pumps, valves anywhere, several reservoirs,
-  coefficients of 0 and exponents from 0.3 to 3. A separate model says which random networks have a
-  solution, and walks every loop in the reports of the small ones.
+  coefficients of 0 or next to it, and exponents from 0.3 to 3. A separate model says which random
+  networks have a solution, and walks every loop in the reports of the small ones.
 - That the heads are the right ones. Networks are built backward from known heads, with pump tables
   that fall, have level stretches or have humps, and those heads have to come out. In some, most
   links are pumps and many of them are stopped, and those have to be found.
@@ -204,11 +207,16 @@ rules, but not that an answer is found.
   warnings and the layout of comparisons. (7) Random comparisons are checked cell by cell against
   each scenario's own report.
 - Size. A square grid of 40,000 junctions takes about 2 seconds, and one of 500,000 about 2 minutes.
-  With 200 pumps, most of which stop, the first takes about 12 seconds, or several minutes if their
-  tables begin level.
-- The outages of a grid of 1,000 links take about 5 seconds. Each is a whole solve, so with ten
-  pumps, many of them stopped, they take 15, or up to 50 if their tables have humps or begin level.
-  Measured by hand, they need under 3 MB where one solve needs 2, plus the text of any failures.
+  With one pump that stops, the first takes 3 seconds, or 5 to 7 if its table begins level or has a
+  hump. With 200 pumps, most of which stop, it takes 10 seconds, or 15 to 17 with such tables.
+- The outages of a grid of 1,000 links take about 5 seconds. Each is a whole solve, so with one pump
+  that stops they take 8, or 15 if its table has a hump or begins level. With ten pumps they take
+  12, or 20. Measured by hand, they need under 3 MB where one solve needs 2, plus the text of any
+  warnings and failures.
+- test/pumps.py checks that such tables take at most three times as long as falling ones. They can
+  take longer if there's no preferred answer, and some pump has to work short of its hump or stop
+  below its peak: that took 6 times as long in one test, and it can be worse. With such tables, a
+  large network that has no answer can still take minutes to fail.
 
 **It can fail on a solvable network,** and then says so:
 - if a table has a hump, and there's no answer in which each such pump is either beyond its hump or

@@ -1,4 +1,7 @@
 # Reviews
+Each review is as it was written. Since then, bugs 1, 2 and 5 have been mended, and so have the gaps
+about an overloaded pump, a closed suction pipe and a dry zone's unserved demand. The owner has
+settled the question about `--flow-places`. Bugs 3 and 4 are still open.
 
 ## 2027-01-06, of commit 70c8a73
 Three bugs were found. No report that was checked said "converged" of flows that miss the
