@@ -66,12 +66,10 @@ pub fn fed_nodes(network: Network, demands: [F64]) -> List<Bool> {
 
 // For each node, returns those that water can get to from it through one link.
 fn next_nodes(network: Network) -> List<List<Size>> {
-  claim lists_links(network, network.links.size, result)
+  claim lists_steps(network, result)
 
   var onward = List.filled(network.nodes.size, List<Size>())
-  for at, link in network.links {
-    invariant lists_links(network, at, onward)
-
+  for link in network.links {
     if link.kind is not :closed_valve { onward[link.from].push(link.to) }
     if link.kind is :pipe(_) | :open_valve { onward[link.to].push(link.from) }
   }
@@ -117,17 +115,15 @@ spec fn leads(link: Link, from: Int, to: Int) -> Bool {
   lets_into(link, to) and far_end(link, to) == from
 }
 
-// `onward` has just the steps that the first `count` links allow.
-spec fn lists_links(network: Network, count: Int, onward: [List<Size>]) -> Bool {
+// `onward` has just the steps that the links allow.
+spec fn lists_steps(network: Network, onward: [List<Size>]) -> Bool {
   onward.size == network.nodes.size
-    and 0 <= count <= network.links.size
     and (every node in 0..onward.size {
       every next in onward[node] {
-        any at in 0..count { leads(network.links[at], node, next) }
+        any at in 0..network.links.size { leads(network.links[at], node, next) }
       }
     })
-    and every at in 0..count {
-      link = network.links[at]
+    and every link in network.links {
       (if lets_into(link, link.to) { onward[link.from].has(link.to) })
         and if lets_into(link, link.from) { onward[link.to].has(link.from) }
     }
