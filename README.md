@@ -215,8 +215,8 @@ rules, but not that an answer is found.
   warnings and failures.
 - test/pumps.py checks that such tables take at most three times as long as falling ones. They can
   take longer if there's no preferred answer, and some pump has to work short of its hump or stop
-  below its peak: that took 6 times as long in one test, and it can be worse. With such tables, a
-  large network that has no answer can still take minutes to fail.
+  below its peak: that took 4 to 6 times as long in one test, and it can be worse. With such tables,
+  a large network that has no answer can still take minutes to fail.
 
 **It can fail on a solvable network,** and then says so:
 - if a table has a hump, and there's no answer in which each such pump is either beyond its hump or

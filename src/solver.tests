@@ -1,6 +1,6 @@
 import random
 import ./input
-import ./known { Pumps }
+import ./known { Known, Pumps }
 import ./model
 import ./offenders { Place }
 import ./samples
@@ -219,7 +219,14 @@ test "a network that's built with stopped pumps gives those stops and those head
 
 // Otherwise `solve` would still get there, but slowly.
 test "the hasty method finds a built network's stops and heads by itself" (seed: u32) {
-  built = known.build_with_stops(seed, each(2, 4, 12), each(Pumps.all))
+  expect_hasty_answer(known.build_with_stops(seed, each(2, 4, 12), each(Pumps.all)))
+}
+
+test "a descent that's left far out on a table's level end doesn't stop the hasty method" {
+  expect_hasty_answer(known.build_with_stops(1471, 4, :stepped))
+}
+
+fn expect_hasty_answer(built: Known) {
   parsed = input.parse(built.file)
   (network, demands) = (parsed.network, parsed.scenarios[0].demands)
   settings = Settings { tolerances: Tolerances { flow: 1e-6, head: 1e-3 }, max_iterations: 200 }

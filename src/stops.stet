@@ -110,7 +110,8 @@ fn Search.try_with(
   stopped = network.with_stops(is_stopped)
   tree = Tree.span(stopped) catch _ { panic("no pump is stopped that would cut a section off") }
   if @resumes {
-    return Trial { network: stopped, run: @runner.descend(stopped, tree, last), tree }
+    descended = Trial { network: stopped, tree, run: @runner.descend(stopped, tree, last) }
+    if @has_closed(descended) { return descended }
   }
 
   run = @runner.find_flows(stopped, tree)
