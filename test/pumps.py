@@ -17,10 +17,10 @@ def grid(side):
                 yield f"pipe H{i}_{j} J{i}_{j - 1} J{i}_{j} 0.001 1.852"
 
 
-# Returns the processor's seconds for the best of three runs, since those depend little on what else
+# Returns the processor's seconds for the better of two runs, since those depend little on what else
 # is running.
 def seconds_for(arguments, lines):
-    return min(seconds_once(arguments, lines) for _ in range(3))
+    return min(seconds_once(arguments, lines) for _ in range(2))
 
 
 def seconds_once(arguments, lines):
