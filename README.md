@@ -165,20 +165,20 @@ rules, but not that an answer is found.
 - (4) A junction is called cut off just when no route of open links joins it to a reservoir. Here a
   pump counts as a route in both directions. Each section is one whole connected part, and is found
   before the solve. That holds for the file as written, and for each scenario and outage.
-- (12) A junction that's cut off gets no head. Any other gets one just when a route leads to it from
+- (4) A junction that's cut off gets no head. Any other gets one just when a route leads to it from
   a reservoir or a negative demand, with pumps only forward. The lowest pressure is never at one
   that's unfed. That the tables, the largest change and the warning follow this is only tested.
 - (5) In the run that's reported, each Newton step leaves a smaller error than the last, and there
   are no more steps than you allowed. The error is the sum of the gaps at the links that close the
   solver's own loops. The last step's flows are the result, with any backward flow through a pump
   taken as zero.
-- (7, 9) In every command, a scenario's flows, heads and verdict are those of solving one network
+- (7) In every command, a scenario's flows, heads and verdict are those of solving one network
   alone. That network is yours, with the scenario's demands, levels, open valves and closed links,
   and without the cut-off junctions or any link that touches them. The rules above are checked on
   that same network.
 - Each link that's chosen for an outage gets one entry in the ranking, made from such a solve of the
   scenario with that link closed too.
-- (10) A solve with `--flow-places` has the same unrounded flows and stopped pumps as one without,
+- (9) A solve with `--flow-places` has the same unrounded flows and stopped pumps as one without,
   and converges just when that does.
 
 **Only tested:**
@@ -197,12 +197,12 @@ rules, but not that an answer is found.
 - (3) That a named link's loop or path is a real one, that its miss is the one that's printed, and
   that a failure prints no flows. (4) That each section is listed once, with its closed links.
   (5) That each gap in the error equals the miss around a real loop or path.
-- (9) That the reports put each number on the right row. Random scenarios and outages are checked
+- (7) That the reports put each number on the right row. Random scenarios and outages are checked
   against the reports of files that a separate model edits to match. So are the unserved demands,
   lowest pressures and largest changes, which links get outages, and the outages' order.
-  (11) So are the outages' warnings of pumps outside their tables.
+  (10) So are the outages' warnings of pumps outside their tables.
 - That flows get the places that `--flow-places` asks for when those are enough, and otherwise the
-  fewest that are. (10) That the exit code is the same with it as without.
+  fewest that are. (9) That the exit code is the same with it as without.
 - Reading the file and the options, working out a scenario's demands, the tables and exit codes, the
   warnings and the layout of comparisons. (7) Random comparisons are checked cell by cell against
   each scenario's own report.
