@@ -1,5 +1,6 @@
 // These tests run the real main on a simulated machine.
 import server/scenarios { CommandResult, run_command, start_command }
+import ./commands/reports { LinkRow, shows_least }
 import ./known
 import ./model
 import ./samples { Mix }
@@ -173,20 +174,11 @@ test "a scenario's answer is the same alone as in a comparison" with scenarios {
   with_tool(() => {
     alone = run_command("solve - --scenario {name}", input: town).stdout
     together = run_command("compare -", input: town).stdout
-    rows = together.lines().map(line => line.words().list())
-    var compared = 0
-    for line in alone.lines() {
-      (label, value) = match line.words().list() {
-        ["pipe" | "pump" | "valve", link, _, _, flow, _] => (link, flow)
-        ["junction", junction, _, _, _, pressure] => (junction, pressure)
-        else => continue
-      }
-
-      expect rows.any(row => row.size == 4 and row[0] == label and row[column] == value)
-      compared += 1
-    }
-
-    expect compared == 11
+    rows = reports.rows(together, "flow") + reports.rows(together, "pressure")
+    own = reports.links(alone).map(link => (link.name, link.flow))
+      + reports.junctions(alone).map(junction => (junction.name, junction.pressure))
+    expect rows.all(row => row.size == 4) and own.size == 11
+    expect rows.map(row => (row[0], row[column])) == own
   })
 }
 
@@ -294,19 +286,6 @@ test "closing valves at random cuts off just what the model says" (seed: u32, si
 type ScenarioNumber = Int where 0 <= it < 4
 type Lineup = List<ScenarioNumber> where 1 <= it.size <= 4
 
-// Returns the rows of a comparison's table, without its heading.
-fn table_rows(report: Str, title: Str) -> List<List<Str>> {
-  text = report.split_text("\n\n").first_where(part => part.starts_with("{title} "))
-    else panic("there's no such table")
-  text.lines()[1..].map(line => line.words().list())
-}
-
-// Returns one column of a single scenario's report, with the name on each row.
-fn named_cells(report: Str, kinds: [Str], column: Int) -> List<(Str, Str)> {
-  rows = report.lines().map(line => line.words().list())
-  rows.filter(row => row.size == 6 and kinds.has(row[0])).map(row => (row[1], row[column]))
-}
-
 // The lineup may repeat a scenario. With only three steps, some often converge while others fail.
 test "random scenarios meet their own demands, and are the same alone as in any lineup" (
   seed: u32,
@@ -318,8 +297,8 @@ test "random scenarios meet their own demands, and are the same alone as in any 
   limit = each(3, 200)
   with_tool(() => {
     together = run_command("compare - {names.join(" ")} --max-iterations {limit}", input: file)
-    flows = table_rows(together.stdout, "flow")
-    pressures = table_rows(together.stdout, "pressure")
+    flows = reports.rows(together.stdout, "flow")
+    pressures = reports.rows(together.stdout, "pressure")
     var has_failed = false
     for at, name in names {
       alone = run_command("solve - --scenario {name} --max-iterations {limit}", input: file)
@@ -329,9 +308,7 @@ test "random scenarios meet their own demands, and are the same alone as in any 
 
       expect alone.stdout.contains("FAILED after 0 iterations: water would have to run backward")
         == model.needs_backflow(file, name)
-
-      // The verdict, with any offenders and warnings, comes before the first blank line.
-      expect together.stdout.contains(alone.stdout.cut_text("\n\n").0)
+      expect together.stdout.contains(reports.summary(alone.stdout) + "\n")
       if alone.exit_code != 0 {
         has_failed = true
         expect (flows + pressures).all(row => row[at + 1] == "failed")
@@ -345,9 +322,9 @@ test "random scenarios meet their own demands, and are the same alone as in any 
       misses = model.misses(file, alone.stdout, name)
       expect misses.junction <= 1e-6 and misses.forbidden_flow == 0.0 and misses.route <= 0.001
       expect flows.map(row => (row[0], row[at + 1]))
-        == named_cells(alone.stdout, ["pipe", "pump", "valve"], 4)
+        == reports.links(alone.stdout).map(link => (link.name, link.flow))
       expect pressures.map(row => (row[0], row[at + 1]))
-        == named_cells(alone.stdout, ["junction"], 5)
+        == reports.junctions(alone.stdout).map(junction => (junction.name, junction.pressure))
     }
 
     expect together.exit_code == if has_failed { 1 } else { 0 }
@@ -367,7 +344,8 @@ test "an inflow that's scaled to nothing has no minus sign" with scenarios {
   file = "reservoir R 50\njunction A 0 -1\npipe P R A 1 2\nscenario still 0"
   with_tool(() => {
     report = run_command("solve - --scenario still", input: file).stdout
-    expect named_cells(report, ["junction"], 3) == [("A", "0")]
+    expect reports.junctions(report).map(junction => (junction.name, junction.demand))
+      == [("A", "0")]
   })
 }
 
@@ -425,7 +403,7 @@ test "a total demand is the decimal sum, to the flow tolerance's place" (
 
   with_tool(() => {
     report = run_command("compare - --flow-tolerance {tolerance}", input: file).stdout
-    expect table_rows(report, "scenario")[0][1] == "{F64.from_decimal(total, -3)}"
+    expect reports.rows(report, "scenario")[0][1] == "{F64.from_decimal(total, -3)}"
   })
 }
 
@@ -925,7 +903,8 @@ test "a closed link at a cut-off section has as many decimal places as the other
     + "valve V R S closed\npipe Q R A 1 2\nscenario s 1\nclose s Q"
   with_tool(() => {
     report = run_command("solve - --scenario s", input: file).stdout
-    expect named_cells(report, ["pipe", "valve"], 4)[1..] == [("V", zero[..]), ("Q", zero[..])]
+    expect reports.links(report)[1..].map(link => (link.name, link.flow))
+      == [("V", "{zero}"), ("Q", "{zero}")]
   })
 }
 
@@ -946,13 +925,11 @@ fn file_with_settings(seed: Int, size: Int, mix: Mix) -> Text {
   )
 }
 
-// The verdict and the warnings come before the first blank line.
-fn summary_of(report: Str) -> Str { report.cut_text("\n\n").0.trim_end() }
-
 // Returns the summary that a scenario should have, given the file that's edited to match it.
 fn expected_summary(name: Str, edited: Str, options: Str) -> Text {
-  by_hand = run_command("solve - {options}", input: model.without_cut_off(edited)).stdout
-  verdict = summary_of(by_hand).trim_prefix("Scenario base ")
+  by_hand = run_command("solve - {options}", input: model.without_cut_off(edited))
+  summary = reports.summary(by_hand.stdout)
+  verdict = summary.trim_prefix("Scenario base ")
   sections = model.cut_off_lines(edited)
   if sections.is_empty() { return "Scenario {name} {verdict}" }
   "Scenario {name} cuts off {sections.size.with_noun("section")}, "
@@ -969,17 +946,10 @@ fn unserved_in(edited: Str, shortfall: F64 = 0.0) -> Text {
   total.to_fixed(6).without_trailing_zeros()
 }
 
-// Returns the last two cells of each row of a single scenario's report, by the name on the row.
-fn results_of(report: Str) -> Map<Text, Text> {
-  var results = Map<Text, Text>()
-  for line in report.lines() {
-    words = line.words().list()
-    if words is ["pipe" | "pump" | "valve" | "junction" | "reservoir", name, _, _, ..] {
-      results[name] = words[4..].join(" ")
-    }
-  }
-
-  results
+// Returns each link's flow and loss, and each node's head and pressure, by its name.
+fn results_of(report: Str) -> Map<Text, (Text, Text)> {
+  links = reports.links(report).map(link => (link.name, (link.flow, link.loss)))
+  Map.of_pairs(links + reports.nodes(report).map(node => (node.name, (node.head, node.pressure))))
 }
 
 test "a random scenario has just the report of a file that's edited to match" (
@@ -992,26 +962,28 @@ test "a random scenario has just the report of a file that's edited to match" (
     for name in samples.scenario_names[1..] {
       edited = model.edited_to_match(file, name)
       result = run_command("solve - --scenario {name} {options}", input: file)
-      expect summary_of(result.stdout) == expected_summary(name, edited, options)
+      expect reports.summary(result.stdout) == expected_summary(name, edited, options)
 
       by_hand = run_command("solve - {options}", input: model.without_cut_off(edited))
       cut_off = model.cut_off_junctions(edited)
-      var results = results_of(result.stdout)
       if by_hand.exit_code != 0 {
-        expect by_hand.exit_code == 1 and result.exit_code == 1 and results.is_empty()
+        expect by_hand.exit_code == 1 and result.exit_code == 1
+        expect reports.parts(result.stdout).size == 1
+        expect reports.links(result.stdout).is_empty() and reports.nodes(result.stdout).is_empty()
         continue
       }
 
       expect result.exit_code == if cut_off.is_empty() { 0 } else { 3 }
+      var results = results_of(result.stdout)
       for label, cells in results_of(by_hand.stdout) { expect results.swap_remove(label) == cells }
 
       // What's left was deleted from the edited file.
       expect cut_off.keys().all(junction => results.has(junction))
-      for label, cells in results {
+      for label, (first, second) in results {
         if cut_off.has(label) or model.open_links(edited).has(label) {
-          expect cells == "- cut off"
+          expect first == "-" and second == "cut off"
         } else {
-          expect cells.strip_suffix(" closed") is some(flow) and flow.to_float() == 0.0
+          expect first.to_float() == 0.0 and second == "closed"
         }
       }
     }
@@ -1027,23 +999,22 @@ test "random scenarios that cut sections off are the same alone as in any lineup
   names = lineup.map(at => samples.scenario_names[at])
   with_tool(() => {
     together = run_command("compare - {names.join(" ")}", input: file)
-    report = together.stdout.replace("cut off", "cut_off")
-    flows = table_rows(report, "flow")
-    pressures = table_rows(report, "pressure")
+    flows = reports.rows(together.stdout, "flow")
+    pressures = reports.rows(together.stdout, "pressure")
     var exit_codes = List<Int>()
     for at, name in names {
       alone = run_command("solve - --scenario {name}", input: file)
       exit_codes.push(alone.exit_code)
-      expect together.stdout.contains(summary_of(alone.stdout))
+      expect together.stdout.contains(reports.summary(alone.stdout))
       if alone.exit_code == 1 {
         expect (flows + pressures).all(row => row[at + 1] == "failed")
         continue
       }
 
-      own = alone.stdout.replace("cut off", "cut_off")
-      expect flows.map(row => (row[0], row[at + 1].replace("cut_off", "-")))
-        == named_cells(own, ["pipe", "pump", "valve"], 4).map(((link, flow)) => (link, "{flow}"))
-      expect pressures.map(row => (row[0], row[at + 1])) == named_cells(own, ["junction"], 5)
+      expect flows.map(row => (row[0], row[at + 1].replace("cut off", "-")))
+        == reports.links(alone.stdout).map(link => (link.name, link.flow))
+      expect pressures.map(row => (row[0], row[at + 1]))
+        == reports.junctions(alone.stdout).map(junction => (junction.name, junction.pressure))
     }
 
     expect together.exit_code == if exit_codes.has(1) { 1 } else { exit_codes.max() else 0 }
@@ -1187,13 +1158,13 @@ test "outages that cut nothing off and converge exit with 0, even if there are n
   (file, row_count) = each(("{pair}", 2), ("reservoir R 1", 0))
   with_tool(() => {
     result = run_command("outages -", input: file)
-    expect result.exit_code == 0 and table_rows(result.stdout, "outage").size == row_count
+    expect result.exit_code == 0 and reports.rows(result.stdout, "outage").size == row_count
   })
 }
 
 fn outage_order(arguments: Str, file: Str) -> Text {
   report = run_command("outages - {arguments}", input: file).stdout
-  table_rows(report, "outage").map(row => row[0]).join(" ")
+  reports.rows(report, "outage").map(row => row[0]).join(" ")
 }
 
 test "outages are ranked by their numbers as printed, and not by the order they're named in"
@@ -1256,22 +1227,13 @@ fn pressures_by_hand(edited: Str) -> Map<Text, F64>? {
   result = run_command("solve -", input: model.without_cut_off(edited))
   if result.exit_code != 0 { return none }
   unfed = model.unfed_junctions(edited)
-  cells = named_cells(result.stdout, ["junction"], 5)
-  Map.of(cells.filter(((junction, _)) => not unfed.has(junction)), ((junction, pressure)) => {
-    ("{junction}", pressure.to_float() else panic("a pressure is a number"))
-  })
+  fed = reports.junctions(result.stdout).filter(junction => not unfed.has(junction.name))
+  Map.of(fed, junction => (junction.name, reports.number(junction.pressure)))
 }
 
 fn overloads_by_hand(edited: Str) -> List<(Text, Text)> {
   rest = model.without_cut_off(edited)
   model.pumps_outside_tables(rest, run_command("solve -", input: rest).stdout)
-}
-
-// Whether the cell names a junction with the least `rank`, and shows its value, to within `slack`.
-fn shows_least(cell: Str, values: Map<Text, F64>, slack: F64, rank: fn(F64) -> F64) -> Bool {
-  [number, "at", junction] = cell.words().list() else return cell == "-" and values.is_empty()
-  (some(shown), some(own)) = (number.to_float(), values.get(junction)) else return false
-  (shown - own).abs() <= slack and values.all((_, other) => rank(shown) <= rank(other) + slack)
 }
 
 test "each outage of a random scenario is that of a file that's edited to match, worst first" (
@@ -1283,7 +1245,7 @@ test "each outage of a random scenario is that of a file that's edited to match,
   links = model.open_links(fire)
   with_tool(() => {
     result = run_command("outages - --scenario fire", input: file)
-    parts = result.stdout.trim_end().split_text("\n\n").list()
+    parts = reports.parts(result.stdout)
     expect parts[0] == expected_summary("fire", fire, "")
     before = pressures_by_hand(fire) else {
       expect result.exit_code == 1 and parts.size == 1
@@ -1298,11 +1260,8 @@ test "each outage of a random scenario is that of a file that's edited to match,
 
     var warnings = List<Text>(), failures = List<Text>(), ranks = List<(Bool, F64, F64, Size)>()
     var cuts_off = not model.cut_off_junctions(fire).is_empty()
-    for line in parts[1].lines()[1..] {
-      [link, count, unserved, lowest, change] = line.split_text("  ")
-          .map(cell => cell.trim())
-          .filter(cell => not cell.is_empty())
-        else panic("a row has five cells")
+    for row in reports.rows(parts[1], "outage") {
+      [link, count, unserved, lowest, change] = row else panic("a row has five cells")
       edited = model.edited_to_match("{fire}close s {link}", "s")
       expect count.to_int() == model.cut_off_junctions(edited).size
       shortfall = model.trapped_by_pumps(model.without_cut_off(edited)).shortfall
@@ -1330,7 +1289,7 @@ test "each outage of a random scenario is that of a file that's edited to match,
       ranks.push(
         (
           lowest != "failed",
-          -(unserved.to_float() else panic("a demand is a number")),
+          -reports.number(unserved),
           lowest.cut(' ').0.to_float() else -F64.infinity(),
           links.find_where(name => name == link) else panic("that link isn't open"),
         )
@@ -1340,7 +1299,7 @@ test "each outage of a random scenario is that of a file that's edited to match,
     expect ranks.is_sorted()
     expect ranks.map(rank => rank.3).sorted() == List.filled_by(links.size, at => at)
     below: List<Text> = if warnings.is_empty() { [] } else { [warnings.join("\n")] }
-    expect parts[2..].map(part => "{part}") == below + failures
+    expect parts[2..] == below + failures
     expect result.exit_code == if not failures.is_empty() { 1 } else if cuts_off { 3 } else { 0 }
   })
 }
@@ -1630,12 +1589,8 @@ test "places for flows have to be a whole number from 0 to 20" with scenarios {
   })
 }
 
-fn flows_in(report: Str) -> List<Text> {
-  named_cells(report, ["pipe", "pump", "valve"], 4).map(((_, flow)) => "{flow}")
-}
-
 fn solved_flows(options: Str, file: Str) -> List<Text> {
-  flows_in(run_command("solve - {options}", input: file).stdout)
+  reports.flows(run_command("solve - {options}", input: file).stdout)
 }
 
 test "a flow that's halfway is rounded away from zero" with scenarios {
@@ -1722,23 +1677,15 @@ test "at any places, random flows meet the tolerances as printed, alone or compa
     expect misses.junction <= flow and misses.forbidden_flow == 0.0 and misses.route <= head
 
     together = run_command("compare - fire base {options}", input: file).stdout
-    expect table_rows(together, "flow").map(row => "{row[2]}") == flows_in(result.stdout)
+    expect reports.rows(together, "flow").map(row => row[2]) == reports.flows(result.stdout)
   })
 }
 
-// Returns a report's rows of links, with their flows rounded.
-fn rounded_links(report: Str, places: Places) -> Text {
-  var text = ""
-  for line in report.lines() {
-    [kind, name, from, to, printed, loss] = line.words().list() else continue
-    if kind is not "pipe" | "pump" | "valve" { continue }
-    flow = printed.to_float() else panic("a flow is a number")
-    size = flow.abs().to_fixed(places)
-    sign = if flow < 0.0 and size.to_float() != 0.0 { "-" } else { "" }
-    text.add("{kind} {name} {from} {to} {sign}{size} {loss}\n")
-  }
-
-  text
+fn LinkRow.rounded(self, places: Places) -> LinkRow {
+  flow = reports.number(@flow)
+  size = flow.abs().to_fixed(places)
+  sign = if flow < 0.0 and size.to_float() != 0.0 { "-" } else { "" }
+  LinkRow { ..self, flow: "{sign}{size}" }
 }
 
 test "random flows get just the places that were asked for, if the model finds those ample" (
@@ -1753,12 +1700,14 @@ test "random flows get just the places that were asked for, if the model finds t
     usual = run_command("solve -", input: file).stdout
     pressures = usual.lines().filter(line => line.starts_with("junction ")).join("\n")
     for places in 0..10 {
-      links = rounded_links(full, places)
-      misses = model.misses(file, links + pressures)
+      links = reports.links(full).map(link => link.rounded(places))
+      lines =
+        links.map(link => "{link.kind} {link.name} {link.from} {link.to} {link.flow} {link.loss}\n")
+      misses = model.misses(file, lines.join("") + pressures)
 
       // Even seven such gaps in a row move a head by less than a tenth of the tolerance.
       if misses.junction <= 0.49 and misses.pressure <= 0.002 {
-        expect solved_flows("{options} {places}", file) == flows_in(links)
+        expect solved_flows("{options} {places}", file) == links.map(link => link.flow)
       }
     }
   })
@@ -1900,7 +1849,7 @@ test "an outage's unserved demand is the least that must be cut off or go short"
     with scenarios {
   file = known.build_with_stops(seed, each(3, 7), :falling).file
   with_tool(() => {
-    for row in table_rows(run_command("outages -", input: file).stdout, "outage") {
+    for row in reports.rows(run_command("outages -", input: file).stdout, "outage") {
       edited = model.edited_to_match("{file}\nclose s {row[0]}", "s")
       shortfall = model.trapped_by_pumps(model.without_cut_off(edited)).shortfall
       expect row[2] == unserved_in(edited, shortfall)
@@ -2047,23 +1996,24 @@ test "just the junctions that water can get to have heads, and only their pressu
       (unfed, cut_off) = (model.unfed_junctions(edited), model.cut_off_junctions(edited))
       expect alone.exit_code == if cut_off.is_empty() { 0 } else { 3 }
 
-      results = results_of(alone.stdout)
+      junctions = reports.junctions(alone.stdout)
+      expect junctions.map(junction => junction.name) == List.filled_by(size, at => "J{at}")
       var pressures = Map<Text, F64>()
-      for at in 0..size {
-        cells = results["J{at}"]
-        if cut_off.has("J{at}") {
-          expect cells == "- cut off"
-        } else if unfed.has("J{at}") {
-          expect cells == "- unfed"
+      for junction in junctions {
+        if cut_off.has(junction.name) {
+          expect junction.head == "-" and junction.pressure == "cut off"
+        } else if unfed.has(junction.name) {
+          expect junction.head == "-" and junction.pressure == "unfed"
         } else {
-          [some(_), some(pressure)] = cells.words().map(word => word.to_float())
-            else panic("a junction that's fed has a head and a pressure")
-          pressures["J{at}"] = pressure
+          expect junction.head.to_float() is not none
+          pressures[junction.name] = reports.number(junction.pressure)
         }
       }
 
-      overview = table_rows(run_command("compare - {name}", input: file).stdout, "scenario")[0]
-      lowest = overview[2..overview.size - 1].join(" ")
+      [[_, _, lowest, _]] = reports.rows(
+        run_command("compare - {name}", input: file).stdout,
+        "scenario",
+      ) else panic("one scenario has one row of four cells")
       expect shows_least(lowest, pressures, 0.0, pressure => pressure)
 
       // A pressure that's printed as -0.001 may be on either side of the tolerance.
