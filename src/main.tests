@@ -286,6 +286,38 @@ test "closing valves at random cuts off just what the model says" (seed: u32, si
 type ScenarioNumber = Int where 0 <= it < 4
 type Lineup = List<ScenarioNumber> where 1 <= it.size <= 4
 
+// Checks a comparison cell by cell against each scenario's own report, and returns those runs.
+fn compare_with_each_alone(file: Str, names: [Text], options: Str) -> List<CommandResult> {
+  together = run_command("compare - {names.join(" ")} {options}", input: file)
+  flows = reports.rows(together.stdout, "flow")
+  pressures = reports.rows(together.stdout, "pressure")
+  runs = names.map(name => run_command("solve - --scenario {name} {options}", input: file))
+  for at, alone in runs {
+    expect together.stdout.contains(reports.summary(alone.stdout) + "\n")
+    if alone.exit_code == 1 {
+      expect (flows + pressures).all(row => row[at + 1] == "failed")
+      continue
+    }
+
+    for report in [alone.stdout, together.stdout] {
+      expect not report.words().any(word => word.starts_with("-") and word.to_float() == 0.0)
+    }
+
+    expect flows.map(row => (row[0], row[at + 1]))
+      == reports.links(alone.stdout).map(link => (link.name, link.flow_as_compared()))
+    expect pressures.map(row => (row[0], row[at + 1]))
+      == reports.junctions(alone.stdout).map(junction => (junction.name, junction.pressure))
+  }
+
+  exit_codes = runs.map(alone => alone.exit_code)
+  expect together.exit_code == if exit_codes.has(1) { 1 } else { exit_codes.max() else 0 }
+  runs
+}
+
+fn LinkRow.flow_as_compared(self) -> Text {
+  if @flow == "-" { "cut off" } else { @flow }
+}
+
 // The lineup may repeat a scenario. With only three steps, some often converge while others fail.
 test "random scenarios meet their own demands, and are the same alone as in any lineup" (
   seed: u32,
@@ -296,38 +328,18 @@ test "random scenarios meet their own demands, and are the same alone as in any 
   names = lineup.map(at => samples.scenario_names[at])
   limit = each(3, 200)
   with_tool(() => {
-    together = run_command("compare - {names.join(" ")} --max-iterations {limit}", input: file)
-    flows = reports.rows(together.stdout, "flow")
-    pressures = reports.rows(together.stdout, "pressure")
-    var has_failed = false
-    for at, name in names {
-      alone = run_command("solve - --scenario {name} --max-iterations {limit}", input: file)
+    for at, alone in compare_with_each_alone(file, names, "--max-iterations {limit}") {
+      expect alone.exit_code is 0 | 1
       if limit == 200 {
-        expect alone.exit_code == if model.has_solution(file, name) { 0 } else { 1 }
+        expect alone.exit_code == if model.has_solution(file, names[at]) { 0 } else { 1 }
       }
 
       expect alone.stdout.contains("FAILED after 0 iterations: water would have to run backward")
-        == model.needs_backflow(file, name)
-      expect together.stdout.contains(reports.summary(alone.stdout) + "\n")
-      if alone.exit_code != 0 {
-        has_failed = true
-        expect (flows + pressures).all(row => row[at + 1] == "failed")
-        continue
-      }
-
-      for report in [alone.stdout, together.stdout] {
-        expect not report.words().any(word => word.starts_with("-") and word.to_float() == 0.0)
-      }
-
-      misses = model.misses(file, alone.stdout, name)
+        == model.needs_backflow(file, names[at])
+      if alone.exit_code != 0 { continue }
+      misses = model.misses(file, alone.stdout, names[at])
       expect misses.junction <= 1e-6 and misses.forbidden_flow == 0.0 and misses.route <= 0.001
-      expect flows.map(row => (row[0], row[at + 1]))
-        == reports.links(alone.stdout).map(link => (link.name, link.flow))
-      expect pressures.map(row => (row[0], row[at + 1]))
-        == reports.junctions(alone.stdout).map(junction => (junction.name, junction.pressure))
     }
-
-    expect together.exit_code == if has_failed { 1 } else { 0 }
   })
 }
 
@@ -479,16 +491,18 @@ test "a pump that can't make the lift is stopped" with scenarios {
   })
 }
 
+// Jockey can only make the lift at the peak, when the demand draws Duty's head down.
+const duty_and_jockey = """
+  reservoir Well 10
+  junction Town 20 10
+  pump Duty Well Town 0:60 20:56 40:44 60:24
+  pump Jockey Well Town 0:45 5:43 10:38
+  scenario peak 4.8
+  """
+
 test "a small pump beside a stronger one is stopped" with scenarios {
-  file = """
-    reservoir Well 10
-    junction Town 20 10
-    pump Duty Well Town 0:60 20:56 40:44 60:24
-    pump Jockey Well Town 0:45 5:43 10:38
-    scenario peak 4.8
-    """
   with_tool(() => {
-    expect run_command("solve -", input: file) == CommandResult {
+    expect run_command("solve -", input: duty_and_jockey) == CommandResult {
       stdout: """
         Scenario base converged after 0 iterations. Recomputed from the flows as printed:
           every junction balances to within 1.78e-14 (tolerance 1e-06)
@@ -509,15 +523,8 @@ test "a small pump beside a stronger one is stopped" with scenarios {
 }
 
 test "each scenario has its own stopped pumps" with scenarios {
-  file = """
-    reservoir Well 10
-    junction Town 20 10
-    pump Duty Well Town 0:60 20:56 40:44 60:24
-    pump Jockey Well Town 0:45 5:43 10:38
-    scenario peak 4.8
-    """
   with_tool(() => {
-    expect run_command("compare -", input: file) == CommandResult {
+    expect run_command("compare -", input: duty_and_jockey) == CommandResult {
       stdout: """
         Scenario base converged after 0 iterations. Recomputed from the flows as printed:
           every junction balances to within 1.78e-14 (tolerance 1e-06)
@@ -997,28 +1004,7 @@ test "random scenarios that cut sections off are the same alone as in any lineup
 ) with scenarios {
   file = file_with_settings(seed, size, :ordinary)
   names = lineup.map(at => samples.scenario_names[at])
-  with_tool(() => {
-    together = run_command("compare - {names.join(" ")}", input: file)
-    flows = reports.rows(together.stdout, "flow")
-    pressures = reports.rows(together.stdout, "pressure")
-    var exit_codes = List<Int>()
-    for at, name in names {
-      alone = run_command("solve - --scenario {name}", input: file)
-      exit_codes.push(alone.exit_code)
-      expect together.stdout.contains(reports.summary(alone.stdout))
-      if alone.exit_code == 1 {
-        expect (flows + pressures).all(row => row[at + 1] == "failed")
-        continue
-      }
-
-      expect flows.map(row => (row[0], row[at + 1].replace("cut off", "-")))
-        == reports.links(alone.stdout).map(link => (link.name, link.flow))
-      expect pressures.map(row => (row[0], row[at + 1]))
-        == reports.junctions(alone.stdout).map(junction => (junction.name, junction.pressure))
-    }
-
-    expect together.exit_code == if exit_codes.has(1) { 1 } else { exit_codes.max() else 0 }
-  })
+  with_tool(() => { _ = compare_with_each_alone(file, names, "") })
 }
 
 test "every open link's outage is ranked, and ties keep the file's order" with scenarios {
