@@ -1,23 +1,19 @@
-// These tests run the real main on a simulated machine.
+// Runs the real main on a simulated machine. The tests of each command are in commands/.
 import server/scenarios { CommandResult, run_command, start_command }
-import ./commands/reports { LinkRow, shows_least }
 import ./known
 import ./model
 import ./samples { Mix }
+import ./commands/by_hand { expected_summary, overloads_by_hand, pressures_by_hand, unserved_in }
+import ./commands/networks { JunctionCount, farm_town, file_with_settings, hill_town, pair, town }
+import ./commands/reports { LinkRow, shows_least }
 
-const town: [u8] = embed "../examples/town.net"
-
-// Both pipes lose 36, so they carry 6 and 3.
-const pair = """
-  reservoir R 50
-  junction A 4 9
-  pipe P R A 1 2
-  pipe Q A R 4 2
-  valve V R A closed
-  """
-
-fn with_tool(scene: fn()) {
+// Runs the scene on a machine that has the tool, and a file named `pair`.
+pub fn with_tool(scene: fn()) {
   scenarios.run(main, autostart: false, files: [("pair", pair)], scene)
+}
+
+pub fn refused(message: Str) -> CommandResult {
+  CommandResult { exit_code: 2, stderr: "loopflow: {message}\n" }
 }
 
 test "a solved network's whole report" with scenarios {
@@ -205,10 +201,6 @@ test "the trace ends with the error that a failure reports" with scenarios {
   })
 }
 
-fn refused(message: Str) -> CommandResult {
-  CommandResult { exit_code: 2, stderr: "loopflow: {message}\n" }
-}
-
 test "bad input is refused" with scenarios {
   with_tool(() => {
     expect run_command("solve x") == refused("\"x\": no such file or folder")
@@ -228,8 +220,6 @@ test "a reader that goes away ends the tool with 141" with scenarios {
     expect process.wait_for_exit(1m) == 141
   })
 }
-
-type JunctionCount = Int where 1 <= it <= 7
 
 test "random networks converge if they can, and the model agrees" (seed: u32, size: JunctionCount)
     with scenarios {
@@ -688,27 +678,6 @@ test "a scenario closes a pump, opens a valve and lowers a tank" with scenarios 
   })
 }
 
-// A town with one loop, and a farm at the end of a lane.
-const farm_town = """
-  reservoir Well 12
-  reservoir Tower 58
-  junction Works 10 0
-  junction Mill 18 12
-  junction Square 22 20
-  junction School 30 8
-  junction Farm 26 4
-  junction Barn 31 3
-  pump Lift Well Works 0:64 30:59 60:46 80:30
-  pipe Main Works Mill 0.0012 1.852
-  pipe High Mill Square 0.004 1.852
-  pipe Back School Mill 0.004 1.852
-  pipe Cross Square School 0.02 1.852
-  pipe Riser Tower School 0.03 1.852
-  pipe Lane Mill Farm 0.02 1.852
-  pipe Track Farm Barn 0.05 1.852
-  valve Bypass Works Square closed
-  """
-
 test "a scenario that sets a link twice is refused" with scenarios {
   file = "{farm_town}\nscenario works 1\nclose works Bypass\nopen works Bypass"
   with_tool(() => {
@@ -848,19 +817,6 @@ test "a comparison shows what each scenario cuts off" with scenarios {
   })
 }
 
-// Gate and Foot can only be fed from Low, since Boost leads away from them.
-const hill_town = """
-  reservoir Low 30
-  reservoir Tower 70
-  junction Gate 5 2
-  junction Foot 10 6
-  junction Top 45 9
-  pipe Feed Low Gate 0.002 2
-  pipe Suction Gate Foot 0.004 2
-  pump Boost Foot Top 0:55 20:47 40:25
-  pipe Riser Tower Top 0.01 2
-  """
-
 test "a scenario that cuts a section off and fails shows only that it failed" with scenarios {
   file = "{hill_town}\nscenario dig 1\nclose dig Feed\nclose dig Suction\nscenario low 1\nlevel low Low 12"
   with_tool(() => {
@@ -923,34 +879,6 @@ test "a link that's closed or cut off gets no warning" with scenarios {
     result = run_command("solve - --scenario s", input: file)
     expect result.exit_code == 3 and not result.stdout.contains("Warning")
   })
-}
-
-fn file_with_settings(seed: Int, size: Int, mix: Mix) -> Text {
-  samples.with_settings(
-    samples.with_scenarios(samples.random_network(seed, size, mix), seed, size),
-    seed,
-  )
-}
-
-// Returns the summary that a scenario should have, given the file that's edited to match it.
-fn expected_summary(name: Str, edited: Str, options: Str) -> Text {
-  by_hand = run_command("solve - {options}", input: model.without_cut_off(edited))
-  summary = reports.summary(by_hand.stdout)
-  verdict = summary.trim_prefix("Scenario base ")
-  sections = model.cut_off_lines(edited)
-  if sections.is_empty() { return "Scenario {name} {verdict}" }
-  "Scenario {name} cuts off {sections.size.with_noun("section")}, "
-    + "and leaves a demand of {unserved_in(edited)} unserved.\n"
-    + "{sections.join("\n")}\nThe rest of scenario {name} {verdict}"
-}
-
-fn unserved_in(edited: Str, shortfall: F64 = 0.0) -> Text {
-  var total = shortfall
-  for _, demand in model.cut_off_junctions(edited) {
-    if demand > 0.0 { total += demand }
-  }
-
-  total.to_fixed(6).without_trailing_zeros()
 }
 
 // Returns each link's flow and loss, and each node's head and pressure, by its name.
@@ -1205,21 +1133,6 @@ test "failed outages are ranked by unserved demand, and say what they cut off" w
 
       """)
   })
-}
-
-// Returns the pressures in the report of a file with its cut-off sections deleted, or none if it
-// fails. The junctions that the model finds unfed have none.
-fn pressures_by_hand(edited: Str) -> Map<Text, F64>? {
-  result = run_command("solve -", input: model.without_cut_off(edited))
-  if result.exit_code != 0 { return none }
-  unfed = model.unfed_junctions(edited)
-  fed = reports.junctions(result.stdout).filter(junction => not unfed.has(junction.name))
-  Map.of(fed, junction => (junction.name, reports.number(junction.pressure)))
-}
-
-fn overloads_by_hand(edited: Str) -> List<(Text, Text)> {
-  rest = model.without_cut_off(edited)
-  model.pumps_outside_tables(rest, run_command("solve -", input: rest).stdout)
 }
 
 test "each outage of a random scenario is that of a file that's edited to match, worst first" (
