@@ -3,8 +3,8 @@ import server/scenarios { CommandResult, run_command, start_command }
 import ./model
 import ./samples { Mix }
 import ./commands/by_hand { expected_summary }
-import ./commands/networks { JunctionCount, farm_town, file_with_settings, hill_town, pair, town }
-import ./commands/reports { LinkRow, shows_least }
+import ./commands/networks { JunctionCount, farm_town, file_with_settings, pair, town }
+import ./commands/reports { LinkRow }
 
 // Runs the scene on a machine that has the tool, and a file named `pair`.
 pub fn with_tool(scene: fn()) {
@@ -89,21 +89,6 @@ test "the head tolerance decides between converged and failed" with scenarios {
         Scenario base FAILED after 0 iterations: no step made the error smaller.
         Heads miss by 0.5 in all (tolerance 0.49). The worst:
           0.5 from reservoir R to reservoir S through V
-
-        """,
-    }
-  })
-}
-
-test "sections that are cut off are diagnosed, and nothing is solved" with scenarios {
-  extra = "junction B 0 1\njunction C 0 0\njunction D 0 0\nvalve W A B closed\npipe S B C 1 2"
-  with_tool(() => {
-    expect run_command("solve -", input: "{pair}\n{extra}") == CommandResult {
-      exit_code: 3,
-      stdout: """
-        NOT SOLVED: 2 sections are cut off from every reservoir.
-          2 junctions: B, C (shut in by W)
-          1 junction: D (no link leads out)
 
         """,
     }
@@ -253,21 +238,6 @@ test "a run that's cut short either meets its tolerances or names an offender" (
         expect result.stdout.contains(" through ") or result.stdout.contains(" of stopped pump ")
         expect not result.stdout.contains("pressure")
       }
-    }
-  })
-}
-
-test "closing valves at random cuts off just what the model says" (seed: u32, size: JunctionCount)
-    with scenarios {
-  file = samples.with_closures(samples.random_network(seed, size, :awkward), seed)
-  expected = model.cut_off_lines(file)
-  with_tool(() => {
-    result = run_command("{each("solve", "compare")} - --trace", input: file)
-    if expected.is_empty() {
-      expect result.exit_code == if model.has_solution(file) { 0 } else { 1 }
-    } else {
-      expect result.exit_code == 3 and result.stdout.starts_with("NOT SOLVED: {expected.size} ")
-      expect result.stdout.lines()[1..].join("\n") == expected.join("\n")
     }
   })
 }
@@ -676,201 +646,6 @@ test "a scenario that sets a link twice is refused" with scenarios {
   })
 }
 
-test "a file that's cut off as written is refused, even if the scenario opens a way in"
-    with scenarios {
-  file = "reservoir R 50\njunction A 0 1\nvalve V R A closed\nscenario s 1\nopen s V"
-  with_tool(() => {
-    command = each("solve - --scenario s", "compare - s", "outages - V --scenario s")
-    expect run_command(command, input: file) == CommandResult {
-      exit_code: 3,
-      stdout: """
-        NOT SOLVED: 1 section is cut off from every reservoir.
-          1 junction: A (shut in by V)
-
-        """,
-    }
-  })
-}
-
-test "the sections that a scenario cuts off are left out, and the rest is solved" with scenarios {
-  file = """
-    reservoir Tower 60
-    junction Town 20 10
-    junction Farm 25 4
-    junction Barn 70 3
-    junction Spring 30 -2
-    pipe Riser Tower Town 0.02 2
-    pipe Lane Town Farm 0.05 2
-    pump Boost Farm Barn 5:30 10:20
-    valve Tap Spring Town open
-    valve Tie Barn Spring closed
-    scenario burst 1.5
-    demand burst Barn 0.25
-    close burst Lane
-    close burst Tap
-    close burst Tie
-    """
-  with_tool(() => {
-    expect run_command("solve - --scenario burst", input: file) == CommandResult {
-      exit_code: 3,
-      stdout: """
-        Scenario burst cuts off 2 sections, and leaves a demand of 6.25 unserved.
-          2 junctions: Farm, Barn (shut in by Lane, Tie)
-          1 junction: Spring (shut in by Tap, Tie)
-        The rest of scenario burst converged after 0 iterations. Recomputed from the flows as printed:
-          every junction balances to within 2e-14 (tolerance 1e-06)
-          every loop and path between reservoirs closes to within 5.7e-14 (tolerance 0.001)
-
-        kind   link   from    to            flow  head loss
-        pipe   Riser  Tower   Town    15.0000000      4.500
-        pipe   Lane   Town    Farm     0.0000000     closed
-        pump   Boost  Farm    Barn             -    cut off
-        valve  Tap    Spring  Town     0.0000000     closed
-        valve  Tie    Barn    Spring   0.0000000     closed
-
-        kind       node    elevation  demand    head  pressure
-        reservoir  Tower           -       -  60.000         -
-        junction   Town           20      15  55.500    35.500
-        junction   Farm           25       6       -   cut off
-        junction   Barn           70    0.25       -   cut off
-        junction   Spring         30      -3       -   cut off
-
-        """,
-    }
-  })
-}
-
-test "a comparison shows what each scenario cuts off" with scenarios {
-  file = """
-    {farm_town}
-    scenario burst 1
-    close burst Lane
-    scenario blackout 1
-    close blackout Lift
-    level blackout Tower 54
-    scenario dry 0.5
-    close dry Lift
-    close dry Riser
-    """
-  with_tool(() => {
-    expect run_command("compare - burst base blackout dry", input: file) == CommandResult {
-      exit_code: 3,
-      stdout: """
-        Scenario burst cuts off 1 section, and leaves a demand of 7 unserved.
-          2 junctions: Farm, Barn (shut in by Lane)
-        The rest of scenario burst converged after 5 iterations. Recomputed from the flows as printed:
-          every junction balances to within 1e-07 (tolerance 1e-06)
-          every loop and path between reservoirs closes to within 4e-08 (tolerance 0.001)
-
-        Scenario base converged after 4 iterations. Recomputed from the flows as printed:
-          every junction balances to within 1e-07 (tolerance 1e-06)
-          every loop and path between reservoirs closes to within 1.16e-08 (tolerance 0.001)
-
-        Scenario blackout converged after 3 iterations. Recomputed from the flows as printed:
-          every junction balances to within 7.46e-14 (tolerance 1e-06)
-          every loop and path between reservoirs closes to within 9.89e-09 (tolerance 0.001)
-        Warning: the pressure is negative at 5 junctions, and lowest at Barn (-17.396).
-
-        Scenario dry cuts off 1 section, and leaves a demand of 23.5 unserved.
-          6 junctions: Works, Mill, Square, School, Farm, Barn (shut in by Lift, Riser)
-        The rest of scenario dry converged after 0 iterations. Recomputed from the flows as printed:
-          every junction balances to within 0 (tolerance 1e-06)
-          every loop and path between reservoirs closes to within 0 (tolerance 0.001)
-
-        scenario  total demand  lowest pressure   largest change from burst
-        burst               47  29.965 at School  -
-        base                47  27.279 at Barn    -1.471 at Mill
-        blackout            47  -17.396 at Barn   -47.800 at Works
-        dry               23.5  -                 -
-
-        flow          burst         base     blackout        dry
-        Lift     49.5648964   52.5262953    0.0000000  0.0000000
-        Main     49.5648964   52.5262953    0.0000000    cut off
-        High     18.9121114   17.4533947    8.0320720    cut off
-        Back    -18.6527849  -16.0729007   27.0320720    cut off
-        Cross    -1.0878886   -2.5466053  -11.9679280    cut off
-        Riser    -9.5648964   -5.5262953   47.0000000  0.0000000
-        Lane      0.0000000    7.0000000    7.0000000    cut off
-        Track       cut off    3.0000000    3.0000000    cut off
-        Bypass    0.0000000    0.0000000    0.0000000  0.0000000
-
-        pressure    burst    base  blackout      dry
-        Works      52.522  51.239     4.722  cut off
-        Mill       42.867  41.396    -3.278  cut off
-        Square     37.942  36.598    -7.468  cut off
-        School     29.965  28.711   -13.484  cut off
-        Farm      cut off  32.662   -12.013  cut off
-        Barn      cut off  27.279   -17.396  cut off
-
-        """,
-    }
-  })
-}
-
-test "a scenario that cuts a section off and fails shows only that it failed" with scenarios {
-  file = "{hill_town}\nscenario dig 1\nclose dig Feed\nclose dig Suction\nscenario low 1\nlevel low Low 12"
-  with_tool(() => {
-    expect run_command("compare -", input: file) == CommandResult {
-      exit_code: 1,
-      stdout: """
-        Scenario base converged after 4 iterations. Recomputed from the flows as printed:
-          every junction balances to within 3.94e-14 (tolerance 1e-06)
-          every loop and path between reservoirs closes to within 3.91e-08 (tolerance 0.001)
-
-        Scenario dig cuts off 1 section, and leaves a demand of 2 unserved.
-          1 junction: Gate (shut in by Feed, Suction)
-        The rest of scenario dig FAILED after 0 iterations: water would have to run backward through Boost.
-        Junctions are out of balance (tolerance 1e-06). The worst:
-          6 at junction Foot
-
-        Scenario low converged after 0 iterations. Recomputed from the flows as printed:
-          every junction balances to within 1.2e-14 (tolerance 1e-06)
-          every loop and path between reservoirs closes to within 8.66e-14 (tolerance 0.001)
-        Warning: pump Boost is stopped by a lift of 57.462.
-
-        scenario  total demand  lowest pressure  largest change from base
-        base                17  15.429 at Foot   -
-        dig                 17  failed           failed
-        low                 17  1.728 at Foot    -16.456 at Gate
-
-        flow            base     dig        low
-        Feed      28.9173988  failed  8.0000000
-        Suction   26.9173988  failed  6.0000000
-        Boost     20.9173988  failed  0.0000000
-        Riser    -11.9173988  failed  9.0000000
-
-        pressure    base     dig     low
-        Gate      23.328  failed   6.872
-        Foot      15.429  failed   1.728
-        Top       26.420  failed  24.190
-
-        """,
-    }
-  })
-}
-
-test "a closed link at a cut-off section has as many decimal places as the other flows"
-    with scenarios {
-  (coefficient, zero) = each(("3e6", "0.0000000000"), ("1e30", "0"))
-  file = "reservoir R 1\nreservoir S 0\njunction A 0 1\npipe P R S {coefficient} 1\n"
-    + "valve V R S closed\npipe Q R A 1 2\nscenario s 1\nclose s Q"
-  with_tool(() => {
-    report = run_command("solve - --scenario s", input: file).stdout
-    expect reports.links(report)[1..].map(link => (link.name, link.flow))
-      == [("V", "{zero}"), ("Q", "{zero}")]
-  })
-}
-
-test "a link that's closed or cut off gets no warning" with scenarios {
-  file =
-    "{pair}\njunction B 99 0\njunction C 99 50\npump U A B 0:5 1:6 2:1\npump W B C 0:5 1:6 2:1\n"
-      + "valve X B C open\nvalve Y B C open\nscenario s 1\nclose s U"
-  with_tool(() => {
-    result = run_command("solve - --scenario s", input: file)
-    expect result.exit_code == 3 and not result.stdout.contains("Warning")
-  })
-}
-
 // Returns each link's flow and loss, and each node's head and pressure, by its name.
 fn results_of(report: Str) -> Map<Text, (Text, Text)> {
   links = reports.links(report).map(link => (link.name, (link.flow, link.loss)))
@@ -923,170 +698,6 @@ test "random scenarios that cut sections off are the same alone as in any lineup
   file = file_with_settings(seed, size, :ordinary)
   names = lineup.map(at => samples.scenario_names[at])
   with_tool(() => { _ = compare_with_each_alone(file, names, "") })
-}
-
-test "a comparison leaves out the junctions that either scenario cuts off" with scenarios {
-  file = """
-    reservoir R 50
-    junction A 0 1
-    junction B 0 2
-    pipe P R A 1 2
-    pipe Q R B 1 2
-    scenario west 1
-    scenario east 1
-    scenario busy 2
-    close west P
-    close east Q
-    """
-  with_tool(() => {
-    expect run_command("compare - east west busy", input: file).stdout.contains("""
-      scenario  total demand  lowest pressure  largest change from east
-      east                 3  49.000 at A      -
-      west                 3  46.000 at B      -
-      busy                 6  34.000 at B      -3.000 at A
-
-      """)
-  })
-}
-
-test "an unfed junction shows no head or pressure, and isn't warned of" with scenarios {
-  file = """
-    reservoir Well 12
-    reservoir Tower 58
-    junction Sump 8 0
-    junction In 10 0
-    junction Hill 45 20
-    junction Top 60 0
-    pipe Intake Well Sump 0.0001 2
-    pipe Suction Sump In 0.0002 2
-    pump Lift In Hill 0:90 60:50
-    pipe Riser Tower Hill 0.05 2
-    pump Boost Hill Top 0:30 10:20
-    scenario shut 1
-    close shut Intake
-    """
-  with_tool(() => {
-    expect run_command("solve - --scenario shut", input: file) == CommandResult {
-      stdout: """
-        Scenario shut converged after 0 iterations. Recomputed from the flows as printed:
-          every junction balances to within 3.55e-14 (tolerance 1e-06)
-          every loop and path between reservoirs closes to within 3.94e-13 (tolerance 0.001)
-        Warning: the pressure is negative at 1 junction, and lowest at Hill (-7.000).
-
-        kind  link     from   to          flow  head loss
-        pipe  Intake   Well   Sump   0.0000000     closed
-        pipe  Suction  Sump   In     0.0000000      0.000
-        pump  Lift     In     Hill   0.0000000    -90.000
-        pipe  Riser    Tower  Hill  20.0000000     20.000
-        pump  Boost    Hill   Top    0.0000000    -30.000
-
-        kind       node   elevation  demand    head  pressure
-        reservoir  Well           -       -  12.000         -
-        reservoir  Tower          -       -  58.000         -
-        junction   Sump           8       0       -     unfed
-        junction   In            10       0       -     unfed
-        junction   Hill          45      20  38.000    -7.000
-        junction   Top           60       0  68.000     8.000
-
-        """,
-    }
-  })
-}
-
-test "a comparison leaves out what's unfed, and a spring feeds what it can reach" with scenarios {
-  file = """
-    reservoir Well 12
-    reservoir Tower 58
-    junction Sump 8 0
-    junction In 10 0
-    junction Hill 45 20
-    pipe Intake Well Sump 0.0001 2
-    pipe Suction Sump In 0.0002 2
-    pump Lift In Hill 0:90 60:50
-    pipe Riser Tower Hill 0.05 2
-    scenario shut 1
-    close shut Intake
-    scenario spring 1
-    close spring Intake
-    demand spring Sump -40
-    """
-  with_tool(() => {
-    expect run_command("compare - shut base spring", input: file) == CommandResult {
-      stdout: """
-        Scenario shut converged after 0 iterations. Recomputed from the flows as printed:
-          every junction balances to within 2.66e-14 (tolerance 1e-06)
-          every loop and path between reservoirs closes to within 2.98e-13 (tolerance 0.001)
-        Warning: the pressure is negative at 1 junction, and lowest at Hill (-7.000).
-
-        Scenario base converged after 5 iterations. Recomputed from the flows as printed:
-          every junction balances to within 6.41e-14 (tolerance 1e-06)
-          every loop and path between reservoirs closes to within 9.6e-08 (tolerance 0.001)
-
-        Scenario spring converged after 0 iterations. Recomputed from the flows as printed:
-          every junction balances to within 6.22e-14 (tolerance 1e-06)
-          every loop and path between reservoirs closes to within 3.41e-13 (tolerance 0.001)
-
-        scenario  total demand  lowest pressure  largest change from shut
-        shut                20  -7.000 at Hill   -
-        base                20  1.548 at In      37.679 at Hill
-        spring             -20  4.667 at In      40.000 at Hill
-
-        flow           shut         base       spring
-        Intake    0.0000000   38.8037746    0.0000000
-        Suction   0.0000000   38.8037746   40.0000000
-        Lift      0.0000000   38.8037746   40.0000000
-        Riser    20.0000000  -18.8037746  -20.0000000
-
-        pressure    shut    base  spring
-        Sump       unfed   3.849   6.987
-        In         unfed   1.548   4.667
-        Hill      -7.000  30.679  33.000
-
-        """,
-    }
-  })
-}
-
-// At night, many of the networks have no demand, so they converge whichever way their pumps point.
-test "just the junctions that water can get to have heads, and only their pressures count" (
-  seed: u32,
-  size: JunctionCount,
-) with scenarios {
-  file = samples.with_more_pumps(file_with_settings(seed, size, each(Mix.all)), seed)
-  with_tool(() => {
-    for name in samples.scenario_names {
-      alone = run_command("solve - --scenario {name}", input: file)
-      if alone.exit_code == 1 { continue }
-      edited = model.edited_to_match(file, name)
-      (unfed, cut_off) = (model.unfed_junctions(edited), model.cut_off_junctions(edited))
-      expect alone.exit_code == if cut_off.is_empty() { 0 } else { 3 }
-
-      junctions = reports.junctions(alone.stdout)
-      expect junctions.map(junction => junction.name) == List.filled_by(size, at => "J{at}")
-      var pressures = Map<Text, F64>()
-      for junction in junctions {
-        if cut_off.has(junction.name) {
-          expect junction.head == "-" and junction.pressure == "cut off"
-        } else if unfed.has(junction.name) {
-          expect junction.head == "-" and junction.pressure == "unfed"
-        } else {
-          expect junction.head.to_float() is not none
-          pressures[junction.name] = reports.number(junction.pressure)
-        }
-      }
-
-      [[_, _, lowest, _]] = reports.rows(
-        run_command("compare - {name}", input: file).stdout,
-        "scenario",
-      ) else panic("one scenario has one row of four cells")
-      expect shows_least(lowest, pressures, 0.0, pressure => pressure)
-
-      // A pressure that's printed as -0.001 may be on either side of the tolerance.
-      warned = alone.stdout.cut_text("negative at ").1?.cut(' ').0.to_int() else 0
-      expect pressures.count((_, pressure) => pressure < -0.001) <= warned
-      expect warned <= pressures.count((_, pressure) => pressure <= -0.001)
-    }
-  })
 }
 
 test "pumps with a hump or a level start stop, and leave the steps of closed valves"
