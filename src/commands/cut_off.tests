@@ -1,10 +1,24 @@
 // Tests the sections that are cut off, in the file as written or by a scenario.
 import server/scenarios { CommandResult, run_command }
-import ../main { with_tool }
+import ../main { refused, with_tool }
 import ../model
 import ../samples
 import ./networks { JunctionCount, farm_town, hill_town, pair }
 import ./reports
+
+// Gate shuts in Farm and Barn, except at night, and no link leads to Shed.
+const gated_farm = """
+  reservoir Tank 50
+  junction Mill 10 4
+  junction Farm 12 2
+  junction Barn 14 0
+  junction Shed 9 0
+  pipe Main Tank Mill 0.02 2
+  valve Gate Mill Farm closed
+  pipe Yard Farm Barn 0.4 2
+  scenario night 0.5
+  open night Gate
+  """
 
 test "sections that are cut off are diagnosed, and nothing is solved" with scenarios {
   extra = "junction B 0 1\njunction C 0 0\njunction D 0 0\nvalve W A B closed\npipe S B C 1 2"
@@ -34,6 +48,28 @@ test "a file that's cut off as written is refused, even if the scenario opens a 
 
         """,
     }
+  })
+}
+
+test "a comparison lists the sections of the file as written, and not those of its scenario"
+    with scenarios {
+  with_tool(() => {
+    expect run_command("compare - night", input: gated_farm) == CommandResult {
+      exit_code: 3,
+      stdout: """
+        NOT SOLVED: 2 sections are cut off from every reservoir.
+          2 junctions: Farm, Barn (shut in by Gate)
+          1 junction: Shed (no link leads out)
+
+        """,
+    }
+  })
+}
+
+test "a bad option is reported ahead of a file that's cut off" with scenarios {
+  with_tool(() => {
+    expect run_command("outages - Main Lane", input: gated_farm)
+      == refused("there's no pipe, pump or valve named Lane")
   })
 }
 

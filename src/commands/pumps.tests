@@ -210,6 +210,65 @@ test "pumps with a hump or a level start stop, and leave the steps of closed val
   })
 }
 
+test "pumps work on level stretches, while a humped one beside them stops" with scenarios {
+  file = """
+    reservoir Well 0
+    reservoir Tower 44
+    junction Town 10 25
+    pipe Riser Town Tower 0.0025 2
+    pump Duty Well Town 0:55 10:48 60:48 70:40
+    pump Assist Well Town 0:52 20:52 45:42
+    pump Jockey Well Town 0:44 5:46 15:36
+    """
+  with_tool(() => {
+    expect run_command("solve -", input: file) == CommandResult {
+      stdout: """
+        Scenario base converged after 3 iterations. Recomputed from the flows as printed:
+          every junction balances to within 9.99e-14 (tolerance 1e-06)
+          every loop and path between reservoirs closes to within 3.24e-13 (tolerance 0.001)
+        Warning: pump Jockey's head rises with its flow in places, so there may be several solutions, or none that can be found.
+        Warning: pump Jockey is stopped by a lift of 48.000.
+
+        kind  link    from  to           flow  head loss
+        pipe  Riser   Town  Tower  40.0000000      4.000
+        pump  Duty    Well  Town   35.0000000    -48.000
+        pump  Assist  Well  Town   30.0000000    -48.000
+        pump  Jockey  Well  Town    0.0000000    stopped
+
+        kind       node   elevation  demand    head  pressure
+        reservoir  Well           -       -   0.000         -
+        reservoir  Tower          -       -  44.000         -
+        junction   Town          10      25  48.000    38.000
+
+        """,
+    }
+  })
+}
+
+test "a failure that no pump causes still warns of a hump" with scenarios {
+  file = """
+    reservoir Well 0
+    reservoir Tower 60
+    reservoir Tank 52
+    junction Town 20 10
+    pipe Riser Tower Town 0.01 2
+    pump Lift Well Town 0:60 10:64 30:44
+    valve Tie Tower Tank open
+    """
+  with_tool(() => {
+    expect run_command("solve -", input: file) == CommandResult {
+      exit_code: 1,
+      stdout: """
+        Scenario base FAILED after 0 iterations: no step made the error smaller.
+        Heads miss by 8 in all (tolerance 0.001). The worst:
+          8 from reservoir Tower to reservoir Tank through Tie
+        Warning: pump Lift's head rises with its flow in places, so there may be several solutions, or none that can be found.
+
+        """,
+    }
+  })
+}
+
 test "a demand that's behind a pump's back fails" with scenarios {
   file = """
     reservoir Well 10

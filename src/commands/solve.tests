@@ -27,6 +27,56 @@ test "a solved network's whole report" with scenarios {
   })
 }
 
+test "a file may have comments, CR LF and any order, and one of two open valves gets no flow"
+    with scenarios {
+  file = "# Two gates side by side\r\nvalve East Tank Mill open\r\nvalve West Tank Mill open # spare\r\n\r\n"
+    + "junction Mill 10 6\r\nreservoir Tank 50\r\n"
+  with_tool(() => {
+    expect run_command("solve -", input: file) == CommandResult {
+      stdout: """
+        Scenario base converged after 0 iterations. Recomputed from the flows as printed:
+          every junction balances to within 1.07e-14 (tolerance 1e-06)
+          every loop and path between reservoirs closes to within 8.89e-14 (tolerance 0.001)
+        Warning: valve West closes a route with no resistance, so any flow through it would do, and it's shown as 0.
+
+        kind   link  from  to         flow  head loss
+        valve  East  Tank  Mill  6.0000000      0.000
+        valve  West  Tank  Mill  0.0000000      0.000
+
+        kind       node  elevation  demand    head  pressure
+        junction   Mill         10       6  50.000    40.000
+        reservoir  Tank          -       -  50.000         -
+
+        """,
+    }
+  })
+}
+
+test "a pipe converges, though its first guess is wildly off" with scenarios {
+  file = """
+    reservoir High 60000
+    reservoir Low 0
+    pipe Main High Low 1 7
+    """
+  with_tool(() => {
+    expect run_command("solve -", input: file) == CommandResult {
+      stdout: """
+        Scenario base converged after 0 iterations. Recomputed from the flows as printed:
+          every junction balances to within 0 (tolerance 1e-06)
+          every loop and path between reservoirs closes to within 0.000389 (tolerance 0.001)
+
+        kind  link  from  to        flow  head loss
+        pipe  Main  High  Low  4.8149639  60000.000
+
+        kind       node  elevation  demand       head  pressure
+        reservoir  High          -       -  60000.000         -
+        reservoir  Low           -       -      0.000         -
+
+        """,
+    }
+  })
+}
+
 test "a warning is printed with the answer" with scenarios {
   with_tool(() => {
     result = run_command("solve -", input: pair.replace("A 4 9", "A 15 9"))
@@ -116,6 +166,32 @@ test "the trace shows a step being shortened" with scenarios {
 
       Scenario base FAILED
       """)
+  })
+}
+
+test "the trace lists each step of a run that's cut short" with scenarios {
+  file = """
+    reservoir High 0.16
+    reservoir Low 0
+    pipe Main High Low 1 2
+    """
+  with_tool(() => {
+    expect run_command("solve - --trace --max-iterations 2 --head-tolerance 0.0001", input: file)
+      == CommandResult {
+        exit_code: 1,
+        stdout: """
+          Steps for scenario base:
+          step  length     error
+             0       -     0.134
+             1     0.5    0.0231
+             2       1  0.000974
+
+          Scenario base FAILED after 2 iterations: it reached --max-iterations.
+          Heads miss by 0.000974 in all (tolerance 0.0001). The worst:
+            0.000974 from reservoir High to reservoir Low through Main
+
+          """,
+      }
   })
 }
 

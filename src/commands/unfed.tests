@@ -50,6 +50,38 @@ test "an unfed junction shows no head or pressure, and isn't warned of" with sce
   })
 }
 
+test "a stopped pump beside an unfed junction is still warned of with a lift" with scenarios {
+  file = """
+    reservoir Tower 70
+    junction In 10 0
+    junction Town 20 10
+    pipe Riser Tower Town 0.04 2
+    pump Big In Town 0:50 20:40
+    pump Small In Town 0:30 10:20
+    """
+  with_tool(() => {
+    expect run_command("solve -", input: file) == CommandResult {
+      stdout: """
+        Scenario base converged after 0 iterations. Recomputed from the flows as printed:
+          every junction balances to within 2.22e-14 (tolerance 1e-06)
+          every loop and path between reservoirs closes to within 1.86e-13 (tolerance 0.001)
+        Warning: pump Small is stopped by a lift of 50.000.
+
+        kind  link   from   to          flow  head loss
+        pipe  Riser  Tower  Town  10.0000000      4.000
+        pump  Big    In     Town   0.0000000    -50.000
+        pump  Small  In     Town   0.0000000    stopped
+
+        kind       node   elevation  demand    head  pressure
+        reservoir  Tower          -       -  70.000         -
+        junction   In            10       0       -     unfed
+        junction   Town          20      10  66.000    46.000
+
+        """,
+    }
+  })
+}
+
 test "a comparison leaves out what's unfed, and a spring feeds what it can reach" with scenarios {
   file = """
     reservoir Well 12
