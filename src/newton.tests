@@ -1,19 +1,10 @@
-import ./input
 import ./samples { Mix }
+import ./setups { Setup }
 import ./walks { Walk }
 
 fn run(text: Str, max_iterations: Size = 100) -> Run {
-  parsed = input.parse(text)
-  tree = Tree.span(parsed.network)
-  iterate(
-    parsed.network,
-    tree,
-    plan_for(parsed.network),
-    parsed.scenarios[0].demands,
-    1e-9,
-    max_iterations,
-    may_crawl: true,
-  )
+  Setup { network, tree, scenario, .. } = Setup.of(text)
+  iterate(network, tree, plan_for(network), scenario.demands, 1e-9, max_iterations, may_crawl: true)
 }
 
 fn has_flows(text: Str, expected: [F64]) -> Bool {
@@ -87,8 +78,7 @@ test "random networks settle" (seed: u32) {
 
 test "each step's error is the sum of the misses that its flows leave" (seed: u32) {
   file = samples.random_network(seed, each(3, 12), each(Mix.all))
-  network = input.parse(file).network
-  tree = Tree.span(network)
+  Setup { network, tree, .. } = Setup.of(file)
   whole = run(file, 6)
 
   // Stopping early gives the flows as they were after that step.

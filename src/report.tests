@@ -1,9 +1,7 @@
-import ./input
-import ./remainder { Remainder }
 import ./samples { Mix }
-import ./solver { Settings }
+import ./setups { Setup }
 import ./stops { Trial }
-import ./tree { Route, Tree }
+import ./tree { Route }
 import ./walks
 
 // Reads a line such as "  0.5 from reservoir R to reservoir S through V, P".
@@ -29,16 +27,11 @@ fn read_offender(network: Network, line: Str) -> (F64, Route)? {
 }
 
 test "a failure's report has the worst loops, with their real misses, and no flows" (seed: u32) {
-  parsed = input.parse(samples.random_network(seed, each(4, 25), each(Mix.all)))
-  settings = Settings {
-    tolerances: Tolerances { flow: 1.0, head: 0.01 },
-    max_iterations: each(0, 2),
-  }
-
-  outcome =
-    solver.solve(parsed.network, Tree.span(parsed.network), parsed.scenarios[0].demands, settings)
-  if outcome.verdict is :blocked(_, _, _) { return }
-  Trial { network, tree, run } = outcome.trial
+  file = samples.random_network(seed, each(4, 25), each(Mix.all))
+  setup = Setup.of(file, flow: 1.0, head: 0.01, max_iterations: each(0, 2))
+  finding = setup.finding()
+  if finding.outcome.verdict is :blocked(_, _, _) { return }
+  Trial { network, tree, run } = finding.outcome.trial
   flows = network.without_backflow(run.flows)
 
   // These are the misses of all the loops that the solver works with, worst first.
@@ -60,9 +53,7 @@ test "a failure's report has the worst loops, with their real misses, and no flo
   too_large = misses.count(miss => miss > 0.01)
   if too_large == 0 { return }
 
-  remainder = Remainder.of(parsed.network)
-  finding = Finding { scenario: parsed.scenarios[0], remainder, is_fed: [], outcome, warnings: [] }
-  report = describe(network, finding, settings.tolerances)
+  report = describe(network, finding, setup.settings.tolerances)
   lines = report.lines()
   expect lines.size == 2 + min(too_large, 5)
   expect lines[0].starts_with("Scenario base FAILED") and lines[1].starts_with("Heads miss by")

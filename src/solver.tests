@@ -1,15 +1,13 @@
 import random
-import ./input
 import ./known { Known, Pumps }
 import ./model
 import ./offenders { Place }
 import ./samples
+import ./setups { Setup }
 import ./tree { Route }
 
 fn solved(text: Str, flow: F64 = 1e-6, head: F64 = 1e-3, max_iterations: Size = 100) -> Outcome {
-  parsed = input.parse(text)
-  settings = Settings { tolerances: Tolerances { flow, head }, max_iterations }
-  solve(parsed.network, Tree.span(parsed.network), parsed.scenarios[0].demands, settings)
+  Setup.of(text, flow, head, max_iterations).finding().outcome
 }
 
 fn verdict(text: Str, flow: F64 = 1e-6, head: F64 = 1e-3, max_iterations: Size = 100) -> Verdict {
@@ -27,6 +25,15 @@ fn printed(verdict: Verdict) -> List<Text> {
 fn blamed(verdict: Verdict) -> List<Place> {
   :failed(found) = verdict else return []
   (found.junctions + found.loops).map(offender => offender.place)
+}
+
+fn expect_hasty_answer(built: Known) {
+  Setup { network, tree, scenario, settings } = Setup.of(built.file, max_iterations: 200)
+  plan = newton.plan_for(network)
+  outcome =
+    attempt(network, tree, plan, scenario.demands, settings, :hasty) else panic("it gave up")
+  :converged(solution) = outcome.verdict else panic("it has a solution")
+  for at, head in built.heads { expect solution.heads[at].is_near(head, 1e-3) }
 }
 
 test "flows get more decimal places when the loops need them" {
@@ -224,22 +231,6 @@ test "the hasty method finds a built network's stops and heads by itself" (seed:
 
 test "a descent that's left far out on a table's level end doesn't stop the hasty method" {
   expect_hasty_answer(known.build_with_stops(1471, 4, :stepped))
-}
-
-fn expect_hasty_answer(built: Known) {
-  parsed = input.parse(built.file)
-  (network, demands) = (parsed.network, parsed.scenarios[0].demands)
-  settings = Settings { tolerances: Tolerances { flow: 1e-6, head: 1e-3 }, max_iterations: 200 }
-  some(outcome) = attempt(
-    network,
-    Tree.span(network),
-    newton.plan_for(network),
-    demands,
-    settings,
-    :hasty,
-  ) else panic("it gave up")
-  :converged(solution) = outcome.verdict else panic("it has a solution")
-  for at, head in built.heads { expect solution.heads[at].is_near(head, 1e-3) }
 }
 
 test "a pump whose table begins level is stopped, alone or beside a stronger one" {

@@ -1,16 +1,6 @@
-import ./feeds
-import ./input
-import ./solver { Settings }
-import ./tree { Tree }
+import ./setups { Setup }
 
-fn warnings_for(lines: Str) -> List<Text> {
-  parsed = input.parse("reservoir R 0\n{lines}")
-  tree = Tree.span(parsed.network)
-  settings = Settings { tolerances: Tolerances { flow: 1e-6, head: 1e-3 }, max_iterations: 100 }
-  outcome = solver.solve(parsed.network, tree, parsed.scenarios[0].demands, settings)
-  is_fed = feeds.fed_nodes(parsed.network, parsed.scenarios[0].demands)
-  list(parsed.network, is_fed, outcome, settings.tolerances)
-}
+fn warnings_for(lines: Str) -> List<Text> { Setup.of("reservoir R 0\n{lines}").finding().warnings }
 
 fn pumped(demand: Int) -> List<Text> {
   warnings_for("junction A 0 {demand}\npump U R A 0:50 10:45")
