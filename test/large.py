@@ -34,14 +34,18 @@ def wheel():
             yield at - 1, at
 
 
-def solve(name, lines, *options):
+# Runs the program on these lines, checks its exit code, and returns its report. It prints the time
+# that the run took, if it's given a name for it.
+def run(arguments, lines, exit_code=0, name=None):
     started = time.monotonic()
-    report = subprocess.run(
-        [os.environ["PROGRAM"], "solve", "-", *options],
-        input="\n".join(lines), text=True, stdout=subprocess.PIPE, check=True,
-    ).stdout
-    print(f"{name}: {time.monotonic() - started:.1f} s. {report.splitlines()[0]}")
-    return report
+    result = subprocess.run(
+        [os.environ["PROGRAM"], *arguments],
+        input="\n".join(lines), text=True, stdout=subprocess.PIPE,
+    )
+    assert result.returncode == exit_code, f"{arguments} exited with {result.returncode}"
+    if name:
+        print(f"{name}: {time.monotonic() - started:.1f} s. {result.stdout.splitlines()[0]}")
+    return result.stdout
 
 
 def check(shape, *options):
@@ -55,7 +59,7 @@ def check(shape, *options):
     lines += [f"junction {node} 0 {demand}" for node, demand in demands.items()]
     lines += [f"pipe P{at} {a} {b} {k} 1.852" for at, (a, b, k) in enumerate(pipes)]
 
-    report = solve(" ".join([shape.__name__, *options]), lines, *options)
+    report = run(["solve", "-", *options], lines, name=" ".join([shape.__name__, *options]))
     flows = [Decimal(line.split()[4]) for line in report.splitlines() if line.startswith("pipe ")]
     assert len(flows) == len(pipes)
     inflows, drops = defaultdict(Decimal), defaultdict(list)
@@ -86,21 +90,11 @@ def check_pumps():
         lines.append(f"pump Jockey{at} Well J{at} 0:47 5:43 10:38")
         lines.append(f"pump Duty{at} Well J{at} 0:60 20:56 40:44 60:24")
 
-    report = solve("pumps", lines)
+    report = run(["solve", "-"], lines, name="pumps")
     rows = [line.split() for line in report.splitlines() if line.startswith("pump ")]
     for demand, jockey, duty in zip(demands, rows[::2], rows[1::2], strict=True):
         assert (jockey[5] == "stopped") == (demand < 35) and Decimal(jockey[4]) >= 0
         assert abs(Decimal(jockey[4]) + Decimal(duty[4]) - demand) <= Decimal("1e-6")
-
-
-# Returns a run's exit code and report, and the seconds that it took.
-def run(arguments, lines):
-    started = time.monotonic()
-    result = subprocess.run(
-        [os.environ["PROGRAM"], *arguments],
-        input="\n".join(lines), text=True, stdout=subprocess.PIPE,
-    )
-    return result.returncode, result.stdout, time.monotonic() - started
 
 
 # The town has 1,000 links: a grid with a reservoir at two corners, and a lane of 74 junctions.
@@ -114,10 +108,9 @@ def check_outages():
         f"pipe P{at} {a} {b} {10 ** rng.uniform(-5, -2)} 1.852" for at, (a, b) in enumerate(ends)
     ]
 
-    code, report, seconds = run(["outages", "-"], lines)
-    print(f"outages: {seconds:.1f} s")
+    report = run(["outages", "-"], lines, exit_code=3, name="outages")
     rows = [line.split() for line in report.split("\n\n")[1].splitlines()[1:]]
-    assert code == 3 and len(rows) == len(ends) == 1000
+    assert len(rows) == len(ends) == 1000
     lane = [[f"P{1000 - count}", str(count), f"{count / 4:g}"] for count in range(74, 0, -1)]
     assert [row[:3] for row in rows[:74]] == lane
     assert all(row[1:3] == ["0", "0"] for row in rows[74:])
@@ -125,7 +118,8 @@ def check_outages():
     assert lowest == sorted(lowest)
 
     for row in rows[::111]:
-        _, report, _ = run(["compare", "-"], lines + ["scenario s 1", f"close s {row[0]}"])
+        scenario = ["scenario s 1", f"close s {row[0]}"]
+        report = run(["compare", "-"], lines + scenario, exit_code=0 if row[1] == "0" else 3)
         assert report.split("\n\n")[2].splitlines()[2].split()[2:] == row[3:]
 
 
@@ -136,9 +130,8 @@ def check_sections():
         lines += [f"junction J{a} 0 1", f"pipe P{a} J{a} J{b} 1 2"]
     lines += [f"close s P{at}" for at in range(1, COUNT, 2)]
 
-    code, report, seconds = run(["solve", "-", "--scenario", "s"], lines)
-    print(f"sections: {seconds:.1f} s")
-    assert code == 3 and report.startswith(
+    report = run(["solve", "-", "--scenario", "s"], lines, exit_code=3, name="sections")
+    assert report.startswith(
         f"Scenario s cuts off {COUNT // 2 - 1:,} sections, "
         f"and leaves a demand of {COUNT - 2} unserved.\n"
     )
@@ -152,7 +145,8 @@ def check_unfed():
         lines.append(f"junction J{at} 0 {-1 if at == spring else 0}")
         lines.append(f"pump U{at} J{at} {f'J{at - 1}' if at else 'R'} 0:1 9:0")
 
-    rows = [line.split() for line in solve("unfed", lines).splitlines()]
+    report = run(["solve", "-"], lines, name="unfed")
+    rows = [line.split() for line in report.splitlines()]
     is_unfed = [row[4:] == ["-", "unfed"] for row in rows if row[:1] == ["junction"]]
     assert is_unfed == [at > spring for at in range(COUNT)]
 
