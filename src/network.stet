@@ -190,91 +190,6 @@ fn Pump.segment_at(self, flow: F64) -> Size {
   @points[1..@points.size - 1].partition_point(point => point.flow <= flow)
 }
 
-pub fn Link.has_hump(self) -> Bool { @kind is :pump(pump) and pump.last_rise() is not none }
-
-// Returns the position of the last point whose head is above the one before it.
-fn Pump.last_rise(self) -> Size? {
-  for at in reverse 1..@points.size {
-    if @points[at].head > @points[at - 1].head { return at }
-  }
-
-  none
-}
-
-// Returns the network with each pump's table beginning after its last rise, if it falls from there.
-pub fn Network.without_humps(self) -> Network {
-  Network { nodes: @nodes, links: Frozen.of(@links.map(link => link.without_hump())) }
-}
-
-fn Link.without_hump(self) -> Link {
-  :pump(pump) = @kind else return self
-  peak = pump.last_rise() else return self
-  if pump.points[peak].head == pump.points[pump.points.size - 1].head { return self }
-  Link { ..self, kind: :pump(Pump { points: pump.points[peak..] }) }
-}
-
-// Whether the pump is at a flow from which its head might rise.
-pub fn Link.is_short_of_hump(self, flow: F64) -> Bool {
-  :pump(pump) = @kind else return false
-  peak = pump.last_rise() else return false
-  flow < pump.points[peak].flow or peak == pump.points.size - 1
-}
-
-// Whether each running pump's head falls all along its table.
-pub fn Network.has_only_falling_tables(self) -> Bool {
-  @links.all(link => {
-    :pump(pump) = link.kind else return true
-    for at in 1..pump.points.size {
-      if not pump.points[at].head < pump.points[at - 1].head { return false }
-    }
-
-    true
-  })
-}
-
-// Whether it's a running pump whose table has a hump or begins level.
-pub fn Link.needs_stand_in(self) -> Bool {
-  @kind is :pump(pump) and (not pump.points[0].head > pump.points[1].head or @has_hump())
-}
-
-// Returns a stand-in for the network that shows which pumps stop. Its tables never rise with the
-// flow, so it has only one answer. They do rise below zero flow, since a table that begins level
-// can't hold back a higher lift at any flow.
-pub fn Network.with_falling_tables(self, is_capped: [Bool]) -> Network {
-  links = List.filled_by(@links.size, at => {
-    link = @links[at]
-    :pump(pump) = link.kind else return link
-    if not link.needs_stand_in() { return link }
-    Link { ..link, kind: :pump(pump.falling(is_capped[at])) }
-  })
-
-  Network { nodes: @nodes, links: Frozen.of(links) }
-}
-
-// Raises each point to the highest that follows it. So the pump is unchanged beyond its hump, and
-// only stops if its lift is above its peak. If it's capped, no point is above its shutoff head.
-fn Pump.falling(self, is_capped: Bool) -> Pump {
-  width = @width()
-  var points = @points.filter(point => point.flow > 0.0)
-  if points.is_empty() {
-    points.push(PumpPoint { flow: width, head: @head_gain(width) })
-  }
-
-  points.insert(0, PumpPoint { flow: 0.0, head: @shutoff_head() })
-  for at in reverse 1..points.size {
-    points[at - 1].head = max(points[at - 1].head, points[at].head)
-  }
-
-  if is_capped {
-    for edit point in points { point.head = min(point.head, @shutoff_head()) }
-  }
-
-  // Any slope would do that isn't far from those of real pumps.
-  peak = points[0].head
-  points.insert(0, PumpPoint { flow: -width, head: peak + max(peak.abs(), 1.0) })
-  Pump { points }
-}
-
 pub fn Link.has_constant_loss(self) -> Bool {
   match @kind {
     :pipe(pipe) => pipe.coefficient == 0.0

@@ -40,19 +40,3 @@ test "a pipe loses more head as its flow grows, and never gains any" (flow: u16,
   less = pipe.head_loss(F64(flow) / 100.0)
   expect 0.0 <= less < pipe.head_loss((F64(flow) + F64(extra) + 1.0) / 100.0)
 }
-
-// Returns the heads that are left in a pump's table.
-fn heads_without_hump(heads: [F64]) -> List<F64> {
-  points = List.filled_by(heads.size, at => PumpPoint { flow: F64(at), head: heads[at] })
-  link = Link { name: "U", from: 0, to: 1, kind: :pump(Pump { points }) }
-  :pump(pump) = link.without_hump().kind else panic("it's still a pump")
-  pump.points.map(point => point.head)
-}
-
-test "a table is cut at its last rise, unless nothing falls from there" {
-  expect heads_without_hump([50.0, 50.0, 40.0]) == [50.0, 50.0, 40.0]
-  expect heads_without_hump([50.0, 52.0, 40.0]) == [52.0, 40.0]
-  expect heads_without_hump([50.0, 44.0, 46.0, 40.0]) == [46.0, 40.0]
-  expect heads_without_hump([50.0, 44.0, 46.0]) == [50.0, 44.0, 46.0]
-  expect heads_without_hump([50.0, 52.0, 52.0]) == [50.0, 52.0, 52.0]
-}

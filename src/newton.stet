@@ -107,8 +107,8 @@ pub fn slide(
   current.flows
 }
 
-// Returns flows at or near the answer, if every pump's table falls. It slides too, but from
-// `start`, and by moves that a link with next to no slope can't throw off.
+// Returns flows at or near the answer, if no table has a hump or begins level. It slides too, but
+// from `start`, and by moves that a link with next to no slope can't throw off.
 pub fn descend(
   network: Network,
   tree: Tree,

@@ -12,6 +12,7 @@ import ./newton
 import ./offenders { Offenders }
 import ./starts { Method, Runner }
 import ./stops { Search, Trial }
+import ./tables
 import ./tree { Tree }
 
 pub data Settings { tolerances: Tolerances, max_iterations: Size, flow_places: Places? = none }
@@ -87,7 +88,7 @@ pub fn solve(network: Network, tree: Tree, demands: [F64], settings: Settings) -
 
   // On a table that doesn't fall all along, a patient run can crawl for all its iterations and get
   // nowhere. But it may get through where a hasty one doesn't, so it still gets its turn.
-  if not network.has_only_falling_tables()
+  if tables.shape_of(network) != :falling
       and attempt(network, tree, plan, demands, settings, :hasty) is some(quick)
       and quick.verdict is not :failed(_) {
     return quick

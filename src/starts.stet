@@ -6,6 +6,7 @@
 import ./linear { Plan }
 import ./network { Network }
 import ./newton { Run }
+import ./tables
 import ./tree { Tree }
 
 pub type Method =
@@ -39,7 +40,7 @@ pub fn Runner.iterate(self, network: Network, tree: Tree, start: List<F64>? = no
 }
 
 fn Runner.is_patient_with(self, network: Network) -> Bool {
-  @method == :patient or (@method == :hasty and network.has_only_falling_tables())
+  @method == :patient or (@method == :hasty and tables.shape_of(network) == :falling)
 }
 
 // Starts once more if the first run is caught, and keeps the better run.
@@ -47,8 +48,8 @@ fn Runner.iterate_past_corners(self, network: Network, tree: Tree) -> Run {
   proved require tree.fits(network)
   claim result.is_damped(network, tree, @max_iterations)
 
-  // A table that has a hump or begins level may let its pump run backward without end.
-  can_descend = not network.links.any(link => link.needs_stand_in())
+  shape = tables.shape_of(network)
+  can_descend = not shape.needs_stand_in()
   if @method == :cautious and can_descend {
     return @descend(network, tree, List.filled(network.links.size, 0.0))
   }
@@ -57,7 +58,7 @@ fn Runner.iterate_past_corners(self, network: Network, tree: Tree) -> Run {
 
   // Sliding off a hump would mostly end with its pump running backward, far outside its table,
   // which is less use than a failure.
-  if not is_caught(first) or network.links.any(link => link.has_hump()) { return first }
+  if not is_caught(first) or shape == :humped { return first }
   second = if @is_patient_with(network) {
     @iterate(network, tree, newton.slide(network, tree, @plan, @demands, @target, @max_iterations))
   } else if can_descend {
@@ -92,9 +93,9 @@ fn is_caught(run: Run) -> Bool {
 fn Runner.flows_beyond_humps(self, network: Network, tree: Tree) -> List<F64>? {
   proved require tree.fits(network)
 
-  falling = network.without_humps()
-  if falling == network { return none }
-  run = @iterate_past_corners(falling, tree)
-  is_real = falling.head_losses(run.flows) == network.head_losses(run.flows)
+  cut = tables.cut_at_humps(network)
+  if cut == network { return none }
+  run = @iterate_past_corners(cut, tree)
+  is_real = cut.head_losses(run.flows) == network.head_losses(run.flows)
   if run.ending == :settled and is_real { run.flows } else { none }
 }

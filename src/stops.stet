@@ -8,6 +8,7 @@ import ./laws { differ_only_in_stops }
 import ./network { Network }
 import ./newton { Run }
 import ./starts { Runner }
+import ./tables { is_short_of_hump }
 import ./tree { Tree }
 import ./zones { Passage, Zones }
 
@@ -21,11 +22,11 @@ pub spec fn Trial.is_of(self, network: Network, max_iterations: Size) -> Bool {
 }
 
 pub fn Trial.count_short_of_humps(self) -> Size {
-  @network.links_where(at => @network.links[at].is_short_of_hump(@run.flows[at])).size
+  @network.links_where(at => is_short_of_hump(@network.links[at], @run.flows[at])).size
 }
 
 // If it `resumes`, each trial goes on from the flows of the last. That's quick, but only suits
-// trials that aren't reported, and whose tables fall.
+// trials that aren't reported, and whose tables never rise.
 pub data Search { runner: Runner, head_tolerance: F64, resumes: Bool = false }
 
 // A stopped pump is started if its lift is short by this share of the head tolerance. That's far
@@ -39,15 +40,15 @@ pub fn Search.choose_stops(self, network: Network, take all_running: Trial) -> T
   claim if result is some(trial) { trial.is_of(network, @runner.max_iterations) }
   claim if @runner.method == :patient { result is not none }
 
-  var is_capped = List.filled(network.links.size, false), is_stopped = copy is_capped
-  if network.with_falling_tables(is_capped) == network { return @settle(network, all_running) }
+  if not tables.shape_of(network).needs_stand_in() { return @settle(network, all_running) }
 
   // A table that has a hump or begins level can mislead the search, so a stand-in goes first.
   scout = Search { ..self, resumes: @runner.method == :hasty }
+  var is_capped = List.filled(network.links.size, false), is_stopped = copy is_capped
   var last: List<F64>? = none
   loop {
-    falling = network.with_falling_tables(is_capped)
-    guide = scout.settle(falling, scout.try_with(falling, is_stopped, last: last))
+    stand_in = tables.stand_in(network, is_capped)
+    guide = scout.settle(stand_in, scout.try_with(stand_in, is_stopped, last: last))
     last = guide.run.flows
 
     // Without a sound guide, it might settle for an answer that isn't the preferred one.
@@ -59,7 +60,7 @@ pub fn Search.choose_stops(self, network: Network, take all_running: Trial) -> T
 
     // The stand-in let these pumps give their peak heads at flows where they can't.
     short = network.links_where(at => {
-      not is_capped[at] and not is_stopped[at] and network.links[at].is_short_of_hump(best[at])
+      not is_capped[at] and not is_stopped[at] and is_short_of_hump(network.links[at], best[at])
     })
 
     if short.is_empty() { return trial }

@@ -3,6 +3,7 @@ import ./audit { Tolerances }
 import ./decimals { as_given, fixed }
 import ./network { Link, Network }
 import ./solver { JunctionPressure, Outcome }
+import ./tables
 
 pub fn list(
   network: Network,
@@ -12,7 +13,7 @@ pub fn list(
 ) -> List<Text> {
   var warnings = List<Text>()
   for link in network.links {
-    if link.has_hump() {
+    if tables.has_hump(link) {
       warnings.push(
         "pump {link.name}'s head rises with its flow in places, "
           + "so there may be several solutions, or none that can be found"
