@@ -7,10 +7,11 @@ import ./backflow
 import ./decimals { Places }
 import ./laws { run_forward, stay_dry }
 import ./linear { Plan }
+import ./methods { Method }
 import ./network { Network }
 import ./newton
 import ./offenders { Offenders }
-import ./starts { Method, Runner }
+import ./starts { Runner }
 import ./stops { Search, Trial }
 import ./tables
 import ./tree { Tree }
@@ -79,15 +80,14 @@ spec fn are_near(heads: [F64], others: [F64], limit: F64) -> Bool {
 // to round the flows, and settles those in loops that lose very little head.
 const target_share = 1e-6
 
+// Makes up to three attempts, which methods.stet describes. A failure is the patient one's, since
+// that gave its runs all their iterations.
 pub fn solve(network: Network, tree: Tree, demands: [F64], settings: Settings) -> Outcome {
   proved require tree.fits(network)
   claim result.trial.is_of(network, settings.max_iterations)
   claim result.is_fair(demands, settings.tolerances)
 
   plan = newton.plan_for(network)
-
-  // On a table that doesn't fall all along, a patient run can crawl for all its iterations and get
-  // nowhere. But it may get through where a hasty one doesn't, so it still gets its turn.
   if tables.shape_of(network) != :falling
       and attempt(network, tree, plan, demands, settings, :hasty) is some(quick)
       and quick.verdict is not :failed(_) {

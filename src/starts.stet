@@ -4,15 +4,11 @@
 // be caught on a table's corners before it gets there. A hump in a table can add other answers, in
 // which the pump surges or runs backward, and the iteration goes to whichever it meets first.
 import ./linear { Plan }
+import ./methods { Method }
 import ./network { Network }
 import ./newton { Run }
 import ./tables
 import ./tree { Tree }
-
-pub type Method =
-  | patient   // Starts from a first guess, and gives each run all its iterations.
-  | hasty     // Gives up on a run that crawls along a pump's table, and descends from there.
-  | cautious  // Descends from rest, since a first guess can be wildly off.
 
 // Makes the runs of one solve. Each aims at an error of `target`.
 pub data Runner {
@@ -35,36 +31,30 @@ pub fn Runner.iterate(self, network: Network, tree: Tree, start: List<F64>? = no
   proved require tree.fits(network)
   claim result.is_damped(network, tree, @max_iterations)
 
-  may_crawl = @is_patient_with(network)
+  may_crawl = @method.tactic(tables.shape_of(network)).if_crawling == :go_on
   newton.iterate(network, tree, @plan, @demands, @target, @max_iterations, may_crawl, start)
 }
 
-fn Runner.is_patient_with(self, network: Network) -> Bool {
-  @method == :patient or (@method == :hasty and tables.shape_of(network) == :falling)
-}
-
-// Starts once more if the first run is caught, and keeps the better run.
+// Makes the one or two runs that the method calls for, and keeps the better.
 fn Runner.iterate_past_corners(self, network: Network, tree: Tree) -> Run {
   proved require tree.fits(network)
   claim result.is_damped(network, tree, @max_iterations)
 
-  shape = tables.shape_of(network)
-  can_descend = not shape.needs_stand_in()
-  if @method == :cautious and can_descend {
-    return @descend(network, tree, List.filled(network.links.size, 0.0))
+  tactic = @method.tactic(tables.shape_of(network))
+  first = match tactic.first {
+    :guess => @iterate(network, tree)
+    :rest => @descend(network, tree, List.filled(network.links.size, 0.0))
   }
 
-  first = @iterate(network, tree)
-
-  // Sliding off a hump would mostly end with its pump running backward, far outside its table,
-  // which is less use than a failure.
-  if not is_caught(first) or shape == :humped { return first }
-  second = if @is_patient_with(network) {
-    @iterate(network, tree, newton.slide(network, tree, @plan, @demands, @target, @max_iterations))
-  } else if can_descend {
-    @descend(network, tree, first.flows)
-  } else {
-    return first
+  if not is_caught(first) { return first }
+  second = match tactic.second {
+    some(:slide) => @iterate(
+      network,
+      tree,
+      newton.slide(network, tree, @plan, @demands, @target, @max_iterations),
+    )
+    some(:descent) => @descend(network, tree, first.flows)
+    none => return first
   }
 
   if second.last_error() < first.last_error() { second } else { first }

@@ -25,9 +25,8 @@ pub fn Trial.count_short_of_humps(self) -> Size {
   @network.links_where(at => is_short_of_hump(@network.links[at], @run.flows[at])).size
 }
 
-// If it `resumes`, each trial goes on from the flows of the last. That's quick, but only suits
-// trials that aren't reported, and whose tables never rise.
-pub data Search { runner: Runner, head_tolerance: F64, resumes: Bool = false }
+// It `is_scouting` while it works on a stand-in, whose trials are never reported.
+pub data Search { runner: Runner, head_tolerance: F64, is_scouting: Bool = false }
 
 // A stopped pump is started if its lift is short by this share of the head tolerance. That's far
 // more than a run's own error, and leaves room for the shortfalls of many pumps.
@@ -43,16 +42,14 @@ pub fn Search.choose_stops(self, network: Network, take all_running: Trial) -> T
   if not tables.shape_of(network).needs_stand_in() { return @settle(network, all_running) }
 
   // A table that has a hump or begins level can mislead the search, so a stand-in goes first.
-  scout = Search { ..self, resumes: @runner.method == :hasty }
+  scout = Search { ..self, is_scouting: true }
   var is_capped = List.filled(network.links.size, false), is_stopped = copy is_capped
   var last: List<F64>? = none
   loop {
     stand_in = tables.stand_in(network, is_capped)
     guide = scout.settle(stand_in, scout.try_with(stand_in, is_stopped, last: last))
     last = guide.run.flows
-
-    // Without a sound guide, it might settle for an answer that isn't the preferred one.
-    if @runner.method != :patient and not @has_closed(guide) { return none }
+    if @runner.method.may_give_up and not @has_closed(guide) { return none }
     is_stopped = guide.network.links.map(link => link.is_stopped())
     best = network.without_backflow(guide.run.flows)
     trial = @settle(network, @try_with(network, is_stopped, best), best)
@@ -97,8 +94,8 @@ fn Search.settle(self, network: Network, take first: Trial, take best: List<F64>
 }
 
 // Starts afresh, as if the stopped pumps were closed valves. If that fails, or a hump may have led
-// it astray, it also tries from the `best` flows. A search that resumes only descends from the
-// `last`.
+// it astray, it also tries from the `best` flows. A scout that resumes descends from the `last`
+// flows before it does either.
 fn Search.try_with(
   self,
   network: Network,
@@ -110,7 +107,7 @@ fn Search.try_with(
 
   stopped = network.with_stops(is_stopped)
   tree = Tree.span(stopped) catch _ { panic("no pump is stopped that would cut a section off") }
-  if @resumes {
+  if @is_scouting and @runner.method.resumes_scouting {
     descended = Trial { network: stopped, tree, run: @runner.descend(stopped, tree, last) }
     if @has_closed(descended) { return descended }
   }
