@@ -5,8 +5,20 @@
 import math
 import ./laws { are_losses, stay_dry }
 import ./linear { Plan }
+import ./methods { Method }
 import ./network { Link, Network }
+import ./tables
 import ./tree { Tree }
+
+// Makes the runs of one attempt. Each run, and each search for a start, aims at an error of
+// `target`, and takes at most `max_iterations` steps or moves.
+pub data Runner {
+  plan: read Plan,
+  demands: [F64],
+  target: F64,
+  max_iterations: Size,
+  method: Method,
+}
 
 // `length` is the share of the full Newton step that was taken, and `error` is what it left.
 pub data Step { length: F64, error: F64 }
@@ -26,40 +38,31 @@ pub type Ending = settled | stalled | out_of_iterations
 // A step is halved at most this often. By then it's lost in the rounding of the full step.
 const max_halvings = 53
 
-// Iterates until the error is at most `target`, or is no more than rounding would leave. Whether
-// the result is good enough is for the caller to judge. With no flows to `start` from, it guesses.
-// Unless it `may_crawl`, it stalls as soon as its steps gain little.
-pub fn iterate(
-  network: Network,
-  tree: Tree,
-  plan: Plan,
-  demands: [F64],
-  target: F64,
-  max_iterations: Size,
-  may_crawl: Bool,
-  start: List<F64>? = none,
-) -> Run {
+// Iterates until the error is negligible. Whether the result is good enough is for the caller to
+// judge. With no flows to `start` from, it guesses.
+pub fn Runner.iterate(self, network: Network, tree: Tree, start: List<F64>? = none) -> Run {
   proved require tree.fits(network)
-  claim result.is_damped(network, tree, max_iterations)
+  claim result.is_damped(network, tree, @max_iterations)
 
-  problem = Problem { network, tree, demands, plan }
-  var current = if start is some(flows) { problem.estimate(flows) } else { problem.first_guess() }
+  tactic = @method.tactic(tables.shape_of(network))
+  problem = @problem(network, tree)
+  var current = problem.starting_at(start)
   var steps = List<Step>()
   first_error = current.error
   var ending = Ending.settled
   spec var trail: List<Stage> = [current.stage]
-  while not current.error <= max(target, current.noise) {
+  while not current.error <= @negligible(current) {
     invariant identical(current.error, error_before(first_error, steps, steps.size))
 
     // The trail ends at the current flows.
     invariant trail.size == steps.size + 1 and identical(trail[steps.size].flows, current.flows)
 
-    if steps.size >= max_iterations {
+    if steps.size >= @max_iterations {
       ending = :out_of_iterations
       break
     }
 
-    if not may_crawl and is_crawling(first_error, steps) {
+    if tactic.if_crawling == :stop and is_crawling(first_error, steps) {
       ending = :stalled
       break
     }
@@ -77,60 +80,52 @@ pub fn iterate(
   Run { flows: current.flows, first_error, steps, ending, trail: proof_only(trail) }
 }
 
-pub fn Run.last_error(self) -> F64 { @steps.last()?.error else @first_error }
+// The two ways to move in a search for a start.
+pub type Move =
+  // Follows the true slopes, and finds just where the flows come to rest. That gets around the
+  // corners of pump tables, but works out the heads over fifty times for each move.
+  | slide
+  // Follows slopes that a link with next to none can't throw off, and only comes near to rest.
+  | descent
 
-// Returns better flows to start from, for when a run is caught on the corners of pump tables.
+// Searches for better flows than these, or than a guess if none, and makes a run from those.
 //
 // Each move goes along a Newton step for as long as the heads push the flows that way, even if the
 // error rises on the way. If no pump's head rises with its flow, such moves can only come to rest
 // at the answer.
-pub fn slide(
+pub fn Runner.iterate_after(
+  self,
+  move: Move,
   network: Network,
   tree: Tree,
-  plan: Plan,
-  demands: [F64],
-  target: F64,
-  max_moves: Size,
-) -> List<F64> {
+  flows: List<F64>?,
+) -> Run {
   proved require tree.fits(network)
+  claim result.is_damped(network, tree, @max_iterations)
 
-  problem = Problem { network, tree, demands, plan }
-  var current = problem.first_guess()
-  for _ in 0..max_moves {
-    corrections = problem.corrections(current.misses, problem.slopes_at(current.flows))
+  problem = @problem(network, tree)
+  var current = problem.starting_at(flows)
+  for _ in 0..@max_iterations {
     before = current.error
-    current =
-      problem.moved(current.flows, corrections, problem.resting_length(current, corrections))
-    if not (current.error - before).abs() > max(target, current.noise) { break }
+    current = match move {
+      :slide => problem.slide(current)
+      :descent if before <= @negligible(current) => break
+      :descent => problem.descend(current)
+    }
+
+    if not (current.error - before).abs() > @negligible(current) { break }
   }
 
-  current.flows
+  @iterate(network, tree, current.flows)
 }
 
-// Returns flows at or near the answer, if no table has a hump or begins level. It slides too, but
-// from `start`, and by moves that a link with next to no slope can't throw off.
-pub fn descend(
-  network: Network,
-  tree: Tree,
-  plan: Plan,
-  demands: [F64],
-  target: F64,
-  max_moves: Size,
-  start: List<F64>?,
-) -> List<F64> {
+// Returns the error that's small enough: the target, or more if rounding alone could leave more.
+fn Runner.negligible(self, estimate: Estimate) -> F64 { max(@target, estimate.noise) }
+
+fn Runner.problem(self, network: Network, tree: Tree) -> Problem {
   proved require tree.fits(network)
 
-  problem = Problem { network, tree, demands, plan }
-  var current = if start is some(flows) { problem.estimate(flows) } else { problem.first_guess() }
-  for _ in 0..max_moves {
-    if current.error <= max(target, current.noise) { break }
-    corrections = problem.corrections(current.misses, problem.cautious_slopes(current))
-    before = current.error
-    current = problem.nearly_at_rest(current, corrections)
-    if not (current.error - before).abs() > max(target, current.noise) { break }
-  }
-
-  current.flows
+  Problem { network, tree, demands: @demands, plan: @plan }
 }
 
 // A plan depends only on the links' ends, so one serves for any tables and any stopped pumps.
@@ -140,6 +135,8 @@ pub fn plan_for(network: Network) -> Plan {
     network.links.map(link => (link.from, link.to)),
   )
 }
+
+pub fn Run.last_error(self) -> F64 { @steps.last()?.error else @first_error }
 
 // Whether none of the last three steps took off a tenth of the error.
 pub fn is_crawling(first_error: F64, steps: [Step]) -> Bool {
@@ -213,9 +210,10 @@ spec fn Problem.is_sound(self, estimate: Estimate) -> Bool {
 }
 
 // Only the chords' flows are kept, since the tree's follow from them.
-fn Problem.estimate(self, flows: [F64]) -> Estimate {
+fn Problem.starting_at(self, start: List<F64>?) -> Estimate {
   claim @is_sound(result)
 
+  flows = start else return @first_guess()
   @moved(List.filled(@network.links.size, 0.0), @tree.chords.map(chord => flows[chord]), 1.0)
 }
 
@@ -257,26 +255,6 @@ fn Problem.damped_step(self, current: Estimate) -> (F64, Estimate)? {
 
 fn Problem.slopes_at(self, flows: [F64]) -> List<F64> {
   List.filled_by(flows.size, at => usable_slope(@network.links[at], flows[at]))
-}
-
-// A chord with next to no slope would get a correction far beyond any real flow, and the rounding
-// in that would swamp the others. So each is made steep enough to keep its correction in bounds.
-fn Problem.cautious_slopes(self, current: Estimate) -> List<F64> {
-  var slopes = @slopes_at(current.flows), worst = 0.0, largest = 0.0
-  for miss in current.misses { worst = max(worst, miss.abs()) }
-  for flow in current.flows { largest = max(largest, flow.abs()) }
-  for at, chord in @tree.chords {
-    if slopes[chord] == 0.0 { continue }
-    if largest > 0.0 { slopes[chord] = max(slopes[chord], 1e-6 * worst / largest) }
-
-    // On a level stretch, a pump's own miss moves it by about a quarter of its table.
-    link = @network.links[chord]
-    :pump(pump) = link.kind else continue
-    slopes[chord] =
-      max(slopes[chord], min(link.resistance(), 4.0 * current.misses[at].abs() / pump.width()))
-  }
-
-  slopes
 }
 
 // Halves the step until it lowers the error, and then for as long as that lowers it further. The
@@ -328,11 +306,20 @@ fn Problem.resting_length(self, current: Estimate, corrections: [F64]) -> F64 {
   long
 }
 
-// Goes along the step until the heads push the flows at most a quarter as hard, either way.
-fn Problem.nearly_at_rest(self, current: Estimate, corrections: [F64]) -> Estimate {
+fn Problem.slide(self, current: Estimate) -> Estimate {
   proved require stay_dry(@network, current.flows)
   claim @is_sound(result)
 
+  corrections = @corrections(current.misses, @slopes_at(current.flows))
+  @moved(current.flows, corrections, @resting_length(current, corrections))
+}
+
+// Goes along a step until the heads push the flows at most a quarter as hard, either way.
+fn Problem.descend(self, current: Estimate) -> Estimate {
+  proved require stay_dry(@network, current.flows)
+  claim @is_sound(result)
+
+  corrections = @corrections(current.misses, @steepened_slopes(current))
   slight = 0.25 * math.dot(corrections, current.misses)
   var next = @moved(copy current.flows, corrections, 1.0), short = 0.0, long = 1.0, length = 1.0
   for _ in 0..max_halvings {
@@ -344,6 +331,26 @@ fn Problem.nearly_at_rest(self, current: Estimate, corrections: [F64]) -> Estima
   }
 
   next
+}
+
+// A chord with next to no slope would get a correction far beyond any real flow, and the rounding
+// in that would swamp the others. So each is made steep enough to keep its correction in bounds.
+fn Problem.steepened_slopes(self, current: Estimate) -> List<F64> {
+  var slopes = @slopes_at(current.flows), worst = 0.0, largest = 0.0
+  for miss in current.misses { worst = max(worst, miss.abs()) }
+  for flow in current.flows { largest = max(largest, flow.abs()) }
+  for at, chord in @tree.chords {
+    if slopes[chord] == 0.0 { continue }
+    if largest > 0.0 { slopes[chord] = max(slopes[chord], 1e-6 * worst / largest) }
+
+    // On a level stretch, a pump's own miss moves it by about a quarter of its table.
+    link = @network.links[chord]
+    :pump(pump) = link.kind else continue
+    slopes[chord] =
+      max(slopes[chord], min(link.resistance(), 4.0 * current.misses[at].abs() / pump.width()))
+  }
+
+  slopes
 }
 
 // Returns the slope of the link's loss, kept away from 0 and infinity, which it reaches at zero

@@ -4,7 +4,14 @@ import ./walks { Walk }
 
 fn run(text: Str, max_iterations: Size = 100) -> Run {
   Setup { network, tree, scenario, .. } = Setup.of(text)
-  iterate(network, tree, plan_for(network), scenario.demands, 1e-9, max_iterations, may_crawl: true)
+  plan = plan_for(network)
+  Runner {
+    plan,
+    demands: scenario.demands,
+    target: 1e-9,
+    max_iterations,
+    method: :patient,
+  }.iterate(network, tree)
 }
 
 fn has_flows(text: Str, expected: [F64]) -> Bool {

@@ -9,9 +9,9 @@ import ./laws { run_forward, stay_dry }
 import ./linear { Plan }
 import ./methods { Method }
 import ./network { Network }
-import ./newton
+import ./newton { Runner }
 import ./offenders { Offenders }
-import ./starts { Runner }
+import ./starts
 import ./stops { Search, Trial }
 import ./tables
 import ./tree { Tree }
@@ -138,7 +138,7 @@ fn attempt(
   min_places = flow_places else (decimals.places_for(tolerances.flow) + 1)
   target = tolerances.head * target_share
   runner = Runner { plan, demands, target, max_iterations, method }
-  run = runner.find_flows(network, tree)
+  run = starts.find_flows(runner, network, tree)
   all_running = conclude(Trial { network, tree, run }, demands, tolerances, min_places)
   has_converged = all_running.verdict is :converged(_)
   short_count = all_running.trial.count_short_of_humps()

@@ -6,8 +6,8 @@
 import graph
 import ./laws { differ_only_in_stops }
 import ./network { Network }
-import ./newton { Run }
-import ./starts { Runner }
+import ./newton { Run, Runner }
+import ./starts
 import ./tables { is_short_of_hump }
 import ./tree { Tree }
 import ./zones { Passage, Zones }
@@ -108,11 +108,12 @@ fn Search.try_with(
   stopped = network.with_stops(is_stopped)
   tree = Tree.span(stopped) catch _ { panic("no pump is stopped that would cut a section off") }
   if @is_scouting and @runner.method.resumes_scouting {
-    descended = Trial { network: stopped, tree, run: @runner.descend(stopped, tree, last) }
+    descent = @runner.iterate_after(:descent, stopped, tree, last)
+    descended = Trial { network: stopped, tree, run: descent }
     if @has_closed(descended) { return descended }
   }
 
-  run = @runner.find_flows(stopped, tree)
+  run = starts.find_flows(@runner, stopped, tree)
   fresh = Trial { network: stopped, tree, run }
   var start = best else return fresh
   if @has_closed(fresh) and fresh.count_short_of_humps() == 0 { return fresh }
