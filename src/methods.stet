@@ -25,10 +25,10 @@ pub type FirstStart =
   | guess  // At the flows that it would have if each loss were a straight line.
   | rest   // Where a descent from no flow ends.
 
-// What a run does once its steps gain little.
+// What a run does once it crawls. progress.stet says when that is.
 pub type IfCrawling = go_on | stop
 
-// Where a second run starts, if the first is caught.
+// Where a second run starts, if the first deserves one.
 pub type SecondStart =
   | slide    // Where a slide from the first guess ends.
   | descent  // Where a descent from the first run's flows ends.

@@ -7,6 +7,7 @@ import ./laws { are_losses, stay_dry }
 import ./linear { Plan }
 import ./methods { Method }
 import ./network { Link, Network }
+import ./progress
 import ./tables
 import ./tree { Tree }
 
@@ -62,7 +63,7 @@ pub fn Runner.iterate(self, network: Network, tree: Tree, start: List<F64>? = no
       break
     }
 
-    if tactic.if_crawling == :stop and is_crawling(first_error, steps) {
+    if tactic.if_crawling == :stop and progress.is_crawling(first_error, steps) {
       ending = :stalled
       break
     }
@@ -137,18 +138,6 @@ pub fn plan_for(network: Network) -> Plan {
 }
 
 pub fn Run.last_error(self) -> F64 { @steps.last()?.error else @first_error }
-
-// Whether none of the last three steps took off a tenth of the error.
-pub fn is_crawling(first_error: F64, steps: [Step]) -> Bool {
-  if steps.size < 3 { return false }
-  var before = if steps.size > 3 { steps[steps.size - 4].error } else { first_error }
-  for step in steps.last_items(3) {
-    if not step.error > 0.9 * before { return false }
-    before = step.error
-  }
-
-  true
-}
 
 // No step makes the error worse. Each of those errors is the sum of the loops' misses for the flows
 // at that stage, and the last of those flows are the answer.
@@ -333,6 +322,11 @@ fn Problem.descend(self, current: Estimate) -> Estimate {
   next
 }
 
+// A chord's correction is about its miss over its slope. So a slope of this share of the worst miss
+// over the largest flow keeps it within a million times that flow. That seldom touches an ordinary
+// chord, and the rounding still leaves the other corrections about ten of their sixteen digits.
+const min_slope_share = 1e-6
+
 // A chord with next to no slope would get a correction far beyond any real flow, and the rounding
 // in that would swamp the others. So each is made steep enough to keep its correction in bounds.
 fn Problem.steepened_slopes(self, current: Estimate) -> List<F64> {
@@ -341,7 +335,9 @@ fn Problem.steepened_slopes(self, current: Estimate) -> List<F64> {
   for flow in current.flows { largest = max(largest, flow.abs()) }
   for at, chord in @tree.chords {
     if slopes[chord] == 0.0 { continue }
-    if largest > 0.0 { slopes[chord] = max(slopes[chord], 1e-6 * worst / largest) }
+    if largest > 0.0 {
+      slopes[chord] = max(slopes[chord], min_slope_share * worst / largest)
+    }
 
     // On a level stretch, a pump's own miss moves it by about a quarter of its table.
     link = @network.links[chord]

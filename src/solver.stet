@@ -1,5 +1,4 @@
 // Solves one scenario, and judges the flows as they'll be printed.
-import math
 import ./audit {
   Audit, Tolerances, gaps_sum_within, is_practical, junctions_balance, routes_close, stops_are_held,
 }
@@ -11,6 +10,7 @@ import ./methods { Method }
 import ./network { Network }
 import ./newton { Runner }
 import ./offenders { Offenders }
+import ./progress
 import ./starts
 import ./stops { Search, Trial }
 import ./tables
@@ -96,28 +96,14 @@ pub fn solve(network: Network, tree: Tree, demands: [F64], settings: Settings) -
 
   usual = attempt(network, tree, plan, demands, settings, :patient)
     else panic("a patient search ends with a trial")
-  if usual.is_stuck(demands)
+  if usual.verdict is :failed(_)
+      and progress.suggests_wild_guess(usual.trial.run, demands)
       and attempt(network, tree, plan, demands, settings, :cautious) is some(second)
       and second.verdict is :converged(_) {
     return second
   }
 
   usual
-}
-
-// Whether it failed in a way that a better start could mend.
-fn Outcome.is_stuck(self, demands: [F64]) -> Bool {
-  run = @trial.run
-  @verdict is :failed(_) and match run.ending {
-    :stalled => true
-    :out_of_iterations => newton.is_crawling(run.first_error, run.steps)
-
-    // A loop that loses next to nothing can close with a flow that's too large to balance.
-    :settled => {
-      plausible = 1e3 * math.sum_of(demands, demand => demand.abs())
-      run.flows.any(flow => not flow.abs() <= plausible)
-    }
-  }
 }
 
 // Returns none if the method gave up on choosing which pumps stop.

@@ -5,6 +5,7 @@
 // which the pump surges or runs backward, and the iteration goes to whichever it meets first.
 import ./network { Network }
 import ./newton { Run, Runner }
+import ./progress
 import ./tables
 import ./tree { Tree }
 
@@ -30,7 +31,7 @@ fn iterate_past_corners(runner: Runner, network: Network, tree: Tree) -> Run {
     :rest => runner.iterate_after(:descent, network, tree, List.filled(network.links.size, 0.0))
   }
 
-  if not is_caught(first) { return first }
+  if not progress.deserves_second_run(first) { return first }
   second = match tactic.second {
     some(:slide) => runner.iterate_after(:slide, network, tree, none)
     some(:descent) => runner.iterate_after(:descent, network, tree, first.flows)
@@ -38,15 +39,6 @@ fn iterate_past_corners(runner: Runner, network: Network, tree: Tree) -> Run {
   }
 
   if second.last_error() < first.last_error() { second } else { first }
-}
-
-// A run that's out of iterations wasn't caught if it took off a tenth of its error per step.
-fn is_caught(run: Run) -> Bool {
-  match run.ending {
-    :settled => false
-    :stalled => true
-    :out_of_iterations => run.last_error() > run.first_error * 0.9.pow(F64(run.steps.size))
-  }
 }
 
 // Solves the network with its humps cut off. Returns none unless that leaves each pump beyond its
