@@ -9,16 +9,16 @@ import ./routes { is_supplied }
 import ./solver { Settings }
 import ./study { Finding, is_tree_of, stands_alone }
 import ./tree { Tree }
-import ./warnings
+import ./warnings { Warning }
 
 // Only this much is kept of each finding, so that many outages take little more memory than one.
 pub data Outage {
   link: Size,
+  name: Text,
   cut_off_count: Int,
   harm: Harm,
   cells: List<Text>,
-  // Of the pumps outside their tables, unless the scenario has warned of them.
-  warnings: List<Text>,
+  warnings: List<Warning>,
   failure: Text?,  // The verdict and the warnings, if it failed.
 }
 
@@ -104,12 +104,26 @@ fn Outage.of(
     comparison.largest_change(reference, finding, places),
   ]
 
-  known = Set.of(reference.warnings)
-  overloads = warnings.outside_tables(finding.outcome, tolerances)
-    .filter(warning => not known.has(warning))
-    .map(warning => "Warning: without {name}, {warning}.\n")
   failure = if finding.has_converged() { none } else { report.summary(finding, tolerances) }
-  Outage { link, cut_off_count, harm, cells, warnings: overloads, failure }
+  Outage {
+    link,
+    name,
+    cut_off_count,
+    harm,
+    cells,
+    warnings: new_overloads(reference, finding),
+    failure,
+  }
+}
+
+// Returns the warnings of pumps outside their tables, apart from those that the scenario has too.
+fn new_overloads(reference: Finding, finding: Finding) -> List<Warning> {
+  var known = Set<Text>()
+  for warning in reference.warnings {
+    if warning is :outside_table(pump, _, _) { known.add(pump) }
+  }
+
+  finding.warnings.filter(warning => warning is :outside_table(pump, _, _) and not known.has(pump))
 }
 
 // Returns the report in parts, since joining them would copy every failure's list of junctions.
@@ -127,7 +141,10 @@ pub fn describe(
 
   for outage in outages { rows.push(outage.cells) }
   parts.push("\n" + unicode.format_table(rows, [:left, :right, :right]))
-  overloads = outages.flat_map(outage => outage.warnings)
+  overloads = outages.flat_map(outage => {
+    outage.warnings.map(warning => warning.line(tolerances, "without {outage.name}, "))
+  })
+
   if not overloads.is_empty() { parts.push("\n" + overloads.join("")) }
   for outage in take outages {
     summary = take outage.failure else continue

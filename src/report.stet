@@ -32,7 +32,7 @@ pub fn summary(finding: Finding, tolerances: Tolerances) -> Text {
       + verdict("The rest of scenario {name}", finding.outcome, tolerances)
   }
 
-  for warning in finding.warnings { text.add("Warning: {warning}.\n") }
+  for warning in finding.warnings { text.add(warning.line(tolerances)) }
   text
 }
 

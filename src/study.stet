@@ -8,7 +8,7 @@ import ./remainder { Remainder }
 import ./routes { is_supplied }
 import ./solver { JunctionPressure, Outcome, Settings, Solution }
 import ./tree { Tree }
-import ./warnings
+import ./warnings { Warning }
 
 // All that's known about one scenario. The nodes and links of `is_fed` and the outcome are those of
 // the remainder.
@@ -17,7 +17,7 @@ pub data Finding {
   remainder: Remainder,
   is_fed: List<Bool>,
   outcome: Outcome,
-  warnings: List<Text>,
+  warnings: List<Warning>,
 }
 
 pub type Head = known(F64) | unfed | cut_off

@@ -1,6 +1,8 @@
 import ./setups { Setup }
 
-fn warnings_for(lines: Str) -> List<Text> { Setup.of("reservoir R 0\n{lines}").finding().warnings }
+fn warnings_for(lines: Str) -> List<Text> {
+  Setup.of("reservoir R 0\n{lines}").finding().warnings.map(warning => warning.phrase(3))
+}
 
 fn pumped(demand: Int) -> List<Text> {
   warnings_for("junction A 0 {demand}\npump U R A 0:50 10:45")
