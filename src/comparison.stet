@@ -2,7 +2,8 @@
 import math
 import unicode
 import ./audit { Tolerances }
-import ./decimals { Places, fixed }
+import ./decimals { Places }
+import ./extremes
 import ./network { Network }
 import ./report
 import ./solver { Solution }
@@ -28,40 +29,21 @@ fn overview(findings: [Finding], tolerances: Tolerances) -> Text {
   ]
 
   for at, finding in findings {
+    change = if at == 0 {
+      cell(finding, _ => "-")
+    } else {
+      extremes.largest_change(first, finding).cell(places)
+    }
+
     rows.push([
       finding.scenario.name,
-      report.total_demand(math.exact_sum(finding.scenario.demands), tolerances),
-      lowest_pressure(finding, places),
-      if at == 0 { cell(finding, _ => "-") } else { largest_change(first, finding, places) },
+      decimals.total(math.exact_sum(finding.scenario.demands), tolerances.flow),
+      extremes.lowest_pressure(finding).cell(places),
+      change,
     ])
   }
 
   unicode.format_table(rows, [:left, :right])
-}
-
-pub fn lowest_pressure(finding: Finding, places: Places) -> Text {
-  cell(finding, _ => {
-    lowest = finding.lowest_pressure() else return "-"
-    "{fixed(lowest.pressure, places)} at {finding.remainder.network.nodes[lowest.node].name}"
-  })
-}
-
-// This leaves out the junctions that are cut off or unfed in either finding.
-pub fn largest_change(before: Finding, after: Finding, places: Places) -> Text {
-  cell(after, solution => {
-    :converged(reference) = before.outcome.verdict else return "-"
-    nodes = after.remainder.whole.nodes
-    var changes = List<(Size, F64)>()
-    for at, node in nodes {
-      if node.is_reservoir() { continue }
-      (:known(earlier), :known(later)) =
-        (before.head_at(reference, at), after.head_at(solution, at)) else continue
-      changes.push((at, later - earlier))
-    }
-
-    (at, change) = changes.max_by(entry => entry.1.abs()) else return "-"
-    "{fixed(change, places)} at {nodes[at].name}"
-  })
 }
 
 fn flow_table(network: Network, findings: [Finding]) -> Text {

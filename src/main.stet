@@ -171,12 +171,13 @@ fn run(options: Options) -> Answer {
   has_converged = findings.all(finding => finding.has_converged())
     and ranked.all(outage => outage.failure is none)
   cuts_off = findings.any(finding => finding.cut_off_count() > 0)
-    or ranked.any(outage => outage.cut_off_count > 0)
+    or ranked.any(outage => outage.harm.cut_off_count > 0)
   var parts: List<Text> = if options.trace { findings.map(report.describe_steps) } else { [] }
   match options.command {
     :solve(_, _) => parts.push(report.describe(network, findings[0], settings.tolerances))
     :compare(_, _) => parts.push(comparison.describe(network, findings, settings.tolerances))
-    :outages(_, _, _) => parts.append(outages.describe(findings[0], ranked, settings.tolerances))
+    :outages(_, _, _) =>
+      parts.append(outages.describe(network, findings[0], ranked, settings.tolerances))
   }
 
   Answer { status: Status.of(has_converged, cuts_off), parts }

@@ -1,8 +1,8 @@
 // Closes links one at a time, on top of a scenario, and ranks the harm that each closure does.
 import unicode
 import ./audit { Tolerances }
-import ./comparison
 import ./decimals
+import ./extremes { Extreme }
 import ./network { Network, Scenario }
 import ./report
 import ./routes { is_supplied }
@@ -14,16 +14,18 @@ import ./warnings { Warning }
 // Only this much is kept of each finding, so that many outages take little more memory than one.
 pub data Outage {
   link: Size,
-  name: Text,
-  cut_off_count: Int,
   harm: Harm,
-  cells: List<Text>,
   warnings: List<Warning>,
   failure: Text?,  // The verdict and the warnings, if it failed.
 }
 
-// The numbers that outages are ranked by, as they're printed.
-pub data Harm { unserved_demand: F64, lowest_pressure: F64? }
+// The first two include what the scenario itself cuts off.
+pub data Harm {
+  cut_off_count: Int,
+  unserved_demand: F64,
+  lowest_pressure: Extreme,
+  largest_change: Extreme,
+}
 
 // Returns an outage for each of the links, worst first. `reference` is the scenario's own finding.
 pub fn rank(
@@ -36,7 +38,7 @@ pub fn rank(
   proved require is_tree_of(network, tree)
 
   // Each row comes from solving the scenario with that one link closed, and nothing else in hand.
-  claim before Outage.of(_, closed, _, finding, _) {
+  claim before Outage.of(closed, _, finding, _) {
     closes_one_more(reference.scenario, closed, finding.scenario)
       and stands_alone(network, finding, settings)
   }
@@ -55,19 +57,10 @@ pub fn rank(
   for link in links {
     name = network.links[link].name
     finding = Finding.of(network, tree, without(reference.scenario, link, name), settings)
-    outages.push(Outage.of(name, link, reference, finding, settings.tolerances))
+    outages.push(Outage.of(link, reference, finding, settings.tolerances))
   }
 
-  outages.sort_by(
-    outage => (
-      outage.failure is none,
-      -outage.harm.unserved_demand,
-      outage.harm.lowest_pressure is not none,
-      outage.harm.lowest_pressure else 0.0,
-      outage.link,
-    )
-  )
-
+  outages.sort_by(outage => outage.rank_key(settings.tolerances))
   outages
 }
 
@@ -77,42 +70,23 @@ fn without(scenario: Scenario, link: Size, link_name: Str) -> Scenario {
   outage
 }
 
-fn Outage.of(
-  name: Str,
-  link: Size,
-  reference: Finding,
-  finding: Finding,
-  tolerances: Tolerances,
-) -> Outage {
+fn Outage.of(link: Size, reference: Finding, finding: Finding, tolerances: Tolerances) -> Outage {
   claim result.link == link and (result.failure is none) == finding.has_converged()
 
-  places = decimals.places_for(tolerances.head)
-  cut_off_count = finding.cut_off_count()
-  unserved = report.total_demand(finding.unserved_demand(), tolerances)
-  harm = Harm {
-    // Only a total that overflowed doesn't read back.
-    unserved_demand: unserved.to_float() else F64.infinity(),
-    lowest_pressure: finding.lowest_pressure()
-      .map(lowest => decimals.rounded(lowest.pressure, places)),
-  }
-
-  cells: List<Text> = [
-    name,
-    "{cut_off_count}",
-    unserved,
-    comparison.lowest_pressure(finding, places),
-    comparison.largest_change(reference, finding, places),
-  ]
-
-  failure = if finding.has_converged() { none } else { report.summary(finding, tolerances) }
   Outage {
     link,
-    name,
-    cut_off_count,
-    harm,
-    cells,
+    harm: Harm.of(reference, finding),
     warnings: new_overloads(reference, finding),
-    failure,
+    failure: if finding.has_converged() { none } else { report.summary(finding, tolerances) },
+  }
+}
+
+fn Harm.of(reference: Finding, finding: Finding) -> Harm {
+  Harm {
+    cut_off_count: finding.cut_off_count(),
+    unserved_demand: finding.unserved_demand(),
+    lowest_pressure: extremes.lowest_pressure(finding),
+    largest_change: extremes.largest_change(reference, finding),
   }
 }
 
@@ -126,23 +100,31 @@ fn new_overloads(reference: Finding, finding: Finding) -> List<Warning> {
   finding.warnings.filter(warning => warning is :outside_table(pump, _, _) and not known.has(pump))
 }
 
+// Failures come first, then more unserved demand, then no pressure or a lower one. The numbers are
+// compared as they're printed, so that rows which look tied keep the file's order.
+fn Outage.rank_key(self, tolerances: Tolerances) -> (Bool, F64, Bool, F64, Size) {
+  unserved = decimals.rounded_total(@harm.unserved_demand, tolerances.flow)
+  (has_pressure, lowest) = match @harm.lowest_pressure {
+    :found(pressure, _) => (true, decimals.rounded(pressure, decimals.places_for(tolerances.head)))
+    :absent | :failed => (false, 0.0)
+  }
+
+  (@failure is none, -unserved, has_pressure, lowest, @link)
+}
+
 // Returns the report in parts, since joining them would copy every failure's list of junctions.
 pub fn describe(
+  network: Network,
   reference: Finding,
   take outages: List<Outage>,
   tolerances: Tolerances,
 ) -> List<Text> {
   var parts: List<Text> = [report.summary(reference, tolerances)]
   if not reference.has_converged() { return parts }
-  change = "largest change from {reference.scenario.name}"
-  var rows: List<List<Text>> = [
-    ["outage", "junctions cut off", "unserved demand", "lowest pressure", change],
-  ]
-
-  for outage in outages { rows.push(outage.cells) }
-  parts.push("\n" + unicode.format_table(rows, [:left, :right, :right]))
+  parts.push("\n" + harm_table(network, reference, outages, tolerances))
   overloads = outages.flat_map(outage => {
-    outage.warnings.map(warning => warning.line(tolerances, "without {outage.name}, "))
+    name = network.links[outage.link].name
+    outage.warnings.map(warning => warning.line(tolerances, "without {name}, "))
   })
 
   if not overloads.is_empty() { parts.push("\n" + overloads.join("")) }
@@ -153,6 +135,31 @@ pub fn describe(
   }
 
   parts
+}
+
+fn harm_table(
+  network: Network,
+  reference: Finding,
+  outages: [Outage],
+  tolerances: Tolerances,
+) -> Text {
+  places = decimals.places_for(tolerances.head)
+  change = "largest change from {reference.scenario.name}"
+  var rows: List<List<Text>> = [
+    ["outage", "junctions cut off", "unserved demand", "lowest pressure", change],
+  ]
+
+  for outage in outages {
+    rows.push([
+      network.links[outage.link].name,
+      "{outage.harm.cut_off_count}",
+      decimals.total(outage.harm.unserved_demand, tolerances.flow),
+      outage.harm.lowest_pressure.cell(places),
+      outage.harm.largest_change.cell(places),
+    ])
+  }
+
+  unicode.format_table(rows, [:left, :right, :right])
 }
 
 // `outage` sets all that `scenario` does, but closes this link too.

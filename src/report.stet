@@ -27,17 +27,13 @@ pub fn summary(finding: Finding, tolerances: Tolerances) -> Text {
     verdict("Scenario {name}", finding.outcome, tolerances)
   } else {
     "Scenario {name} cuts off {sections.size.with_noun("section")}, "
-      + "and leaves a demand of {total_demand(finding.cut_off_demand(), tolerances)} unserved.\n"
+      + "and leaves a demand of {decimals.total(finding.cut_off_demand(), tolerances.flow)} unserved.\n"
       + section_lines(finding.remainder.whole, sections)
       + verdict("The rest of scenario {name}", finding.outcome, tolerances)
   }
 
   for warning in finding.warnings { text.add(warning.line(tolerances)) }
   text
-}
-
-pub fn total_demand(total: F64, tolerances: Tolerances) -> Text {
-  as_given(decimals.rounded(total, decimals.places_for(tolerances.flow)))
 }
 
 fn verdict(subject: Str, outcome: Outcome, tolerances: Tolerances) -> Text {
