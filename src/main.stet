@@ -7,10 +7,10 @@ import ./comparison
 import ./decimals { Places }
 import ./input { Input }
 import ./network { Network, Scenario }
-import ./outages { Outage }
+import ./outages
 import ./report
 import ./routes { is_supplied }
-import ./sections { are_cut_off_sections }
+import ./sections { Section, are_cut_off_sections }
 import ./solver { Settings }
 import ./study { Finding, stands_alone }
 import ./tree { Tree }
@@ -135,52 +135,67 @@ fn run(options: Options) -> Answer {
     every solver.solve(_, _, _, _) returned outcome { outcome.verdict is :converged(_) }
   }
 
+  match options.command {
+    :solve(file, chosen) => run_solve(read_input(file), chosen.scenario, options)
+    :compare(file, names) => run_compare(read_input(file), names, options)
+    :outages(file, names, chosen) => run_outages(read_input(file), names, chosen.scenario, options)
+  }
+}
+
+// Each command checks its names first, since a bad one is reported ahead of a file that's cut off.
+
+fn run_solve(written: Input, scenario_name: Str, options: Options) -> Answer {
+  Input { network, scenarios } = written
+  scenario = find_scenario(scenarios, scenario_name)
+  tree = Tree.span(network) catch e { return not_solved(network, e.sections) }
   settings = options.settings()
-  file = match options.command {
-    :solve(named, _) | :compare(named, _) | :outages(named, _, _) => named
-  }
+  finding = Finding.of(network, tree, scenario, settings)
 
-  Input { network, scenarios } = read_input(file)
-  chosen = match options.command {
-    :solve(_, solve) | :outages(_, _, solve) =>
-      [solve.scenario].map(name => find_scenario(scenarios, name))
-    :compare(_, []) => scenarios
-    :compare(_, names) => names.map(name => find_scenario(scenarios, name))
-  }
+  var parts: List<Text> = if options.trace { [report.describe_steps(finding)] } else { [] }
+  parts.push(report.describe(network, finding, settings.tolerances))
+  Answer { status: Status.of(finding.has_converged(), finding.cut_off_count() > 0), parts }
+}
 
-  links_to_close: List<Size> = match options.command {
-    :solve(_, _) | :compare(_, _) => []
-    :outages(_, names, _) => find_open_links(network, chosen[0], names)
-  }
-
-  tree = Tree.span(network) catch e {
-    return Answer { status: :cut_off, parts: [report.describe_cut_off(network, e.sections)] }
-  }
-
-  findings = chosen.map(scenario => Finding.of(network, tree, scenario, settings))
-  prove if findings.all(finding => finding.has_converged()) {
-    every solver.solve(_, _, _, _) returned outcome { outcome.verdict is :converged(_) }
-  }
-
-  ranked: List<Outage> = if findings[0].has_converged() {
-    outages.rank(network, tree, findings[0], links_to_close, settings)
+fn run_compare(written: Input, names: [Text], options: Options) -> Answer {
+  Input { network, scenarios } = written
+  chosen = if names.is_empty() {
+    scenarios
   } else {
-    []
+    names.map(name => find_scenario(scenarios, name))
   }
+
+  tree = Tree.span(network) catch e { return not_solved(network, e.sections) }
+  settings = options.settings()
+  findings = chosen.map(scenario => Finding.of(network, tree, scenario, settings))
 
   has_converged = findings.all(finding => finding.has_converged())
-    and ranked.all(outage => outage.failure is none)
   cuts_off = findings.any(finding => finding.cut_off_count() > 0)
-    or ranked.any(outage => outage.harm.cut_off_count > 0)
   var parts: List<Text> = if options.trace { findings.map(report.describe_steps) } else { [] }
-  match options.command {
-    :solve(_, _) => parts.push(report.describe(network, findings[0], settings.tolerances))
-    :compare(_, _) => parts.push(comparison.describe(network, findings, settings.tolerances))
-    :outages(_, _, _) =>
-      parts.append(outages.describe(network, findings[0], ranked, settings.tolerances))
-  }
-
+  parts.push(comparison.describe(network, findings, settings.tolerances))
   Answer { status: Status.of(has_converged, cuts_off), parts }
+}
+
+fn run_outages(written: Input, link_names: [Text], scenario_name: Str, options: Options) -> Answer {
+  Input { network, scenarios } = written
+  scenario = find_scenario(scenarios, scenario_name)
+  links = find_open_links(network, scenario, link_names)
+  tree = Tree.span(network) catch e { return not_solved(network, e.sections) }
+  settings = options.settings()
+  reference = Finding.of(network, tree, scenario, settings)
+
+  var parts: List<Text> = if options.trace { [report.describe_steps(reference)] } else { [] }
+  parts.push(report.summary(reference, settings.tolerances))
+  if not reference.has_converged() { return Answer { status: :not_converged, parts } }
+
+  ranked = outages.rank(network, tree, reference, links, settings)
+  has_converged = ranked.all(outage => outage.failure is none)
+  cuts_off = reference.cut_off_count() > 0 or ranked.any(outage => outage.harm.cut_off_count > 0)
+  parts.append(outages.describe(network, reference, ranked, settings.tolerances))
+  Answer { status: Status.of(has_converged, cuts_off), parts }
+}
+
+fn not_solved(network: Network, sections: [Section]) -> Answer {
+  Answer { status: :cut_off, parts: [report.describe_cut_off(network, sections)] }
 }
 
 fn complain(status: Status, message: Str) -> u8 {

@@ -112,16 +112,15 @@ fn Outage.rank_key(self, tolerances: Tolerances) -> (Bool, F64, Bool, F64, Size)
   (@failure is none, -unserved, has_pressure, lowest, @link)
 }
 
-// Returns the report in parts, since joining them would copy every failure's list of junctions.
+// Returns what follows the scenario's own verdict. It's in parts, since joining them would copy
+// every failure's list of junctions.
 pub fn describe(
   network: Network,
   reference: Finding,
   take outages: List<Outage>,
   tolerances: Tolerances,
 ) -> List<Text> {
-  var parts: List<Text> = [report.summary(reference, tolerances)]
-  if not reference.has_converged() { return parts }
-  parts.push("\n" + harm_table(network, reference, outages, tolerances))
+  var parts: List<Text> = ["\n" + harm_table(network, reference, outages, tolerances)]
   overloads = outages.flat_map(outage => {
     name = network.links[outage.link].name
     outage.warnings.map(warning => warning.line(tolerances, "without {name}, "))
