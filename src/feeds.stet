@@ -82,7 +82,9 @@ pub spec fn are_fed(network: Network, demands: [F64], flags: [Bool]) -> Bool {
     and every node in 0..flags.size { flags[node] == is_fed(network, demands, node) }
 }
 
-// Some route leads to this node from a reservoir, or from a junction that feeds water in.
+// Some route leads to this node from a reservoir, or from a junction that feeds water in, with
+// pumps only forward. A pump's inlet can be `routes.is_connected` and not fed, and a spring that's
+// cut off is fed and not connected.
 pub spec fn is_fed(network: Network, demands: [F64], node: Int) -> Bool {
   any route: AnyRoute { feeds(network, demands, route.links, node) }
 }

@@ -9,7 +9,7 @@ import ./input { Input }
 import ./network { Network, Scenario }
 import ./outages
 import ./report
-import ./routes { is_supplied }
+import ./routes { is_connected }
 import ./sections { Section, are_cut_off_sections }
 import ./solver { Settings }
 import ./study { Finding, stands_alone }
@@ -112,7 +112,7 @@ fn run(options: Options) -> Answer {
 
   // No network with a junction that's cut off is ever solved, and the right sections are reported.
   claim before solver.solve(solved, _, _, _) {
-    every node in 0..solved.nodes.size { is_supplied(solved, node) }
+    every node in 0..solved.nodes.size { is_connected(solved, node) }
   }
 
   claim before report.describe_cut_off(described, named) { are_cut_off_sections(described, named) }

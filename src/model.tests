@@ -281,13 +281,13 @@ fn is_open_link(row: [Str]) -> Bool { row[0] is "pipe" | "pump" | "valve" and ro
 pub fn cut_off_junctions(file: Str) -> Map<Text, F64> {
   lines = rows(file)
   open = lines.filter(row => is_open_link(row))
-  var supplied = Set<Text>(), junctions = Map<Text, F64>()
+  var connected = Set<Text>(), junctions = Map<Text, F64>()
   for row in lines {
-    if row[0] == "reservoir" { supplied.add_all(spread(row[1], open)) }
+    if row[0] == "reservoir" { connected.add_all(spread(row[1], open)) }
   }
 
   for row in lines {
-    if row[0] == "junction" and not supplied.has(row[1]) { junctions[row[1]] = number(row[3]) }
+    if row[0] == "junction" and not connected.has(row[1]) { junctions[row[1]] = number(row[3]) }
   }
 
   junctions

@@ -5,7 +5,7 @@ import ./decimals
 import ./extremes { Extreme }
 import ./network { Network, Scenario }
 import ./report
-import ./routes { is_supplied }
+import ./routes { is_connected }
 import ./solver { Settings }
 import ./study { Finding, is_tree_of, stands_alone }
 import ./tree { Tree }
@@ -44,7 +44,7 @@ pub fn rank(
   }
 
   claim before solver.solve(solved, _, _, _) {
-    every node in 0..solved.nodes.size { is_supplied(solved, node) }
+    every node in 0..solved.nodes.size { is_connected(solved, node) }
   }
 
   claim result.size == links.size

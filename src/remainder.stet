@@ -1,6 +1,6 @@
 // Deletes the sections that are cut off, so that the rest of a network can be solved by itself.
 import ./network { Link, Network }
-import ./routes { is_supplied }
+import ./routes { is_connected }
 import ./sections { Section, are_cut_off_sections, cut_off_sections }
 
 // `network` is `whole` without its cut-off `sections`, and without any link that touches them.
@@ -13,20 +13,20 @@ pub type Remainder {
   pub readonly links: List<Size>,
 }
   claim are_cut_off_sections(@whole, @sections)
-  claim are_supplied_nodes(@whole, @nodes) and are_links_among(@whole, @nodes, @links)
+  claim are_connected_nodes(@whole, @nodes) and are_links_among(@whole, @nodes, @links)
   claim is_part_of(@whole, @nodes, @links, @network)
 
 pub fn Remainder.of(whole: Network) -> Remainder {
   claim identical(result.whole, whole)
-  claim if every node in 0..whole.nodes.size { is_supplied(whole, node) } {
+  claim if every node in 0..whole.nodes.size { is_connected(whole, node) } {
     identical(result.network, whole)
   }
 
   sections = cut_off_sections(whole)
-  prove if sections.size > 0 { not is_supplied(whole, sections[0].junctions[0]) }
+  prove if sections.size > 0 { not is_connected(whole, sections[0].junctions[0]) }
   is_kept = mark_outside(sections, whole.nodes.size)
   nodes = positions_of(is_kept)
-  prove are_supplied_nodes(whole, nodes)
+  prove are_connected_nodes(whole, nodes)
   links = positions_of(whole.links.map(link => is_kept[link.from] and is_kept[link.to]))
   prove if sections.is_empty() {
     are_all(nodes, whole.nodes.size) and are_all(links, whole.links.size)
@@ -38,7 +38,7 @@ pub fn Remainder.of(whole: Network) -> Remainder {
 
 // Returns where one of the whole network's nodes is in the remainder, or none if it's cut off.
 pub fn Remainder.find_node(self, node: Size) -> Size? {
-  claim if node < @whole.nodes.size { (result is none) != is_supplied(@whole, node) }
+  claim if node < @whole.nodes.size { (result is none) != is_connected(@whole, node) }
   claim if result is some(at) { @nodes.get(at) == node }
 
   search(@nodes, node)
@@ -129,9 +129,9 @@ spec fn are_all(positions: [Size], count: Int) -> Bool {
   positions.size == count and every at in 0..count { positions[at] == at }
 }
 
-spec fn are_supplied_nodes(whole: Network, nodes: [Size]) -> Bool {
+spec fn are_connected_nodes(whole: Network, nodes: [Size]) -> Bool {
   are_positions(nodes, whole.nodes.size)
-    and every node in 0..whole.nodes.size { nodes.has(node) == is_supplied(whole, node) }
+    and every node in 0..whole.nodes.size { nodes.has(node) == is_connected(whole, node) }
 }
 
 spec fn are_links_among(whole: Network, nodes: [Size], links: [Size]) -> Bool {

@@ -191,10 +191,10 @@ fn section_lines(network: Network, sections: [Section]) -> Text {
   var text = ""
   for section in sections {
     names = section.junctions.map(node => network.nodes[node].name).join(", ")
-    cause = if section.closed_valves.is_empty() {
+    cause = if section.closed_links.is_empty() {
       "no link leads out"
     } else {
-      "shut in by {link_names(network, section.closed_valves)}"
+      "shut in by {link_names(network, section.closed_links)}"
     }
 
     text.add("  {section.junctions.size.with_noun("junction")}: {names} ({cause})\n")

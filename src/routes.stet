@@ -47,8 +47,9 @@ pub spec fn are_joined(links: [Link], start: Int, end: Int) -> Bool {
   any route: AnyRoute { is_route(links, start, route.links, end) }
 }
 
-// Some route leads to this node from a reservoir.
-pub spec fn is_supplied(network: Network, node: Int) -> Bool {
+// Some route joins this node to a reservoir, so it isn't cut off. The route may go backward through
+// a pump, so that doesn't mean that water can get here, which is `feeds.is_fed`.
+pub spec fn is_connected(network: Network, node: Int) -> Bool {
   any source in 0..network.nodes.size {
     network.nodes[source].kind is :reservoir(_) and are_joined(network.links, source, node)
   }

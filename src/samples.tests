@@ -1,9 +1,10 @@
 // Makes random network files for the other tests.
 import random
 
-// An ordinary network always has a solution, because every route from a reservoir starts with a
-// pipe or a pump. An awkward one may have none. It also has exponents below 1, coefficients of 0,
-// valves at reservoirs, links between reservoirs, and sometimes no demand at all.
+// In an ordinary network, every route from a reservoir starts with a pipe or a pump, so it has a
+// solution unless water would have to run backward through a pump. An awkward one may also join
+// reservoirs by links that lose nothing. It has exponents below 1, coefficients of 0, valves at
+// reservoirs, links between reservoirs, and sometimes no demand at all.
 pub type Mix = ordinary | awkward
 
 // Returns a connected network. It has pipes that are drawn either way and differ a millionfold,

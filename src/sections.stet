@@ -1,41 +1,42 @@
-// Finds the parts of a network that no water can reach.
+// Finds the parts of a network that are cut off: no open route joins them to a reservoir.
 import graph
 import ./network { Link, Network }
-import ./routes { AnyRoute, are_joined, far_end, is_route, is_supplied }
+import ./routes { AnyRoute, are_joined, far_end, is_route, is_connected }
 
-// Junctions that open links join to each other, but not to any reservoir.
-pub data Section { junctions: List<Size>, closed_valves: List<Size> }
+// Junctions that open links join to each other, but not to any reservoir. `closed_links` has the
+// valves, pipes and pumps that shut them in.
+pub data Section { junctions: List<Size>, closed_links: List<Size> }
 
 // Returns the sections in the order of their first junctions. A pump counts as a link both ways.
 pub fn cut_off_sections(network: Network) -> List<Section> {
   claim are_cut_off_sections(network, result)
 
   group_of = joined_groups(network)
-  var supplied = Set<Size>(), sections = Map<Size, Section>()
+  var connected = Set<Size>(), sections = Map<Size, Section>()
   for at, node in network.nodes {
-    if node.is_reservoir() { supplied.add(group_of[at]) }
+    if node.is_reservoir() { connected.add(group_of[at]) }
   }
 
   prove every node in 0..group_of.size {
-    supplied.has(group_of[node]) == is_supplied(network, node)
+    connected.has(group_of[node]) == is_connected(network, node)
   }
 
   for at, group in group_of {
-    invariant are_gathered(sections, group_of, supplied, at)
+    invariant are_gathered(sections, group_of, connected, at)
 
-    if supplied.has(group) { continue }
-    sections.get_or_insert(group, Section { junctions: [], closed_valves: [] }).junctions.push(at)
+    if connected.has(group) { continue }
+    sections.get_or_insert(group, Section { junctions: [], closed_links: [] }).junctions.push(at)
   }
 
-  // Only a closed valve can have its ends in two groups.
+  // Only a closed link can have its ends in two groups.
   for at, link in network.links {
-    invariant are_gathered(sections, group_of, supplied, group_of.size)
+    invariant are_gathered(sections, group_of, connected, group_of.size)
 
     if group_of[link.from] == group_of[link.to] { continue }
     for end in [link.from, link.to] {
-      invariant are_gathered(sections, group_of, supplied, group_of.size)
+      invariant are_gathered(sections, group_of, connected, group_of.size)
 
-      if edit sections.get(group_of[end]) is some(section) { section.closed_valves.push(at) }
+      if edit sections.get(group_of[end]) is some(section) { section.closed_links.push(at) }
     }
   }
 
@@ -96,7 +97,7 @@ fn joined_groups(network: Network) -> List<Size> {
 // whole part of the network, with just the nodes that are joined to each other.
 pub spec fn are_cut_off_sections(network: Network, sections: [Section]) -> Bool {
   (every node in 0..network.nodes.size {
-    sections.any(section => section.junctions.has(node)) != is_supplied(network, node)
+    sections.any(section => section.junctions.has(node)) != is_connected(network, node)
   })
     and every section in sections {
       section.junctions.size > 0 and every first in section.junctions {
@@ -131,20 +132,20 @@ proof fn route_stays_in_group(
   }
 }
 
-// Each of the first `count` nodes is in its group's section, unless that group is supplied.
+// Each of the first `count` nodes is in its group's section, unless that group is connected.
 spec fn are_gathered(
   sections: Map<Size, Section>,
   group_of: [Size],
-  supplied: Set<Size>,
+  connected: Set<Size>,
   count: Int,
 ) -> Bool {
   count <= group_of.size
     and (every node in 0..count {
-      supplied.has(group_of[node])
+      connected.has(group_of[node])
         or (sections.get(group_of[node]) is some(section) and section.junctions.has(node))
     })
     and every group, section in sections {
-      not supplied.has(group)
+      not connected.has(group)
         and section.junctions.size > 0
         and every node in section.junctions { node < count and group_of[node] == group }
     }

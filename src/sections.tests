@@ -1,7 +1,7 @@
 import ./input
 import ./network { Link, Node }
 
-test "a section lists its junctions, and the closed valves on its edge" {
+test "a section lists its junctions, and the closed links on its edge" {
   network = input.parse("""
     reservoir R 10
     junction A 0 1
@@ -14,8 +14,8 @@ test "a section lists its junctions, and the closed valves on its edge" {
     valve V2 B C closed
     """).network
   expect cut_off_sections(network) == [
-    Section { junctions: [2, 3], closed_valves: [1] },
-    Section { junctions: [4], closed_valves: [] },
+    Section { junctions: [2, 3], closed_links: [1] },
+    Section { junctions: [4], closed_links: [] },
   ]
 }
 

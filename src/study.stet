@@ -5,7 +5,7 @@ import ./feeds { are_fed }
 import ./laws { is_edited_to_match }
 import ./network { Network, Scenario }
 import ./remainder { Remainder }
-import ./routes { is_supplied }
+import ./routes { is_connected }
 import ./solver { JunctionPressure, Outcome, Settings, Solution }
 import ./tree { Tree }
 import ./warnings { Warning }
@@ -28,7 +28,7 @@ pub fn Finding.of(network: Network, tree: Tree, scenario: Scenario, settings: Se
   proved require is_tree_of(network, tree)
   claim identical(result.scenario, scenario) and stands_alone(network, result, settings)
   claim before solver.solve(solved, _, _, _) {
-    every node in 0..solved.nodes.size { is_supplied(solved, node) }
+    every node in 0..solved.nodes.size { is_connected(solved, node) }
   }
 
   claim every solver.solve(_, _, _, _) returned solved { identical(solved, result.outcome) }
@@ -83,7 +83,7 @@ pub fn Finding.lowest_pressure(self) -> JunctionPressure? {
 // Returns the head at one of the file's nodes, or why it has none.
 pub fn Finding.head_at(self, solution: Solution, node: Size) -> Head {
   claim if node < @remainder.whole.nodes.size {
-    (result is :cut_off) != is_supplied(@remainder.whole, node)
+    (result is :cut_off) != is_connected(@remainder.whole, node)
   }
 
   claim every at, kept in @remainder.nodes {
@@ -102,7 +102,7 @@ pub fn Finding.printed_flow(self, solution: Solution, link: Size) -> Text? {
 
 pub spec fn is_tree_of(network: Network, tree: Tree) -> Bool {
   tree.fits(network)
-    and (every node in 0..network.nodes.size { is_supplied(network, node) })
+    and (every node in 0..network.nodes.size { is_connected(network, node) })
     and Tree.span(network) returns spanned
     and identical(tree, spanned)
 }

@@ -5,7 +5,7 @@
 // there's just one set of flows in the tree that balances every junction.
 import ./laws { keep_levels, stay_dry }
 import ./network { Network }
-import ./routes { is_supplied }
+import ./routes { is_connected }
 import ./sections { Section, are_cut_off_sections, cut_off_sections }
 
 // Only a network with no section cut off has a Tree, and nothing can be solved without one.
@@ -30,7 +30,7 @@ fn is_better(a: Candidate, b: Candidate) -> Bool {
 // link in its loop, which the solver relies on: loops then disturb each other little, and a chord
 // with no resistance closes a loop that has none anywhere.
 pub fn Tree.span(network: Network) -> Tree {
-  claim succeeds == every node in 0..network.nodes.size { is_supplied(network, node) }
+  claim succeeds == every node in 0..network.nodes.size { is_connected(network, node) }
   claim if fails CutOff(cut_off) { are_cut_off_sections(network, cut_off.sections) }
   claim if succeeds { result.fits(network) }
 

@@ -15,6 +15,7 @@ pub fn expected_summary(name: Str, edited: Str, options: Str) -> Text {
     + "{sections.join("\n")}\nThe rest of scenario {name} {verdict}"
 }
 
+// Returns the demand that's cut off, plus the `shortfall`, as a report would print it.
 pub fn unserved_in(edited: Str, shortfall: F64 = 0.0) -> Text {
   var total = shortfall
   for _, demand in model.cut_off_junctions(edited) {
@@ -34,6 +35,7 @@ pub fn pressures_by_hand(edited: Str) -> Map<Text, F64>? {
   Map.of(fed, junction => (junction.name, reports.number(junction.pressure)))
 }
 
+// Returns the pumps that run outside their tables, each with its table's range.
 pub fn overloads_by_hand(edited: Str) -> List<(Text, Text)> {
   rest = model.without_cut_off(edited)
   model.pumps_outside_tables(rest, run_command("solve -", input: rest).stdout)

@@ -46,8 +46,10 @@ pub const hill_town = """
   pipe Riser Tower Top 0.01 2
   """
 
+// The model walks every loop, so random networks have to be small.
 pub type JunctionCount = Int where 1 <= it <= 7
 
+// Returns a random network whose scenarios set demands, links and levels.
 pub fn file_with_settings(seed: Int, size: Int, mix: Mix) -> Text {
   samples.with_settings(
     samples.with_scenarios(samples.random_network(seed, size, mix), seed, size),
