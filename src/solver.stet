@@ -80,8 +80,8 @@ spec fn are_near(heads: [F64], others: [F64], limit: F64) -> Bool {
 // to round the flows, and settles those in loops that lose very little head.
 const target_share = 1e-6
 
-// Makes up to three attempts, which methods.stet describes. A failure is the patient one's, since
-// that gave its runs all their iterations.
+// Makes up to three attempts, which methods.stet describes. If they all fail, it returns the
+// patient one's failure, since that gave its runs all their iterations.
 pub fn solve(network: Network, tree: Tree, demands: [F64], settings: Settings) -> Outcome {
   proved require tree.fits(network)
   claim result.trial.is_of(network, settings.max_iterations)
