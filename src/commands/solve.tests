@@ -5,6 +5,20 @@ import ../model
 import ../samples { Mix }
 import ./networks { JunctionCount, pair, town }
 
+const readme: [u8] = embed "../../README.md"
+
+fn is_in_readme(sample: [u8]) -> Bool {
+  lines = sample.utf8_lossy().lines().map(line => if line.is_empty() { "" } else { "    {line}" })
+  readme.contains("\n\n{lines.join("\n")}\n\n")
+}
+
+test "README.md's example runs as shown" with scenarios {
+  with_tool(() => {
+    result = run_command("solve -", input: town)
+    expect result.exit_code == 0 and is_in_readme(town) and is_in_readme(result.stdout)
+  })
+}
+
 test "a solved network's whole report" with scenarios {
   with_tool(() => {
     expect run_command("solve pair") == CommandResult {
