@@ -212,8 +212,8 @@ guess could explain, a cautious one is last. `--max-iterations` limits each sear
 each run. `--trace` and the count of iterations show only the run that gave the result.
 
 ## What is proved
-Stet's prover checks the statements in this section for every input. They say that an answer can be
-trusted, and not that one will be found.
+These statements are proved, within the bounds that each gives. They say that a converged answer
+meets its tolerances, and not that an answer will be found.
 
 The proofs are in double-precision arithmetic, for networks of any size. They begin with the
 network, scenarios and options as they were read, and end with the flows, heads and verdict for what
